@@ -1,0 +1,2 @@
+# graphpack
+Compresses a directed graph's neighbor lists, while any node's list stays readable on demand.
