@@ -1,0 +1,101 @@
+// Variable-length codes, in which smaller numbers take fewer bits.
+//
+// To write n, take n + 1 and drop its leading 1 bit. Call what's left the tail, and the number of
+// bits in it the width. The code has three parts, each written lowest bit first:
+//
+//   width >> k   in unary, as that many 0 bits and then a 1
+//   width        its lowest k bits
+//   tail         all of its bits
+//
+// With k = 0, the numbers 0, 1, 7 and 1000 take 1, 3, 7 and 19 bits. That's Elias's gamma code.
+// With k = 2 they take 3, 4, 6 and 14, which suits the long-tailed gaps between neighbors.
+
+import cursor/low_bits
+
+pub type Code = count | gap
+
+// The k above.
+inline fn Code.plain_bits(self) -> Int {
+  match self {
+    :count => 0
+    :gap => 2
+  }
+}
+
+// Returns how many bits the number takes.
+pub inline fn Code.bits(self, number: Size) -> Int {
+  width = tail_width(number)
+  (width >> @plain_bits()) + 1 + @plain_bits() + width
+}
+
+inline fn tail_width(number: Size) -> Int { u64(number + 1).bit_width() - 1 }
+
+// One peek at a stream gives at least this many bits.
+const peek_bits = 57
+
+pub inline fn low_mask(width: Int) -> u64 { (u64(1) << width) - 1 }
+
+pub type Writer { stream: low_bits.Writer = low_bits.Writer.new() }
+
+pub fn Writer.new() -> Writer { Writer {} }
+
+// Returns how many bits have been written.
+pub fn Writer.position(self) -> Int { 8 * @stream.out.size + @stream.pending }
+
+pub inline fn Writer.put(edit self, code: Code, number: Size) {
+  width = tail_width(number)
+  zeros = width >> code.plain_bits()
+  head = ((u64(width) & low_mask(code.plain_bits())) << 1 | 1) << zeros
+  @put_bits(Int(head), zeros + 1 + code.plain_bits())
+  @put_bits(number + 1, width)
+}
+
+// Writes the lowest bits of a value.
+pub inline fn Writer.put_bits(edit self, value: Int, width: Int) {
+  @stream.put(value, min(width, 32))
+  if width > 32 { @stream.put(value >> 32, width - 32) }
+}
+
+// Returns the stream, with enough zeros after it that a peek at any position is a single load.
+pub fn Writer.finish(take self) -> List<u8> {
+  var bytes = (take @stream).finish()
+  bytes.grow_by(8, 0)
+  bytes.shrink_to_fit()
+  bytes
+}
+
+// Returns the bits from a position on, in a stream that Writer.finish made.
+pub inline fn peek(stream: [u8], position: Int) -> u64 {
+  stream.load_le64(position >> 3) >> (position & 7)
+}
+
+// A place in a stream that Writer.finish made.
+pub data Cursor { stream: [u8], position: Int }
+
+pub inline fn Cursor.next(edit self, code: Code) -> Int {
+  word = peek(@stream, @position)
+  zeros = word.trailing_zeros()
+  head_bits = zeros + 1 + code.plain_bits()
+  width = (zeros << code.plain_bits()) | Int((word >> (zeros + 1)) & low_mask(code.plain_bits()))
+  tail = if head_bits + width <= peek_bits {
+    word >> head_bits
+  } else {
+    peek(@stream, @position + head_bits)
+  }
+
+  @position += head_bits + width
+  Int((tail & low_mask(width)) + low_mask(width))
+}
+
+// Numbers the nodes by how near they are to an origin: the origin is 0, the node below it is 1, the
+// node above it is 2, and so on. Once there are no more nodes below, each node is its own rank.
+pub fn rank_near(origin: Size, node: Size) -> Size {
+  claim node_near(origin, result) == node
+
+  if node < origin { 2 * (origin - node) - 1 } else { min(2 * (node - origin), node) }
+}
+
+pub inline fn node_near(origin: Size, rank: Size) -> Int {
+  if rank > 2 * origin { return rank }
+  if rank % 2 == 0 { origin + rank / 2 } else { origin - (rank + 1) / 2 }
+}
