@@ -47,7 +47,9 @@ pub fn Encoder.add(edit self, neighbors: [Int]) fails BadList {
   check_list(neighbors)
   node = @starts.size
   @starts.push(@records.position())
-  record.write(edit @records, node, neighbors)
+  var plan = record.Plan.new()
+  plan.stand_alone(neighbors)
+  plan.write(node, edit @records)
   @edge_count += neighbors.size
 }
 
@@ -90,8 +92,8 @@ pub fn Graph.degree(self, node: Int) -> Size fails UnknownNode { @header(@known(
 
 // Returns a node's neighbors, in rising order.
 pub fn Graph.neighbors(self, node: Int) -> List<Int> fails UnknownNode {
-  var list = List<Int>()
-  record.read_list(@records, @header(@known(node)), edit list)
+  var copied = List<Int>(), list = List<Int>()
+  record.read_list(@records, @header(@known(node)), [], edit copied, edit list)
   list
 }
 

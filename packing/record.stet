@@ -1,8 +1,13 @@
 // The bits of one node's list, which we call its record. Each number is in one of the two codes of
 // codes.stet:
 //
-//   degree      count
-//   remainder   The neighbors, as maximal ranges of consecutive nodes. Each range has:
+//   degree      count  If it's 0, the record ends here.
+//   distance    count  How many nodes back the list that it refers to is, or 0 if it stands alone.
+//   stretches   Only if it refers to a list. They divide that list into parts that are copied and
+//               skipped in turn, starting with one that's copied. The last runs to the list's end.
+//     cuts      count  How many stretches there are before the last.
+//     lengths   count  One for each of those. Only the first can be empty, so the rest are less 1.
+//   remainder   The neighbors that weren't copied, as maximal ranges of consecutive nodes:
 //     start     gap    The first range has the rank of its start, by nearness to the node. A later
 //                      one has the number of nodes that lie between it and the range before.
 //     length    A range of one node has nothing more. A longer one has a gap of 0, which can't be
@@ -10,9 +15,81 @@
 
 import ./codes { Code, Cursor, Writer }
 
-pub fn write(edit writer: Writer, node: Size, list: [Int]) {
-  writer.put(:count, list.size)
-  each_remainder_code(node, list, (code, number) => writer.put(code, number))
+// One way to write a list: what to copy from an earlier one, and what's left over.
+pub type Plan {
+  pub readonly distance: Size = 0,
+  degree: Size = 0,
+  // The positions in the earlier list at which copying stops or starts.
+  cuts: List<Int> = [],
+  remainder: List<Int> = [],
+}
+
+pub fn Plan.new() -> Plan { Plan {} }
+
+// Makes this the plan that copies nothing.
+pub fn Plan.stand_alone(edit self, list: [Int]) {
+  @distance = 0
+  @degree = list.size
+  @cuts.clear()
+  @remainder.clear()
+  @remainder.extend(list)
+}
+
+// Makes this the plan that copies all that the list shares with one that's `distance` nodes back.
+pub fn Plan.copy_from(edit self, list: [Int], earlier: [Int], distance: Size) {
+  require distance > 0
+
+  @distance = distance
+  @degree = list.size
+  @cuts.clear()
+  @remainder.clear()
+
+  var at = 0
+  for earlier_at, candidate in earlier {
+    while at < list.size and list[at] < candidate {
+      @remainder.push(list[at])
+      at += 1
+    }
+
+    is_shared = at < list.size and list[at] == candidate
+    if is_shared != is_copied(@cuts.size) { @cuts.push(earlier_at) }
+    if at == list.size { break }
+    at += Int(is_shared)
+  }
+
+  @remainder.extend(list[at..])
+}
+
+// Whether the stretch after this many cuts is one to copy.
+inline fn is_copied(cuts: Int) -> Bool { cuts & 1 == 0 }
+
+// Returns how many bits `write` would write.
+pub fn Plan.bits(self, node: Size) -> Int {
+  var total = 0
+  @each_code(node, (code, number) => { total += code.bits(number) })
+  total
+}
+
+pub fn Plan.write(self, node: Size, edit writer: Writer) {
+  @each_code(node, (code, number) => writer.put(code, number))
+}
+
+// Measuring and writing both go through here, so that they can't disagree about the format.
+inline fn Plan.each_code(self, node: Size, put: fn(Code, Size)) {
+  put(:count, @degree)
+  if @degree == 0 { return }
+
+  put(:count, @distance)
+  if @distance > 0 {
+    put(:count, @cuts.size)
+    var earliest = 0
+    for cut in @cuts {
+      put(:count, cut - earliest)
+      earliest = cut + 1
+    }
+  }
+
+  each_remainder_code(node, @remainder, put)
 }
 
 inline fn each_remainder_code(node: Size, remainder: [Int], put: fn(Code, Size)) {
@@ -36,21 +113,56 @@ inline fn each_remainder_code(node: Size, remainder: [Int], put: fn(Code, Size))
 }
 
 // The fields at the start of a record, and the position of the rest.
-pub data Header { node: Size, degree: Size, body: Int }
+pub data Header { node: Size, degree: Size, distance: Size, body: Int }
 
 pub inline fn read_header(stream: [u8], position: Int, node: Size) -> Header {
   var cursor = Cursor { stream, position }
   degree = cursor.next(:count)
-  Header { node, degree, body: cursor.position }
+  distance = if degree == 0 { 0 } else { cursor.next(:count) }
+  Header { node, degree, distance, body: cursor.position }
 }
 
-// Replaces the list with the record's neighbors.
-pub fn read_list(stream: [u8], header: Header, edit list: List<Int>) {
+// Decodes a record into `list`. `earlier` has to be the list that it refers to, if there is one.
+// `copied` is only working space.
+pub fn read_list(
+  stream: [u8],
+  header: Header,
+  earlier: [Int],
+  edit copied: List<Int>,
+  edit list: List<Int>,
+) {
   var cursor = Cursor { stream, position: header.body }
+  copied.clear()
+  if header.distance > 0 {
+    read_stretches(edit cursor, earlier.size, (start, end) => copied.extend(earlier[start..end]))
+  }
+
   list.clear()
-  read_remainder(edit cursor, header.node, header.degree, (first, length) => {
+  var merged = 0
+  read_remainder(edit cursor, header.node, header.degree - copied.size, (first, length) => {
+    while merged < copied.size and copied[merged] < first {
+      list.push(copied[merged])
+      merged += 1
+    }
+
     for neighbor in first..first + length { list.push(neighbor) }
   })
+
+  list.extend(copied[merged..])
+}
+
+// Calls visit with the start and end of each stretch to copy, from a list of the given degree.
+inline fn read_stretches(edit cursor: Cursor, earlier_degree: Int, visit: fn(Int, Int)) {
+  cuts = cursor.next(:count)
+  var start = 0, earliest = 0
+  for stretch in 0..cuts {
+    end = earliest + cursor.next(:count)
+    if is_copied(stretch) { visit(start, end) }
+    start = end
+    earliest = end + 1
+  }
+
+  if is_copied(cuts) { visit(start, earlier_degree) }
 }
 
 // Calls visit with the first node and the length of each piece of a remainder that has `count`

@@ -1,29 +1,57 @@
-fn stream_of(numbers: [(Code, Size)]) -> List<u8> {
+fn stream_of(fields: [[(Code, Int)]]) -> List<u8> {
   var writer = Writer.new()
-  for (code, number) in numbers { writer.put(code, number) }
+  for field in fields {
+    for (code, number) in field { writer.put(code, number) }
+  }
+
   writer.finish()
 }
 
-test "a record of gaps and ranges, worked by hand" {
-  list = [8, 13, 14, 15, 16, 18, 19, 300]
-  var writer = Writer.new()
-  write(edit writer, 10, list)
-  stream = writer.finish()
-  expect stream == stream_of([
-    (:count, 8),
-    (:gap, 3),  // 8
-    // 13 to 16
-    (:gap, 4),
-    (:gap, 0),
-    (:count, 2),
-    // 18 and 19
-    (:gap, 1),
-    (:gap, 0),
-    (:count, 0),
-    (:gap, 280),  // 300
-  ])
+// Writes a list's record, checks its size and that it reads back, and returns it.
+fn checked_record(node: Size, list: [Int], earlier: [Int], distance: Size) -> List<u8> {
+  var plan = Plan.new(), writer = Writer.new()
+  if distance == 0 { plan.stand_alone(list) } else { plan.copy_from(list, earlier, distance) }
+  plan.write(node, edit writer)
+  expect writer.position() == plan.bits(node)
 
-  var decoded = List<Int>()
-  read_list(stream, read_header(stream, 0, 10), edit decoded)
+  stream = writer.finish()
+  var copied = List<Int>(), decoded = List<Int>()
+  read_list(stream, read_header(stream, 0, node), earlier, edit copied, edit decoded)
   expect decoded == list
+  stream
+}
+
+test "a record of gaps and ranges, worked by hand" {
+  degree_and_distance = [(Code.count, 8), (:count, 0)]
+  node_8 = [(Code.gap, 3)]
+  nodes_13_to_16 = [(Code.gap, 4), (:gap, 0), (:count, 2)]
+  nodes_18_and_19 = [(Code.gap, 1), (:gap, 0), (:count, 0)]
+  node_300 = [(Code.gap, 280)]
+  expect checked_record(10, [8, 13, 14, 15, 16, 18, 19, 300], [], 0)
+    == stream_of([degree_and_distance, node_8, nodes_13_to_16, nodes_18_and_19, node_300])
+}
+
+test "a record that copies, worked by hand" {
+  degree_and_distance = [(Code.count, 5), (:count, 3)]
+  copy_0_skip_1_copy_2_skip_3 = [
+    (Code.count, 4),
+    (:count, 0),
+    (:count, 0),
+    (:count, 1),
+    (:count, 2),
+  ]
+  node_45 = [(Code.gap, 10)]
+  expect checked_record(40, [20, 30, 45, 70, 80], [10, 20, 30, 40, 50, 60, 70, 80], 3)
+    == stream_of([degree_and_distance, copy_0_skip_1_copy_2_skip_3, node_45])
+}
+
+fn members(mask: Int) -> List<Int> { List.filled_by(6, n => n).filter(n => (mask >> n) & 1 == 1) }
+
+test "every list of the first six nodes reads back, copying from every other" {
+  for mask in 0..64 {
+    _ = checked_record(3, members(mask), [], 0)
+    for earlier_mask in 0..64 {
+      _ = checked_record(3, members(mask), members(earlier_mask), 1)
+    }
+  }
 }
