@@ -5,7 +5,8 @@
 pub module
 
 import ./packing/codes
-import ./packing/record
+import ./packing/record { Header, Plan }
+import ./packing/window { Window }
 
 // Nodes are numbered from 0, in the order that their lists are added. A node's number is a
 // position in a sequence, so it's at most the largest Size.
@@ -31,11 +32,31 @@ UnknownNode is Shown {
   fn text(self) -> Text { "the graph has no list for node {@node}" }
 }
 
-// Packs a graph, one node at a time.
-pub type Encoder { records: codes.Writer, starts: List<Int>, pub readonly edge_count: Int }
+// Any number that isn't negative.
+pub type Limit = window.Limit
 
-pub fn Encoder.new() -> Encoder {
-  Encoder { records: codes.Writer.new(), starts: [], edge_count: 0 }
+pub data Options {
+  // How many of the lists just before it a list may copy from. A wider window packs more slowly,
+  // and usually more tightly.
+  window: Limit = 7,
+  // The most references that a query may have to follow. A higher limit usually packs more tightly,
+  // and makes queries slower.
+  max_chain: Limit = 3,
+}
+
+// Packs a graph, one node at a time. Only the lists in its window are held unpacked.
+pub type Encoder {
+  pub readonly edge_count: Int = 0,
+  records: codes.Writer = codes.Writer.new(),
+  starts: List<Int> = [],
+  window: Window,
+  // These two are kept only to reuse their memory.
+  plan: Plan = Plan.new(),
+  trial: Plan = Plan.new(),
+}
+
+pub fn Encoder.new(options: Options = Options {}) -> Encoder {
+  Encoder { window: Window.new(options.window, options.max_chain) }
 }
 
 // Adds the next node's neighbors, which have to be in rising order. A node that has none still
@@ -47,9 +68,9 @@ pub fn Encoder.add(edit self, neighbors: [Int]) fails BadList {
   check_list(neighbors)
   node = @starts.size
   @starts.push(@records.position())
-  var plan = record.Plan.new()
-  plan.stand_alone(neighbors)
-  plan.write(node, edit @records)
+  @window.choose(node, neighbors, edit @plan, edit @trial)
+  @plan.write(node, edit @records)
+  @window.push(neighbors, @plan.distance)
   @edge_count += neighbors.size
 }
 
@@ -71,8 +92,10 @@ fn check_list(list: [Int]) fails BadList {
 
 // Returns the graph of all the lists that have been added.
 pub fn Encoder.finish(take self) -> Graph {
+  node_count = @starts.size
+  @starts.push(@records.position())
   Graph {
-    node_count: @starts.size,
+    node_count,
     edge_count: @edge_count,
     records: (take @records).finish(),
     starts: take @starts,
@@ -92,9 +115,47 @@ pub fn Graph.degree(self, node: Int) -> Size fails UnknownNode { @header(@known(
 
 // Returns a node's neighbors, in rising order.
 pub fn Graph.neighbors(self, node: Int) -> List<Int> fails UnknownNode {
-  var copied = List<Int>(), list = List<Int>()
-  record.read_list(@records, @header(@known(node)), [], edit copied, edit list)
+  var chain = List<Header>(), earlier = List<Int>(), copied = List<Int>(), list = List<Int>()
+  root = @follow_chain(@known(node), header => chain.push(header))
+  record.read_list(@records, root, [], edit copied, edit list)
+  for header in reverse chain {
+    swap(edit earlier, edit list)
+    record.read_list(@records, header, earlier, edit copied, edit list)
+  }
+
   list
+}
+
+// How one list was packed.
+pub data Layout {
+  // The node whose list it copies from, or none if it stands alone.
+  refers_to: Int?,
+  // How many references it takes to reach a list that stands alone.
+  chain: Int,
+  bits: Int,
+}
+
+pub fn Graph.layout(self, node: Int) -> Layout fails UnknownNode {
+  distance = @header(@known(node)).distance
+  var chain = 0
+  _ = @follow_chain(node, _ => { chain += 1 })
+  Layout {
+    refers_to: if distance == 0 { none } else { node - distance },
+    chain,
+    bits: @starts[node + 1] - @starts[node],
+  }
+}
+
+// Follows references from a node, visiting each record that has one, and returns the record that
+// stands alone. This is a loop because the user's limit may allow a chain too long to recurse on.
+inline fn Graph.follow_chain(self, node: Size, visit: fn(Header)) -> Header {
+  var header = @header(node)
+  while header.distance > 0 {
+    visit(header)
+    header = @header(header.node - header.distance)
+  }
+
+  header
 }
 
 fn Graph.known(self, node: Int) -> Size fails UnknownNode {
@@ -102,6 +163,6 @@ fn Graph.known(self, node: Int) -> Size fails UnknownNode {
   node
 }
 
-inline fn Graph.header(self, node: Size) -> record.Header {
+inline fn Graph.header(self, node: Size) -> Header {
   record.read_header(@records, @starts[node], node)
 }

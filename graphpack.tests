@@ -1,5 +1,8 @@
-fn packed(lists: [List<Int>]) -> Graph {
-  var encoder = Encoder.new()
+import random
+import ./tests/model
+
+fn packed(lists: [List<Int>], options: Options = Options {}) -> Graph {
+  var encoder = Encoder.new(options)
   for list in lists { encoder.add(list) }
   encoder.finish()
 }
@@ -13,9 +16,102 @@ fn expect_same_answers(graph: Graph, lists: [List<Int>]) {
   }
 }
 
-test "any lists come back exactly" (sets: List<Set<Size>>) {
+test "any lists come back exactly" (sets: List<Set<Size>>, options: Options) {
   lists = sets.map(set => set.map(node => Int(node)).sorted())
-  expect_same_answers(packed(lists), lists)
+  expect_same_answers(packed(lists, options), lists)
+}
+
+// Generated sets seldom overlap, so here most lists are an earlier one with a few changes.
+fn similar_lists(seed: u64) -> List<List<Int>> {
+  var rng = random.new(seed), lists = List<List<Int>>()
+  for node in 0..24 {
+    var list = List<Int>()
+    if node > 0 and rng.chance(0.8) {
+      kept = rng.choice([1.0, 0.9, 0.5]) else panic("there are choices")
+      list = lists[rng.below(node)].filter(_ => rng.chance(kept))
+    }
+
+    for _ in 0..rng.below(4) {
+      first = rng.below(if rng.chance(0.8) { 40 } else { 5000 })
+      for neighbor in first..=first + rng.below(4) { list.push_unique(neighbor) }
+    }
+
+    lists.push(list.sorted())
+  }
+
+  lists
+}
+
+type Small = Int where 0 <= it <= 12
+
+test "similar lists come back exactly" (seed: u64, width: Small, max_chain: Small) {
+  lists = similar_lists(seed)
+  expect_same_answers(packed(lists, Options { window: width, max_chain }), lists)
+}
+
+test "each list has the reference and size that the model gives it" (
+  seed: u64,
+  width: Small,
+  max_chain: Small,
+) {
+  lists = similar_lists(seed)
+  graph = packed(lists, Options { window: width, max_chain })
+  for node, expected in model.choices(lists, width, max_chain) {
+    layout = graph.layout(node)
+    expect layout
+      == Layout { refers_to: expected.refers_to, chain: expected.chain, bits: expected.bits }
+  }
+}
+
+test "a reference saves bits, and keeps within both limits" (
+  seed: u64,
+  width: Small,
+  max_chain: Small,
+) {
+  lists = similar_lists(seed)
+  graph = packed(lists, Options { window: width, max_chain })
+  alone = packed(lists, Options { window: 0 })
+  for node in 0..lists.size {
+    layout = graph.layout(node)
+    expect layout.chain <= max_chain
+    if layout.refers_to is some(earlier) {
+      expect 1 <= node - earlier <= width
+      expect layout.bits < alone.layout(node).bits
+      expect layout.chain == graph.layout(earlier).chain + 1
+    } else {
+      expect layout == alone.layout(node)
+    }
+  }
+}
+
+test "a list stands alone if a reference would only tie" {
+  // Alone, node 1 takes 3 + 1 + 3 bits. Copying would take 3 + 3 + 1.
+  expect packed([[1], [1]]).layout(1) == Layout { refers_to: none, chain: 0, bits: 7 }
+  expect packed([[2], [2]]).layout(1) == Layout { refers_to: 0, chain: 1, bits: 7 }
+}
+
+test "a chain starts again when it reaches the limit" {
+  graph = packed(List.filled(7, [100, 200, 300]), Options { window: 1, max_chain: 2 })
+  expect List.filled_by(7, node => graph.layout(node).chain) == [0, 1, 2, 0, 1, 2, 0]
+}
+
+test "the window reaches just as far as it's asked to, and empty lists count" {
+  lists: List<List<Int>> = [[100, 200, 300], [], [], [100, 200, 300]]
+  expect packed(lists, Options { window: 3 }).layout(3).refers_to == 0
+  expect packed(lists, Options { window: 2 }).layout(3).refers_to is none
+}
+
+test "the largest limits cost nothing up front" {
+  lists = similar_lists(1)
+  options = Options { window: Int.max_value(), max_chain: Int.max_value() }
+  expect_same_answers(packed(lists, options), lists)
+}
+
+test "a very long chain can be read" {
+  lists = List.filled<List<Int>>(100_000, [500_000, 600_000])
+  graph = packed(lists, Options { window: 1, max_chain: Int.max_value() })
+  expect graph.layout(99_999).chain == 99_999
+  expect graph.neighbors(99_999) == [500_000, 600_000]
 }
 
 test "empty lists, loops and the ends of the range of nodes come back" {
@@ -47,6 +143,7 @@ test "a node that has no list is unknown, even if it's a neighbor" {
   node = each(-1, 1, Int.min_value(), Int.max_value())
   expect graph.degree(node) fails UnknownNode { .. }
   expect graph.neighbors(node) fails UnknownNode { .. }
+  expect graph.layout(node) fails UnknownNode { .. }
   expect packed([]).degree(0) fails UnknownNode { node: 0 }
 }
 
