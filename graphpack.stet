@@ -5,7 +5,7 @@
 pub module
 
 import ./packing/codes
-import ./packing/record { Header, Plan }
+import ./packing/record { Header, Place, Plan }
 import ./packing/window { Window }
 
 // Nodes are numbered from 0, in the order that their lists are added. A node's number is a
@@ -124,6 +124,19 @@ pub fn Graph.neighbors(self, node: Int) -> List<Int> fails UnknownNode {
   }
 
   list
+}
+
+// Returns whether `target` is one of a node's neighbors. This is quicker than searching what
+// `neighbors` returns, since no list is unpacked.
+pub fn Graph.has_edge(self, node: Int, target: Int) -> Bool fails UnknownNode {
+  source = @known(node)
+  if not 0 <= target <= max_node { return false }
+
+  var chain = List<Header>()
+  root = @follow_chain(source, header => chain.push(header))
+  var place = record.locate(@records, root, target, Place {})
+  for header in reverse chain { place = record.locate(@records, header, target, place) }
+  place.is_present
 }
 
 // How one list was packed.

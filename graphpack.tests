@@ -13,6 +13,17 @@ fn expect_same_answers(graph: Graph, lists: [List<Int>]) {
   for node, list in lists {
     expect graph.degree(node) == list.size
     expect graph.neighbors(node) == list
+
+    // An edge is most likely to be made up next to a real one, or from a list that was copied.
+    targets = if graph.layout(node).refers_to is some(earlier) {
+      list + lists[earlier]
+    } else {
+      list
+    }
+
+    for target in targets {
+      for near in target - 1..=target + 1 { expect graph.has_edge(node, near) == list.has(near) }
+    }
   }
 }
 
@@ -112,6 +123,7 @@ test "a very long chain can be read" {
   graph = packed(lists, Options { window: 1, max_chain: Int.max_value() })
   expect graph.layout(99_999).chain == 99_999
   expect graph.neighbors(99_999) == [500_000, 600_000]
+  expect graph.has_edge(99_999, 600_000) and not graph.has_edge(99_999, 600_001)
 }
 
 test "empty lists, loops and the ends of the range of nodes come back" {
@@ -143,8 +155,15 @@ test "a node that has no list is unknown, even if it's a neighbor" {
   node = each(-1, 1, Int.min_value(), Int.max_value())
   expect graph.degree(node) fails UnknownNode { .. }
   expect graph.neighbors(node) fails UnknownNode { .. }
+  expect graph.has_edge(node, -1) fails UnknownNode { .. }
   expect graph.layout(node) fails UnknownNode { .. }
   expect packed([]).degree(0) fails UnknownNode { node: 0 }
+}
+
+test "no edge leads to a number that isn't a node, or out of an empty list" {
+  graph = packed([[0, max_node], []])
+  expect not graph.has_edge(0, each(Int.min_value(), -1, max_node + 1, Int.max_value()))
+  expect not graph.has_edge(1, each(0, 1, max_node))
 }
 
 test "failures explain themselves" {

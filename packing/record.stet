@@ -146,9 +146,36 @@ pub fn read_list(
     }
 
     for neighbor in first..first + length { list.push(neighbor) }
+    true
   })
 
   list.extend(copied[merged..])
+}
+
+// Where a node falls in a list of `degree` neighbors. `below` of them are less than it.
+pub data Place { degree: Size = 0, below: Int = 0, is_present: Bool = false }
+
+// Finds a node's place in a record's list, given its place in the list that the record refers to.
+// That's enough to tell how much of each stretch is below the node, so neither list is unpacked.
+pub fn locate(stream: [u8], header: Header, target: Size, earlier: Place) -> Place {
+  var cursor = Cursor { stream, position: header.body }
+  var copied = 0, below = 0, is_present = false
+  if header.distance > 0 {
+    read_stretches(edit cursor, earlier.degree, (start, end) => {
+      copied += end - start
+      below += earlier.below.clamp(start, end) - start
+      is_present = is_present or (earlier.is_present and start <= earlier.below < end)
+    })
+  }
+
+  read_remainder(edit cursor, header.node, header.degree - copied, (first, length) => {
+    end = first + length
+    below += target.clamp(first, end) - first
+    is_present = is_present or first <= target < end
+    end <= target
+  })
+
+  Place { degree: header.degree, below, is_present }
 }
 
 // Calls visit with the start and end of each stretch to copy, from a list of the given degree.
@@ -166,15 +193,14 @@ inline fn read_stretches(edit cursor: Cursor, earlier_degree: Int, visit: fn(Int
 }
 
 // Calls visit with the first node and the length of each piece of a remainder that has `count`
-// nodes. A range comes in two pieces: its first node, and then the others.
-inline fn read_remainder(edit cursor: Cursor, node: Size, count: Int, visit: fn(Int, Int)) {
+// nodes, until it returns false. A range comes in two pieces: its first node, and then the others.
+inline fn read_remainder(edit cursor: Cursor, node: Size, count: Int, visit: fn(Int, Int) -> Bool) {
   if count == 0 { return }
 
   var first = codes.node_near(node, cursor.next(:gap)), length = 1, left = count
   loop {
-    visit(first, length)
     left -= length
-    if left == 0 { return }
+    if not visit(first, length) or left == 0 { return }
 
     gap = cursor.next(:gap)
     first += length + gap

@@ -7,7 +7,7 @@ fn stream_of(fields: [[(Code, Int)]]) -> List<u8> {
   writer.finish()
 }
 
-// Writes a list's record, checks its size and that it reads back, and returns it.
+// Writes a list's record, checks its size and all that can be read from it, and returns it.
 fn checked_record(node: Size, list: [Int], earlier: [Int], distance: Size) -> List<u8> {
   var plan = Plan.new(), writer = Writer.new()
   if distance == 0 { plan.stand_alone(list) } else { plan.copy_from(list, earlier, distance) }
@@ -16,9 +16,18 @@ fn checked_record(node: Size, list: [Int], earlier: [Int], distance: Size) -> Li
 
   stream = writer.finish()
   var copied = List<Int>(), decoded = List<Int>()
-  read_list(stream, read_header(stream, 0, node), earlier, edit copied, edit decoded)
+  header = read_header(stream, 0, node)
+  read_list(stream, header, earlier, edit copied, edit decoded)
   expect decoded == list
+  for target in 0..=(list.last() else 0) + 2 {
+    expect locate(stream, header, target, place_in(earlier, target)) == place_in(list, target)
+  }
+
   stream
+}
+
+fn place_in(list: [Int], target: Int) -> Place {
+  Place { degree: list.size, below: list.count(n => n < target), is_present: list.has(target) }
 }
 
 test "a record of gaps and ranges, worked by hand" {
