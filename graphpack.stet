@@ -5,6 +5,7 @@
 pub module
 
 import ./packing/codes
+import ./packing/offsets { Offsets }
 import ./packing/record { Header, Place, Plan }
 import ./packing/window { Window }
 
@@ -48,7 +49,7 @@ pub data Options {
 pub type Encoder {
   pub readonly edge_count: Int = 0,
   records: codes.Writer = codes.Writer.new(),
-  starts: List<Int> = [],
+  starts: offsets.Builder = offsets.Builder.new(),
   window: Window,
   // These two are kept only to reuse their memory.
   plan: Plan = Plan.new(),
@@ -98,7 +99,7 @@ pub fn Encoder.finish(take self) -> Graph {
     node_count,
     edge_count: @edge_count,
     records: (take @records).finish(),
-    starts: take @starts,
+    starts: (take @starts).finish(),
   }
 }
 
@@ -107,8 +108,12 @@ pub type Graph {
   pub readonly node_count: Size,
   pub readonly edge_count: Int,
   records: List<u8>,
-  starts: List<Int>,
+  // The position in `records` of each node's first bit, and then of the end.
+  starts: Offsets,
 }
+
+// Returns the memory that the graph takes, for its lists and the index that finds them.
+pub fn Graph.byte_size(self) -> Int { @records.size + @starts.byte_size() }
 
 // Returns how many neighbors a node has, without decoding any of them.
 pub fn Graph.degree(self, node: Int) -> Size fails UnknownNode { @header(@known(node)).degree }
@@ -155,7 +160,7 @@ pub fn Graph.layout(self, node: Int) -> Layout fails UnknownNode {
   Layout {
     refers_to: if distance == 0 { none } else { node - distance },
     chain,
-    bits: @starts[node + 1] - @starts[node],
+    bits: @starts.get(node + 1) - @starts.get(node),
   }
 }
 
@@ -177,5 +182,5 @@ fn Graph.known(self, node: Int) -> Size fails UnknownNode {
 }
 
 inline fn Graph.header(self, node: Size) -> Header {
-  record.read_header(@records, @starts[node], node)
+  record.read_header(@records, @starts.get(node), node)
 }

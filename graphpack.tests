@@ -173,3 +173,9 @@ test "failures explain themselves" {
     == "the neighbor at position 0 isn't from 0 to 72057594037927936"
   expect "{UnknownNode { node: 7 }}" == "the graph has no list for node 7"
 }
+
+test "a graph's size is its lists' bits and about a byte for each node" {
+  graph = packed(List.filled_by<List<Int>>(5000, node => [node + 1, node + 20, 9000, 9100]))
+  list_bytes = List.filled_by(5000, node => graph.layout(node).bits).sum() / 8
+  expect list_bytes + 2500 < graph.byte_size() < list_bytes + 5000
+}
