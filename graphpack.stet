@@ -50,6 +50,7 @@ pub type Encoder {
   pub readonly edge_count: Int = 0,
   records: codes.Writer = codes.Writer.new(),
   starts: offsets.Builder = offsets.Builder.new(),
+  longest_distance: Size = 0,
   window: Window,
   // These two are kept only to reuse their memory.
   plan: Plan = Plan.new(),
@@ -73,6 +74,7 @@ pub fn Encoder.add(edit self, neighbors: [Int]) fails BadList {
   @plan.write(node, edit @records)
   @window.push(neighbors, @plan.distance)
   @edge_count += neighbors.size
+  @longest_distance = max(@longest_distance, @plan.distance)
 }
 
 spec fn is_neighbor_list(list: [Int]) -> Bool {
@@ -98,6 +100,7 @@ pub fn Encoder.finish(take self) -> Graph {
   Graph {
     node_count,
     edge_count: @edge_count,
+    longest_distance: @longest_distance,
     records: (take @records).finish(),
     starts: (take @starts).finish(),
   }
@@ -107,6 +110,8 @@ pub fn Encoder.finish(take self) -> Graph {
 pub type Graph {
   pub readonly node_count: Size,
   pub readonly edge_count: Int,
+  // No list refers to one that's more than this many nodes back.
+  longest_distance: Size,
   records: List<u8>,
   // The position in `records` of each node's first bit, and then of the end.
   starts: Offsets,
@@ -118,17 +123,56 @@ pub fn Graph.byte_size(self) -> Int { @records.size + @starts.byte_size() }
 // Returns how many neighbors a node has, without decoding any of them.
 pub fn Graph.degree(self, node: Int) -> Size fails UnknownNode { @header(@known(node)).degree }
 
-// Returns a node's neighbors, in rising order.
+// Returns a node's neighbors, in rising order. For many queries, a Reader is faster.
 pub fn Graph.neighbors(self, node: Int) -> List<Int> fails UnknownNode {
-  var chain = List<Header>(), earlier = List<Int>(), copied = List<Int>(), list = List<Int>()
-  root = @follow_chain(@known(node), header => chain.push(header))
-  record.read_list(@records, root, [], edit copied, edit list)
-  for header in reverse chain {
-    swap(edit earlier, edit list)
-    record.read_list(@records, header, earlier, edit copied, edit list)
+  var reader = @reader()
+  _ = reader.neighbors(node)
+  take reader.list
+}
+
+// Reads one list after another, in any order, and reuses its memory for each.
+pub type Reader {
+  graph: read Graph,
+  chain: List<Header> = [],
+  earlier: List<Int> = [],
+  copied: List<Int> = [],
+  list: List<Int> = [],
+}
+
+pub fn Graph.reader(self) -> Reader { Reader { graph: self } }
+
+// Returns a node's neighbors, in rising order. They're the reader's own copy, which its next call
+// replaces.
+pub fn Reader.neighbors(edit self, node: Int) -> edit [Int] fails UnknownNode {
+  @chain.clear()
+  root = @graph.follow_chain(@graph.known(node), header => @chain.push(header))
+  record.read_list(@graph.records, root, [], edit @copied, edit @list)
+  for header in reverse @chain {
+    swap(edit @earlier, edit @list)
+    record.read_list(@graph.records, header, @earlier, edit @copied, edit @list)
   }
 
-  list
+  @list
+}
+
+// Calls visit with each node in order and its neighbors, and stops if a call fails. This decodes
+// each list only once, so it's the fastest way to read the whole graph.
+pub fn Graph.each_list<E>(self, visit: fn(Int, [Int]) fails E) fails E {
+  // The newest list is first.
+  var recent = Deque<List<Int>>(), copied = List<Int>(), list = List<Int>()
+  for node in 0..@node_count {
+    header = @header(node)
+    earlier: [Int] = if header.distance == 0 { [] } else { recent[header.distance - 1] }
+    record.read_list(@records, header, earlier, edit copied, edit list)
+    visit(node, list)
+
+    recent.push_front(list)
+    list = if recent.size > @longest_distance and recent.pop_back() is some(oldest) {
+      oldest
+    } else {
+      []
+    }
+  }
 }
 
 // Returns whether `target` is one of a node's neighbors. This is quicker than searching what

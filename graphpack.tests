@@ -10,7 +10,18 @@ fn packed(lists: [List<Int>], options: Options = Options {}) -> Graph {
 fn expect_same_answers(graph: Graph, lists: [List<Int>]) {
   expect graph.node_count == lists.size
   expect graph.edge_count == lists.sum(list => list.size)
-  for node, list in lists {
+
+  var visited = List<List<Int>>()
+  graph.each_list((node, list) => {
+    expect node == visited.size
+    visited.push(list)
+  })
+
+  expect visited == lists
+
+  var reader = graph.reader()
+  for node, list in reverse lists {
+    expect reader.neighbors(node) == list
     expect graph.degree(node) == list.size
     expect graph.neighbors(node) == list
 
@@ -164,6 +175,43 @@ test "no edge leads to a number that isn't a node, or out of an empty list" {
   graph = packed([[0, max_node], []])
   expect not graph.has_edge(0, each(Int.min_value(), -1, max_node + 1, Int.max_value()))
   expect not graph.has_edge(1, each(0, 1, max_node))
+}
+
+test "a reader carries on after an unknown node" {
+  graph = packed([[100, 200], [100, 200, 300]])
+  var reader = graph.reader()
+  expect reader.neighbors(2) fails UnknownNode { node: 2 }
+  expect reader.neighbors(1) == [100, 200, 300]
+}
+
+data DeadEnd { node: Int }
+
+test "each_list stops at its closure's first failure" {
+  graph = packed([[1], [], [0], []])
+  expect graph.each_list((node, list) => if list.is_empty() {
+    fail DeadEnd { node }
+  }) fails DeadEnd { node: 1 }
+}
+
+test "a query decodes no record that's off its chain" (seed: u64) {
+  lists = similar_lists(seed)
+  graph = packed(lists)
+  for node, list in lists {
+    var chain: List<Int> = [node]
+    while graph.layout(chain[0]).refers_to is some(earlier) { chain.insert(0, earlier) }
+
+    // Zeros aren't a code, so decoding any other record would panic or give a wrong answer.
+    var records = List.filled(graph.records.size, u8(0))
+    for kept in chain {
+      for bit in graph.starts.get(kept)..graph.starts.get(kept + 1) {
+        records[bit / 8] |= graph.records[bit / 8] & (u8(1) << (bit % 8))
+      }
+    }
+
+    erased = Graph { ..graph, records }
+    expect erased.degree(node) == list.size and erased.neighbors(node) == list
+    expect list.all(target => erased.has_edge(node, target))
+  }
 }
 
 test "failures explain themselves" {
