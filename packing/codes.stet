@@ -10,6 +10,7 @@
 // With k = 0, the numbers 0, 1, 7 and 1000 take 1, 3, 7 and 19 bits. That's Elias's gamma code.
 // With k = 2 they take 3, 4, 6 and 14, which suits the long-tailed gaps between neighbors.
 
+import hint
 import cursor/low_bits
 
 pub type Code = count | gap
@@ -25,13 +26,17 @@ inline fn Code.plain_bits(self) -> Int {
 // Returns how many bits the number takes.
 pub inline fn Code.bits(self, number: Size) -> Int {
   width = tail_width(number)
-  (width >> @plain_bits()) + 1 + @plain_bits() + width
+  @head_bits(width >> @plain_bits()) + width
 }
 
 inline fn tail_width(number: Size) -> Int { u64(number + 1).bit_width() - 1 }
 
-// One peek at a stream gives at least this many bits.
-const peek_bits = 57
+// The size of a code's first two parts.
+inline fn Code.head_bits(self, zeros: Int) -> Int { zeros + 1 + @plain_bits() }
+
+// One peek at a stream gives at least 57 bits. That's any tail, or the whole of a code whose tail
+// is narrower than this.
+const short_width = 28
 
 pub inline fn low_mask(width: Int) -> u64 { (u64(1) << width) - 1 }
 
@@ -46,7 +51,7 @@ pub inline fn Writer.put(edit self, code: Code, number: Size) {
   width = tail_width(number)
   zeros = width >> code.plain_bits()
   head = ((u64(width) & low_mask(code.plain_bits())) << 1 | 1) << zeros
-  @put_bits(Int(head), zeros + 1 + code.plain_bits())
+  @put_bits(Int(head), code.head_bits(zeros))
   @put_bits(number + 1, width)
 }
 
@@ -72,18 +77,27 @@ pub inline fn peek(stream: [u8], position: Int) -> u64 {
 // A place in a stream that Writer.finish made.
 pub data Cursor { stream: [u8], position: Int }
 
-pub inline fn Cursor.next(edit self, code: Code) -> Int {
+pub inline fn Cursor.next(edit self, code: Code) -> Size {
   word = peek(@stream, @position)
   zeros = word.trailing_zeros()
-  head_bits = zeros + 1 + code.plain_bits()
-  width = (zeros << code.plain_bits()) | Int((word >> (zeros + 1)) & low_mask(code.plain_bits()))
-  tail = if head_bits + width <= peek_bits {
-    word >> head_bits
-  } else {
-    peek(@stream, @position + head_bits)
+  if zeros >= short_width >> code.plain_bits() {
+    hint.cold_path()
+    width = code.width_at(word, zeros)
+    tail_at = @position + code.head_bits(zeros)
+    @position = tail_at + width
+    return number_from(peek(@stream, tail_at), width)
   }
 
-  @position += head_bits + width
+  width = code.width_at(word, zeros)
+  @position += code.head_bits(zeros) + width
+  number_from(word >> code.head_bits(zeros), width)
+}
+
+inline fn Code.width_at(self, word: u64, zeros: Int) -> Int {
+  (zeros << @plain_bits()) | Int((word >> (zeros + 1)) & low_mask(@plain_bits()))
+}
+
+inline fn number_from(tail: u64, width: Int) -> Size {
   Int((tail & low_mask(width)) + low_mask(width))
 }
 

@@ -50,7 +50,7 @@ pub type Offsets {
   samples: List<Int>,
 }
 
-pub fn Offsets.get(self, index: Size) -> Int {
+pub inline fn Offsets.get(self, index: Size) -> Int {
   require index < @size
 
   low = codes.peek(@lows, index * @low_width) & codes.low_mask(@low_width)
@@ -69,15 +69,32 @@ pub fn Offsets.get(self, index: Size) -> Int {
 
 pub fn Offsets.byte_size(self) -> Int { @lows.size + 8 * (@marks.size + @samples.size) }
 
-// Returns the position of the 1 in a word that has `skip` others below it.
+// Returns the position of the 1 in a word that has `skip` others below it. It has no branches,
+// since they couldn't be predicted.
 inline fn find_one(word: u64, skip: Int) -> Int {
-  var position = 0, left = skip
-  for half in [32, 16, 8, 4, 2, 1] {
-    ones = ((word >> position) & codes.low_mask(half)).count_ones()
-    is_above = Int(ones <= left)
-    position += half * is_above
-    left -= ones * is_above
+  // Count the 1s in each byte, and then add to each count those of the bytes below.
+  pairs = word -% ((word >> 1) & 0x5555_5555_5555_5555)
+  nibbles = (pairs & 0x3333_3333_3333_3333) +% ((pairs >> 2) & 0x3333_3333_3333_3333)
+  totals = ((nibbles +% (nibbles >> 4)) & 0x0f0f_0f0f_0f0f_0f0f) *% each_byte
+
+  // The 1 is in the first byte whose total is more than `skip`.
+  is_past = (totals +% u64(127 - skip) *% each_byte) & (0x80 * each_byte)
+  shift = is_past.trailing_zeros() - 7
+  skipped = u8.wrap((totals <<% 8) >> shift)
+  shift + ones_of_byte[u8.wrap(word >> shift)][skip - skipped]
+}
+
+const each_byte: u64 = 0x0101_0101_0101_0101
+
+// For each byte, the positions of its 1s.
+const ones_of_byte: List<[u8; 8]> = List.filled_by(256, byte => {
+  var positions = [u8(0); 8], found = 0
+  for position in 0..8 {
+    if (byte >> position) & 1 == 1 {
+      positions[found] = u8(position)
+      found += 1
+    }
   }
 
-  position
-}
+  positions
+})

@@ -63,6 +63,8 @@ pub fn Plan.copy_from(edit self, list: [Int], earlier: [Int], distance: Size) {
 // Whether the stretch after this many cuts is one to copy.
 inline fn is_copied(cuts: Int) -> Bool { cuts & 1 == 0 }
 
+pub fn Plan.copies_nothing(self) -> Bool { @remainder.size == @degree }
+
 // Returns how many bits `write` would write.
 pub fn Plan.bits(self, node: Size) -> Int {
   var total = 0
@@ -134,10 +136,12 @@ pub fn read_list(
   var cursor = Cursor { stream, position: header.body }
   copied.clear()
   if header.distance > 0 {
+    copied.reserve(header.degree)
     read_stretches(edit cursor, earlier.size, (start, end) => copied.extend(earlier[start..end]))
   }
 
   list.clear()
+  list.reserve(header.degree)
   var merged = 0
   read_remainder(edit cursor, header.node, header.degree - copied.size, (first, length) => {
     while merged < copied.size and copied[merged] < first {
@@ -145,7 +149,8 @@ pub fn read_list(
       merged += 1
     }
 
-    for neighbor in first..first + length { list.push(neighbor) }
+    list.push(first)
+    for offset in 1..length { list.push(first + offset) }
     true
   })
 

@@ -22,6 +22,7 @@ pub fn Window.choose(self, node: Size, list: [Int], edit best: Plan, edit trial:
     if earlier.chain >= @max_chain { continue }
 
     trial.copy_from(list, earlier.list, back + 1)
+    if trial.copies_nothing() { continue }
     bits = trial.bits(node)
 
     // A tie goes to the shorter chain, which is quicker to read and leaves more room for later
@@ -37,6 +38,13 @@ pub fn Window.choose(self, node: Size, list: [Int], edit best: Plan, edit trial:
 // Remembers a list that was written with a reference at this distance, or 0 if it stands alone.
 pub fn Window.push(edit self, list: [Int], distance: Size) {
   chain = if distance == 0 { 0 } else { @recent[distance - 1].chain + 1 }
-  @recent.push_front(Earlier { list, chain })
-  if @recent.size > @capacity { @recent.pop_back() }
+  if @capacity == 0 { return }
+
+  // Once the window is full, the newest list takes over the oldest one's memory.
+  oldest = if @recent.size == @capacity { @recent.pop_back() } else { none }
+  var newest = oldest else Earlier { list: [], chain }
+  newest.list.clear()
+  newest.list.extend(list)
+  newest.chain = chain
+  @recent.push_front(newest)
 }
