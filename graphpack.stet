@@ -58,6 +58,8 @@ pub type Encoder {
 }
 
 pub fn Encoder.new(options: Options = Options {}) -> Encoder {
+  claim result.window.capacity == options.window and result.window.max_chain == options.max_chain
+
   Encoder { window: Window.new(options.window, options.max_chain) }
 }
 
@@ -66,6 +68,19 @@ pub fn Encoder.new(options: Options = Options {}) -> Encoder {
 pub fn Encoder.add(edit self, neighbors: [Int]) fails BadList {
   claim succeeds == is_neighbor_list(neighbors)
   claim if fails { identical(self, old self) }
+
+  // A reference is only written if it takes fewer bits than standing alone.
+  claim before Plan.write(plan, node, _) {
+    plan.distance == 0 or plan.bits(node) < Plan.alone(neighbors).bits(node)
+  }
+
+  // Window's claims limit the chains of its distances, and those are the ones that were written.
+  claim Plan.write.calls.size == if succeeds { 1 } else { 0 }
+  claim every Plan.write(plan, _, _) returned _ {
+    @window.distances == old @window.distances + [plan.distance]
+  }
+
+  claim @window.capacity == old @window.capacity and @window.max_chain == old @window.max_chain
 
   check_list(neighbors)
   node = @starts.size

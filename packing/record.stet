@@ -26,8 +26,16 @@ pub type Plan {
 
 pub fn Plan.new() -> Plan { Plan {} }
 
-// Makes this the plan that copies nothing.
+// The plan that refers to no other list.
+pub spec fn Plan.alone(list: [Int]) -> Plan {
+  require list.size <= 1 << 48
+
+  Plan { degree: list.size, remainder: list }
+}
+
 pub fn Plan.stand_alone(edit self, list: [Int]) {
+  claim self == Plan.alone(list)
+
   @distance = 0
   @degree = list.size
   @cuts.clear()
