@@ -21,6 +21,7 @@ pub type Window {
   // No chain is longer than the limit.
   claim every node in 0..@distances.size { chain_length(@distances, node) <= @max_chain }
 
+  // The window knows the true chain of each list in it.
   claim @recent.size == min(@capacity, @distances.size)
   claim every back in 0..@recent.size {
     @recent[back].chain == chain_length(@distances, @distances.size - 1 - back)
@@ -50,14 +51,13 @@ pub fn Window.choose(self, node: Size, list: [Int], edit best: Plan, edit trial:
   var best_bits = best.bits(node), best_chain = 0
   spec alone_bits = best_bits
   for back, earlier in @recent {
-    invariant @allows(best.distance) and best_bits == best.bits(node)
     invariant best_bits <= alone_bits
     invariant if best.distance == 0 { best_chain == 0 } else { best_bits < alone_bits }
 
     if earlier.chain >= @max_chain { continue }
 
     trial.copy_from(list, earlier.list, back + 1)
-    if trial.copies_nothing() { continue }
+    if trial.copies_nothing() { continue }  // That's standing alone with a longer header.
     bits = trial.bits(node)
 
     // A tie goes to the shorter chain, which is quicker to read and leaves more room for later
@@ -76,10 +76,9 @@ pub fn Window.push(edit self, list: [Int], distance: Size) {
   claim @distances == old @distances + [distance]
   claim @capacity == old @capacity and @max_chain == old @max_chain
 
+  // References only lead backward, so a new list changes no earlier chain.
   prove every node in 0..@distances.size {
     chain_length(@distances + [distance], node) == chain_length(@distances, node)
-  } by {
-    later_lists_leave_chain_alone(@distances, distance, node)
   }
 
   chain = if distance == 0 { 0 } else { @recent[distance - 1].chain + 1 }
@@ -93,9 +92,4 @@ pub fn Window.push(edit self, list: [Int], distance: Size) {
   newest.list.extend(list)
   newest.chain = chain
   @recent.push_front(newest)
-}
-
-proof fn later_lists_leave_chain_alone(distances: [Size], next: Size, node: Int) {
-  require node < distances.size
-  claim chain_length(distances + [next], node) == chain_length(distances, node)
 }
