@@ -127,13 +127,13 @@ pub type Graph {
   pub readonly edge_count: Int,
   // No list refers to one that's more than this many nodes back.
   longest_distance: Size,
-  records: List<u8>,
+  records: codes.Stream,
   // The position in `records` of each node's first bit, and then of the end.
   starts: Offsets,
 }
 
 // Returns the memory that the graph takes, for its lists and the index that finds them.
-pub fn Graph.byte_size(self) -> Int { @records.size + @starts.byte_size() }
+pub fn Graph.byte_size(self) -> Int { @records.byte_size() + @starts.byte_size() }
 
 // Returns how many neighbors a node has, without decoding any of them.
 pub fn Graph.degree(self, node: Int) -> Size fails UnknownNode { @header(@known(node)).degree }

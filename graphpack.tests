@@ -201,14 +201,14 @@ test "a query decodes no record that's off its chain" (seed: u64) {
     while graph.layout(chain[0]).refers_to is some(earlier) { chain.insert(0, earlier) }
 
     // Zeros aren't a code, so decoding any other record would panic or give a wrong answer.
-    var records = List.filled(graph.records.size, u8(0))
-    for kept in chain {
-      for bit in graph.starts.get(kept)..graph.starts.get(kept + 1) {
-        records[bit / 8] |= graph.records[bit / 8] & (u8(1) << (bit % 8))
+    var records = codes.Writer.new()
+    for other in 0..lists.size {
+      for bit in graph.starts.get(other)..graph.starts.get(other + 1) {
+        records.put_bits(if chain.has(other) { graph.records.bits_at(bit, 1) } else { 0 }, 1)
       }
     }
 
-    erased = Graph { ..graph, records }
+    erased = Graph { ..graph, records: records.finish() }
     expect erased.degree(node) == list.size and erased.neighbors(node) == list
     expect list.all(target => erased.has_edge(node, target))
   }

@@ -61,31 +61,42 @@ pub inline fn Writer.put_bits(edit self, value: Int, width: Int) {
   if width > 32 { @stream.put(value >> 32, width - 32) }
 }
 
-// Returns the stream, with enough zeros after it that a peek at any position is a single load.
-pub fn Writer.finish(take self) -> List<u8> {
+pub fn Writer.finish(take self) -> Stream {
   var bytes = (take @stream).finish()
   bytes.grow_by(8, 0)
   bytes.shrink_to_fit()
-  bytes
+  Stream { bytes }
 }
 
-// Returns the bits from a position on, in a stream that Writer.finish made.
-pub inline fn peek(stream: [u8], position: Int) -> u64 {
-  stream.load_le64(position >> 3) >> (position & 7)
+// What a Writer wrote, and then enough zeros that a peek at any position is a single load. Nothing
+// else can make one, which is why the code that reads it doesn't look for damage.
+pub type Stream { bytes: List<u8> }
+
+pub fn Stream.byte_size(self) -> Size { @bytes.size }
+
+pub inline fn Stream.bits_at(self, position: Int, width: Int) -> Int {
+  require width <= 57
+
+  Int(peek(@bytes, position) & low_mask(width))
 }
 
-// A place in a stream that Writer.finish made.
-pub data Cursor { stream: [u8], position: Int }
+pub inline fn Stream.cursor(self, position: Int) -> Cursor { Cursor { bytes: @bytes, position } }
+
+inline fn peek(bytes: [u8], position: Int) -> u64 {
+  bytes.load_le64(position >> 3) >> (position & 7)
+}
+
+pub type Cursor { bytes: [u8], pub readonly position: Int }
 
 pub inline fn Cursor.next(edit self, code: Code) -> Size {
-  word = peek(@stream, @position)
+  word = peek(@bytes, @position)
   zeros = word.trailing_zeros()
   if zeros >= short_width >> code.plain_bits() {
     hint.cold_path()
     width = code.width_at(word, zeros)
     tail_at = @position + code.head_bits(zeros)
     @position = tail_at + width
-    return number_from(peek(@stream, tail_at), width)
+    return number_from(peek(@bytes, tail_at), width)
   }
 
   width = code.width_at(word, zeros)

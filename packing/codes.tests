@@ -1,7 +1,7 @@
 fn written(code: Code, number: Size) -> List<u8> {
   var writer = Writer.new()
   writer.put(code, number)
-  bytes = writer.finish()
+  bytes = writer.finish().bytes
   bytes[..bytes.size - 8]
 }
 
@@ -23,7 +23,7 @@ test "numbers read back, and take the bits that were predicted" (numbers: List<(
   expect writer.position() == numbers.sum(((code, number)) => code.bits(number))
 
   stream = writer.finish()
-  var cursor = Cursor { stream, position: 0 }
+  var cursor = stream.cursor(0)
   for (code, number) in numbers { expect cursor.next(code) == number }
 }
 
@@ -38,7 +38,7 @@ test "every width reads back, from every bit of a byte" {
         writer.put_bits(-1, 32)
 
         stream = writer.finish()
-        var cursor = Cursor { stream, position: offset }
+        var cursor = stream.cursor(offset)
         expect cursor.next(code) == number
         expect cursor.position == offset + code.bits(number)
       }

@@ -5,7 +5,7 @@
 // high parts never fall, so offset i is marked by a 1 at bit i + its high part in `marks`. Finding
 // the i-th 1 starts from a sample.
 
-import ./codes { Cursor, Writer }
+import ./codes { Stream, Writer }
 
 const sample_spacing = 64
 
@@ -29,7 +29,7 @@ pub fn Builder.finish(take self) -> Offsets {
   var samples = List.filled(size.ceil_div(sample_spacing), 0), lows = Writer.new()
 
   steps = (take @steps).finish()
-  var cursor = Cursor { stream: steps, position: 0 }, offset = 0
+  var cursor = steps.cursor(0), offset = 0
   for index in 0..size {
     offset += cursor.next(:gap)
     lows.put_bits(offset, low_width)
@@ -44,7 +44,7 @@ pub fn Builder.finish(take self) -> Offsets {
 pub type Offsets {
   size: Size,
   low_width: Int,
-  lows: List<u8>,
+  lows: Stream,
   marks: List<u64>,
   // The position in `marks` of every 64th 1.
   samples: List<Int>,
@@ -53,7 +53,7 @@ pub type Offsets {
 pub inline fn Offsets.get(self, index: Size) -> Int {
   require index < @size
 
-  low = codes.peek(@lows, index * @low_width) & codes.low_mask(@low_width)
+  low = @lows.bits_at(index * @low_width, @low_width)
   sample = @samples[index / sample_spacing]
   var at = sample >> 6, skip = index % sample_spacing
   var word = @marks[at] & ~codes.low_mask(sample & 63)
@@ -64,10 +64,10 @@ pub inline fn Offsets.get(self, index: Size) -> Int {
   }
 
   high = 64 * at + find_one(word, skip) - index
-  (high << @low_width) | Int(low)
+  (high << @low_width) | low
 }
 
-pub fn Offsets.byte_size(self) -> Int { @lows.size + 8 * (@marks.size + @samples.size) }
+pub fn Offsets.byte_size(self) -> Int { @lows.byte_size() + 8 * (@marks.size + @samples.size) }
 
 // Returns the position of the 1 in a word that has `skip` others below it. It has no branches,
 // since they couldn't be predicted.

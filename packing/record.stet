@@ -13,7 +13,7 @@
 //     length    A range of one node has nothing more. A longer one has a gap of 0, which can't be
 //               the start of another range, and then the count of its nodes after the first two.
 
-import ./codes { Code, Cursor, Writer }
+import ./codes { Code, Cursor, Stream, Writer }
 
 // One way to write a list: what to copy from an earlier one, and what's left over.
 pub type Plan {
@@ -125,8 +125,8 @@ inline fn each_remainder_code(node: Size, remainder: [Int], put: fn(Code, Size))
 // The fields at the start of a record, and the position of the rest.
 pub data Header { node: Size, degree: Size, distance: Size, body: Int }
 
-pub inline fn read_header(stream: [u8], position: Int, node: Size) -> Header {
-  var cursor = Cursor { stream, position }
+pub inline fn read_header(stream: Stream, position: Int, node: Size) -> Header {
+  var cursor = stream.cursor(position)
   degree = cursor.next(:count)
   distance = if degree == 0 { 0 } else { cursor.next(:count) }
   Header { node, degree, distance, body: cursor.position }
@@ -135,13 +135,13 @@ pub inline fn read_header(stream: [u8], position: Int, node: Size) -> Header {
 // Decodes a record into `list`. `earlier` has to be the list that it refers to, if there is one.
 // `copied` is only working space.
 pub fn read_list(
-  stream: [u8],
+  stream: Stream,
   header: Header,
   earlier: [Int],
   edit copied: List<Int>,
   edit list: List<Int>,
 ) {
-  var cursor = Cursor { stream, position: header.body }
+  var cursor = stream.cursor(header.body)
   copied.clear()
   if header.distance > 0 {
     copied.reserve(header.degree)
@@ -170,8 +170,8 @@ pub data Place { degree: Size = 0, below: Int = 0, is_present: Bool = false }
 
 // Finds a node's place in a record's list, given its place in the list that the record refers to.
 // That's enough to tell how much of each stretch is below the node, so neither list is unpacked.
-pub fn locate(stream: [u8], header: Header, target: Size, earlier: Place) -> Place {
-  var cursor = Cursor { stream, position: header.body }
+pub fn locate(stream: Stream, header: Header, target: Size, earlier: Place) -> Place {
+  var cursor = stream.cursor(header.body)
   var copied = 0, below = 0, is_present = false
   if header.distance > 0 {
     read_stretches(edit cursor, earlier.degree, (start, end) => {

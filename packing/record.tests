@@ -1,4 +1,4 @@
-fn stream_of(fields: [[(Code, Int)]]) -> List<u8> {
+fn stream_of(fields: [[(Code, Int)]]) -> Stream {
   var writer = Writer.new()
   for field in fields {
     for (code, number) in field { writer.put(code, number) }
@@ -8,7 +8,7 @@ fn stream_of(fields: [[(Code, Int)]]) -> List<u8> {
 }
 
 // Writes a list's record, checks its size and all that can be read from it, and returns it.
-fn checked_record(node: Size, list: [Int], earlier: [Int], distance: Size) -> List<u8> {
+fn checked_record(node: Size, list: [Int], earlier: [Int], distance: Size) -> Stream {
   var plan = Plan.new(), writer = Writer.new()
   if distance == 0 { plan.stand_alone(list) } else { plan.copy_from(list, earlier, distance) }
   plan.write(node, edit writer)
