@@ -48,6 +48,8 @@ pub fn Writer.new() -> Writer { Writer {} }
 pub fn Writer.position(self) -> Int { 8 * @stream.out.size + @stream.pending }
 
 pub inline fn Writer.put(edit self, code: Code, number: Size) {
+  claim @position() == (old self).position() + code.bits(number)
+
   width = tail_width(number)
   zeros = width >> code.plain_bits()
   head = ((u64(width) & low_mask(code.plain_bits())) << 1 | 1) << zeros
@@ -57,6 +59,8 @@ pub inline fn Writer.put(edit self, code: Code, number: Size) {
 
 // Writes the lowest bits of a value.
 pub inline fn Writer.put_bits(edit self, value: Int, width: Int) {
+  claim @position() == (old self).position() + width
+
   @stream.put(value, min(width, 32))
   if width > 32 { @stream.put(value >> 32, width - 32) }
 }

@@ -81,6 +81,8 @@ pub fn Plan.bits(self, node: Size) -> Int {
 }
 
 pub fn Plan.write(self, node: Size, edit writer: Writer) {
+  tested claim writer.position() == (old writer).position() + @bits(node)
+
   @each_code(node, (code, number) => writer.put(code, number))
 }
 
