@@ -6,8 +6,15 @@
 
 ## Rules that must always hold
 1. Every neighbor list comes back exactly and in order.
-2. A list refers to another only when that takes fewer bits than standing alone, and then to the one in the window that takes fewest.
+2. A list refers to another only when that takes fewer bits than standing alone, and then to the one that takes fewest, of those that my limits allow.
 3. No chain of references is longer than my limit.
 4. A degree or an edge query agrees with the list that I passed in.
 5. A query decodes only the node's own list and the lists on its chain.
 6. A list that can't be stored exactly is refused, and the graph is left as it was.
+
+## Other rules
+- Between references that take the same bits, the shorter chain wins, and then the nearer list.
+- A reference copies all that the two lists share, and each list is chosen without looking ahead. So a higher limit nearly always gives a smaller graph, but needn't.
+- An empty list takes up a place in the window, like any other.
+- `has_edge` is false for any target that isn't a neighbor, even a negative one. Only its first node has to have a list.
+- A negative `window` or `max_chain` is the caller's mistake, which their type rules out. Neither has an upper limit.
