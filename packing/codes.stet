@@ -10,7 +10,6 @@
 // With k = 0, the numbers 0, 1, 7 and 1000 take 1, 3, 7 and 19 bits. That's Elias's gamma code.
 // With k = 2 they take 3, 4, 6 and 14, which suits the long-tailed gaps between neighbors.
 
-import hint
 import cursor/low_bits
 
 pub type Code = count | gap
@@ -96,7 +95,6 @@ pub inline fn Cursor.next(edit self, code: Code) -> Size {
   word = peek(@bytes, @position)
   zeros = word.trailing_zeros()
   if zeros >= short_width >> code.plain_bits() {
-    hint.cold_path()
     width = code.width_at(word, zeros)
     tail_at = @position + code.head_bits(zeros)
     @position = tail_at + width
