@@ -58,7 +58,7 @@ These hold for every call that returns.
 - Every reference that the encoder chooses is to a list in the window, and no chain of them is longer than `max_chain`. That the graph reads back the same references is only tested.
 
 ## What's only tested
-- Every list comes back exactly and in order, and `degree` and `has_edge` agree with it. That's tested on generated graphs, on every pair of lists of six nodes, on the crawl, and on lists and chains of millions.
+- Every list comes back exactly and in order, and `degree` and `has_edge` agree with it. That's tested on generated graphs, on every pair of lists drawn from six nodes, on the crawl, and on lists and chains of millions.
 - The reference that's chosen is the cheapest one allowed. Each list's reference and size are compared with a separate slow model.
 - A query decodes no list that's off its chain. It still gives the right answer when the others are erased.
 
