@@ -44,9 +44,9 @@ test "any lists come back exactly" (sets: List<Set<Size>>, options: Options) {
 }
 
 // Generated sets seldom overlap, so here most lists are an earlier one with a few changes.
-fn similar_lists(seed: u64) -> List<List<Int>> {
+fn similar_lists(seed: u64, count: Int = 24) -> List<List<Int>> {
   var rng = random.new(seed), lists = List<List<Int>>()
-  for node in 0..24 {
+  for node in 0..count {
     var list = List<Int>()
     if node > 0 and rng.chance(0.8) {
       kept = rng.choice([1.0, 0.9, 0.5]) else panic("there are choices")
@@ -71,18 +71,27 @@ test "similar lists come back exactly" (seed: u64, width: Small, max_chain: Smal
   expect_same_answers(packed(lists, Options { window: width, max_chain }), lists)
 }
 
+fn expect_same_choices(lists: [List<Int>], options: Options) {
+  graph = packed(lists, options)
+  for node, expected in model.choices(lists, options.window, options.max_chain) {
+    layout = graph.layout(node)
+    expect layout
+      == Layout { refers_to: expected.refers_to, chain: expected.chain, bits: expected.bits }
+  }
+}
+
 test "each list has the reference and size that the model gives it" (
   seed: u64,
   width: Small,
   max_chain: Small,
 ) {
-  lists = similar_lists(seed)
-  graph = packed(lists, Options { window: width, max_chain })
-  for node, expected in model.choices(lists, width, max_chain) {
-    layout = graph.layout(node)
-    expect layout
-      == Layout { refers_to: expected.refers_to, chain: expected.chain, bits: expected.bits }
-  }
+  expect_same_choices(similar_lists(seed), Options { window: width, max_chain })
+}
+
+type Wide = Int where 13 <= it <= 80
+
+test "the model agrees on wide windows too" (seed: u64, width: Wide, max_chain: Small) {
+  expect_same_choices(similar_lists(seed, 80), Options { window: width, max_chain })
 }
 
 test "a reference saves bits, and keeps within both limits" (
@@ -121,6 +130,29 @@ test "the window reaches just as far as it's asked to, and empty lists count" {
   lists: List<List<Int>> = [[100, 200, 300], [], [], [100, 200, 300]]
   expect packed(lists, Options { window: 3 }).layout(3).refers_to == 0
   expect packed(lists, Options { window: 2 }).layout(3).refers_to is none
+}
+
+test "a list finds its twin at the far end of a wide window" {
+  width = each(17, 257, 700)
+  unrelated = List.filled_by<List<Int>>(width, at => [at + 10_000, at + 20_000, at + 30_000])
+  lists = unrelated + unrelated
+  graph = packed(lists, Options { window: width })
+  expect_same_answers(graph, lists)
+  for node in 0..width { expect graph.layout(width + node).refers_to == node }
+}
+
+test "the defaults are a window of 7 and a chain of 3" {
+  expect Options {} == Options { window: 7, max_chain: 3 }
+
+  // Encoder.new has a default of its own, so this doesn't pass it any options.
+  menu: List<Int> = [100, 200, 300]
+  var encoder = Encoder.new()
+  for node in 0..44 {
+    encoder.add(if [0, 8, 15, 22, 29, 36, 43].has(node) { menu } else { [] })
+  }
+
+  graph = encoder.finish()
+  expect [8, 15, 22, 29, 36, 43].map(node => graph.layout(node).chain) == [0, 1, 2, 3, 0, 1]
 }
 
 test "the largest limits cost nothing up front" {
@@ -193,6 +225,19 @@ test "each_list stops at its closure's first failure" {
   }) fails DeadEnd { node: 1 }
 }
 
+// Returns the graph with zeros in place of all the bits that aren't kept. Zeros aren't a code, so
+// decoding them panics or gives a wrong answer.
+fn erased(graph: Graph, is_kept: fn(Int, Int) -> Bool) -> Graph {
+  var records = codes.Writer.new()
+  for node in 0..graph.node_count {
+    for bit in graph.starts.get(node)..graph.starts.get(node + 1) {
+      records.put_bits(if is_kept(node, bit) { graph.records.bits_at(bit, 1) } else { 0 }, 1)
+    }
+  }
+
+  Graph { ..graph, records: records.finish() }
+}
+
 test "a query decodes no record that's off its chain" (seed: u64) {
   lists = similar_lists(seed)
   graph = packed(lists)
@@ -200,17 +245,18 @@ test "a query decodes no record that's off its chain" (seed: u64) {
     var chain: List<Int> = [node]
     while graph.layout(chain[0]).refers_to is some(earlier) { chain.insert(0, earlier) }
 
-    // Zeros aren't a code, so decoding any other record would panic or give a wrong answer.
-    var records = codes.Writer.new()
-    for other in 0..lists.size {
-      for bit in graph.starts.get(other)..graph.starts.get(other + 1) {
-        records.put_bits(if chain.has(other) { graph.records.bits_at(bit, 1) } else { 0 }, 1)
-      }
-    }
+    only_chain = erased(graph, (other, _) => chain.has(other))
+    expect only_chain.degree(node) == list.size and only_chain.neighbors(node) == list
+    expect list.all(target => only_chain.has_edge(node, target))
+  }
+}
 
-    erased = Graph { ..graph, records: records.finish() }
-    expect erased.degree(node) == list.size and erased.neighbors(node) == list
-    expect list.all(target => erased.has_edge(node, target))
+test "degree reads only the header of one record" (seed: u64) {
+  lists = similar_lists(seed)
+  graph = packed(lists)
+  for node, list in lists {
+    body = graph.header(node).body
+    expect erased(graph, (other, bit) => other == node and bit < body).degree(node) == list.size
   }
 }
 
