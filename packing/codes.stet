@@ -10,6 +10,8 @@
 // With k = 0, the numbers 0, 1, 7 and 1000 take 1, 3, 7 and 19 bits. That's Elias's gamma code.
 // With k = 2 they take 3, 4, 6 and 14, which suits the long-tailed gaps between neighbors.
 
+part proofs/codes
+
 import cursor/low_bits
 
 pub type Code = count | gap
@@ -24,11 +26,18 @@ inline fn Code.plain_bits(self) -> Int {
 
 // Returns how many bits the number takes.
 pub inline fn Code.bits(self, number: Size) -> Int {
+  claim result == @encoding(number).size, 1 <= result <= 113
+
   width = tail_width(number)
   @head_bits(width >> @plain_bits()) + width
 }
 
 inline fn tail_width(number: Size) -> Int { u64(number + 1).bit_width() - 1 }
+
+// A code's first two parts.
+inline fn Code.head(self, width: Int) -> u64 {
+  ((u64(width) & low_mask(@plain_bits())) << 1 | 1) << (width >> @plain_bits())
+}
 
 // The size of a code's first two parts.
 inline fn Code.head_bits(self, zeros: Int) -> Int { zeros + 1 + @plain_bits() }
@@ -39,32 +48,90 @@ const short_width = 28
 
 pub inline fn low_mask(width: Int) -> u64 { (u64(1) << width) - 1 }
 
+// The lowest bits of a word, in the order that they're written.
+pub spec fn lowest_bits(word: u64, width: Int) -> [Bool] {
+  opaque
+
+  claim result.size == max(width, 0)
+  claim every at in 0..width { result[at] == has_bit(word, at) }
+
+  range_list(0, width).map(at => has_bit(word, at))
+}
+
+// The bits that stand for a number.
+pub spec fn Code.encoding(self, number: Size) -> [Bool] {
+  opaque
+  width = tail_width(number)
+  lowest_bits(@head(width), @head_bits(width >> @plain_bits()))
+    + lowest_bits(u64(number + 1), width)
+}
+
+// A number, and the code that it's written in. Other modules describe their bits as lists of these.
+pub spec data Field { code: Code, number: Int }
+
+pub spec fn Field.encoding(self) -> [Bool] {
+  if 0 <= @number <= 1 << 56 { @code.encoding(Size(@number)) } else { [] }
+}
+
+pub spec fn encoded(fields: [Field]) -> [Bool] { fields.flat_map(field => field.encoding()) }
+
 pub type Writer { stream: low_bits.Writer = low_bits.Writer.new() }
 
-pub fn Writer.new() -> Writer { Writer {} }
+pub fn Writer.new() -> Writer {
+  claim result.bits() == []
+
+  Writer {}
+}
+
+// All that has been written.
+pub spec fn Writer.bits(self) -> [Bool] {
+  opaque
+
+  claim result.size == @position()
+  claim every at in 0..result.size { result[at] == is_set(@stream, at) }
+
+  range_list(0, @position()).map(at => is_set(@stream, at))
+}
 
 // Returns how many bits have been written.
 pub fn Writer.position(self) -> Int { 8 * @stream.out.size + @stream.pending }
 
 pub inline fn Writer.put(edit self, code: Code, number: Size) {
   claim @position() == (old self).position() + code.bits(number)
+  claim @bits() == (old self).bits() + code.encoding(number)
 
   width = tail_width(number)
-  zeros = width >> code.plain_bits()
-  head = ((u64(width) & low_mask(code.plain_bits())) << 1 | 1) << zeros
-  @put_bits(Int(head), code.head_bits(zeros))
+  @put_bits(Int(code.head(width)), code.head_bits(width >> code.plain_bits()))
   @put_bits(number + 1, width)
 }
 
 // Writes the lowest bits of a value.
 pub inline fn Writer.put_bits(edit self, value: Int, width: Int) {
+  require 0 <= width <= 64
   claim @position() == (old self).position() + width
+  claim @bits() == (old self).bits() + lowest_bits(u64.wrap(value), width)
 
-  @stream.put(value, min(width, 32))
-  if width > 32 { @stream.put(value >> 32, width - 32) }
+  @put_short(value, min(width, 32))
+  if width > 32 {
+    @put_short(value >> 32, width - 32)
+    proof halves_join(value, width)
+  }
+}
+
+inline fn Writer.put_short(edit self, value: Int, width: Int) {
+  require 0 <= width <= 32
+  claim @position() == (old self).position() + width
+  claim @bits() == (old self).bits() + lowest_bits(u64.wrap(value), width)
+
+  @stream.put(value, width)
+  proof pow2_is_shift(width)
+  proof number_has_bits(@stream, (old self).position(), u64.wrap(value), width)
 }
 
 pub fn Writer.finish(take self) -> Stream {
+  claim result.holds(0, @bits())
+
+  @stream.align()
   var bytes = (take @stream).finish()
   bytes.grow_by(8, 0)
   bytes.shrink_to_fit()
@@ -77,21 +144,58 @@ pub type Stream { bytes: List<u8> }
 
 pub fn Stream.byte_size(self) -> Size { @bytes.size }
 
+// Whether these bits are at this position, and a peek at any of them is in bounds.
+pub spec fn Stream.holds(self, position: Int, bits: [Bool]) -> Bool {
+  has_bits(@bytes, position, bits)
+}
+
 pub inline fn Stream.bits_at(self, position: Int, width: Int) -> Int {
-  require width <= 57
+  require 0 <= width <= 57
+  claim every word: u64 {
+    if @holds(position, lowest_bits(word, width)) { result == word & low_mask(width) }
+  } by {
+    peek_finds(@bytes, position, 0, word, width)
+  }
 
   Int(peek(@bytes, position) & low_mask(width))
 }
 
-pub inline fn Stream.cursor(self, position: Int) -> Cursor { Cursor { bytes: @bytes, position } }
+// Starts to read the fields that were written at this position.
+pub inline fn Stream.cursor(
+  self,
+  position: Int,
+  fields: ProofOnly<List<Field>> = no_fields(),
+) -> Cursor {
+  proved require @holds(position, encoded(fields))
+  claim result.ahead == fields and result.position == position
+
+  Cursor { bytes: @bytes, position, ahead: fields }
+}
+
+fn no_fields() -> ProofOnly<List<Field>> { proof_only([]) }
 
 inline fn peek(bytes: [u8], position: Int) -> u64 {
   bytes.load_le64(position >> 3) >> (position & 7)
 }
 
-pub type Cursor { bytes: [u8], pub readonly position: Int }
+pub type Cursor {
+  bytes: [u8],
+  pub readonly position: Int,
+  // The fields that haven't been read yet.
+  pub readonly ahead: ProofOnly<List<Field>>,
+}
+  claim has_bits(@bytes, @position, encoded(@ahead))
 
+// Every number reads back as it was written.
 pub inline fn Cursor.next(edit self, code: Code) -> Size {
+  proved require @ahead.size > 0, @ahead[0].code == code, 0 <= @ahead[0].number <= 1 << 56
+  claim result == (old @ahead)[0].number and @ahead == (old @ahead)[1..]
+  claim @position == old @position + code.bits(result)
+
+  proof first_field_splits_off(@bytes, @position, @ahead)
+  proof code_reads_back(@bytes, @position, code, Size(@ahead[0].number))
+  @ahead = proof_only(@ahead[1..])
+
   word = peek(@bytes, @position)
   zeros = word.trailing_zeros()
   if zeros >= short_width >> code.plain_bits() {

@@ -1,0 +1,120 @@
+// Why a number reads back from the bits that were written for it.
+
+part of codes
+
+spec fn is_set(writer: low_bits.Writer, at: Int) -> Bool {
+  low_bits.written_bit(writer.out, writer.out.size, writer.buffer, at) == 1
+}
+
+spec fn has_bits(bytes: [u8], position: Int, bits: [Bool]) -> Bool {
+  0 <= position
+    and position + bits.size + 64 <= 8 * bytes.size
+    and every at in 0..bits.size { bits[at] == (low_bits.bit_at(bytes, position + at) == 1) }
+}
+
+// low_bits says what it wrote as a number, and this module as a list of bits.
+proof fn number_has_bits(writer: low_bits.Writer, position: Int, word: u64, width: Int) {
+  require 0 <= width <= 32, writer.number_at(position, width) == word & low_mask(width)
+  decreases width
+  claim every at in 0..width { is_set(writer, position + at) == has_bit(word, at) }
+
+  if width > 0 {
+    prove word & low_mask(width) == (word & 1) + 2 * ((word >> 1) & low_mask(width - 1)) by bits
+    number_has_bits(writer, position + 1, word >> 1, width - 1)
+    prove every at in 1..width { has_bit(word, at) == has_bit(word >> 1, at - 1) }
+  }
+}
+
+proof fn halves_join(value: Int, width: Int) {
+  require 32 <= width <= 64
+  claim lowest_bits(u64.wrap(value), width)
+    == lowest_bits(u64.wrap(value), 32) + lowest_bits(u64.wrap(value >> 32), width - 32)
+
+  prove every at in 32..64 {
+    has_bit(u64.wrap(value), at) == has_bit(u64.wrap(value >> 32), at - 32)
+  } by bits
+}
+
+// A peek has any bits that were written within 57 of its start.
+proof fn peek_finds(bytes: [u8], position: Int, skip: Int, word: u64, width: Int) {
+  require 0 <= position, 0 <= skip, 0 <= width, skip + width <= 57
+  require has_bits(bytes, position + skip, lowest_bits(word, width))
+  claim (peek(bytes, position) >> skip) & low_mask(width) == word & low_mask(width)
+
+  low_bits.shifted_load_matches(bytes, position)
+  low_bits.right_shift_matches(peek(bytes, position), bytes, position, 64 - position % 8, skip)
+  same_lowest_bits(peek(bytes, position) >> skip, word, width)
+}
+
+proof fn same_lowest_bits(a: u64, b: u64, width: Int) {
+  require 0 <= width <= 57, every at in 0..width { has_bit(a, at) == has_bit(b, at) }
+  claim a & low_mask(width) == b & low_mask(width)
+
+  prove every at in 0..64 { at >= width or has_bit(a, at) == has_bit(b, at) }
+}
+
+proof fn bits_split(bytes: [u8], position: Int, first: [Bool], rest: [Bool]) {
+  require has_bits(bytes, position, first + rest)
+  claim has_bits(bytes, position, first), has_bits(bytes, position + first.size, rest)
+}
+
+proof fn first_field_splits_off(bytes: [u8], position: Int, fields: [Field]) {
+  require fields.size > 0, has_bits(bytes, position, encoded(fields))
+  claim has_bits(bytes, position, fields[0].encoding())
+  claim has_bits(bytes, position + fields[0].encoding().size, encoded(fields[1..]))
+
+  prove encoded(fields) == fields[0].encoding() + encoded(fields[1..])
+
+  bits_split(bytes, position, fields[0].encoding(), encoded(fields[1..]))
+}
+
+proof fn head_reads_back(code: Code, width: Int, word: u64) {
+  spec zeros = width >> code.plain_bits()
+
+  require 0 <= width <= 56
+  require word & low_mask(code.head_bits(zeros))
+    == code.head(width) & low_mask(code.head_bits(zeros))
+
+  claim word.trailing_zeros() == zeros by bits
+  claim code.width_at(word, zeros) == width by bits
+}
+
+proof fn tail_reads_back(number: Size, word: u64) {
+  spec width = tail_width(number)
+
+  require word & low_mask(width) == u64(number + 1) & low_mask(width)
+
+  claim (word & low_mask(width)) + low_mask(width) == number by bits
+}
+
+// This follows the steps of Cursor.next.
+proof fn code_reads_back(bytes: [u8], position: Int, code: Code, number: Size) {
+  spec width = tail_width(number)
+  spec zeros = width >> code.plain_bits()
+  spec head_bits = code.head_bits(zeros)
+  spec word = peek(bytes, position)
+
+  require has_bits(bytes, position, code.encoding(number))
+
+  claim word.trailing_zeros() == zeros, code.width_at(word, zeros) == width
+  claim (peek(bytes, position + head_bits) & low_mask(width)) + low_mask(width) == number
+  claim if width < short_width {
+    ((word >> head_bits) & low_mask(width)) + low_mask(width) == number
+  }
+
+  unfold code.encoding(number)
+  bits_split(
+    bytes,
+    position,
+    lowest_bits(code.head(width), head_bits),
+    lowest_bits(u64(number + 1), width),
+  )
+  peek_finds(bytes, position, 0, code.head(width), head_bits)
+  head_reads_back(code, width, word)
+  peek_finds(bytes, position + head_bits, 0, u64(number + 1), width)
+  tail_reads_back(number, peek(bytes, position + head_bits))
+  if width < short_width {
+    peek_finds(bytes, position, head_bits, u64(number + 1), width)
+    tail_reads_back(number, word >> head_bits)
+  }
+}
