@@ -5,40 +5,76 @@
 // high parts never fall, so offset i is marked by a 1 at bit i + its high part in `marks`. Finding
 // the i-th 1 starts from a sample.
 
-import ./codes { Stream, Writer }
+part proofs/offsets
+
+import ./codes { Field, Stream, Writer }
+import ./rising { below, is_rising }
 
 const sample_spacing = 64
 
 // The split depends on the last offset, so until that's known, this keeps the steps between them.
-pub type Builder { pub readonly size: Size = 0, last: Size = 0, steps: Writer = Writer.new() }
+pub type Builder {
+  pub readonly size: Size = 0,
+  last: Size = 0,
+  steps: Writer = Writer.new(),
+  // Every offset that has been pushed.
+  pub readonly all: ProofOnly<List<Int>> = proof_only([]),
+}
+  claim @size == @all.size and @last == before(@all, @size) and never_falls(@all, @last)
+  claim @steps.bits() == codes.encoded(steps_of(@all)) and @size <= @steps.position()
 
-pub fn Builder.new() -> Builder { Builder {} }
+pub fn Builder.new() -> Builder {
+  claim result.all == []
+
+  Builder {}
+}
 
 pub fn Builder.push(edit self, offset: Size) {
   require offset >= @last
+  claim @all == old @all + [offset]
+
+  prove steps_of(@all + [offset]) == steps_of(@all) + [Field { code: :gap, number: offset - @last }]
 
   @steps.put(:gap, offset - @last)
   @last = offset
   @size += 1
+  @all = proof_only(@all + [offset])
 }
 
 pub fn Builder.finish(take self) -> Offsets {
+  claim result.all == @all
+
+  spec all = @all
   size = @size
   low_width = if @last <= size or size == 0 { 0 } else { u64(@last / size).bit_width() - 1 }
   var marks = List.filled((size + (@last >> low_width)) / 64 + 1, u64(0))
   var samples = List.filled(size.ceil_div(sample_spacing), 0), lows = Writer.new()
+  prove 0 <= low_width <= 56
+  spec positions = marks_of(all, low_width)
+  proof marks_rise(all, @last, low_width)
+  prove every mark in positions { 0 <= mark < 64 * marks.size }
 
   steps = (take @steps).finish()
-  var cursor = steps.cursor(0), offset = 0
+  var cursor = steps.cursor(0, proof_only(steps_of(all))), offset = 0
   for index in 0..size {
+    invariant cursor.ahead == steps_of(all)[index..] and offset == before(all, index)
+    invariant lows.bits() == lows_of(all[..index], low_width)
+    invariant has_marks(marks, positions[..index])
+    invariant every at in 0..samples.size {
+      if at * sample_spacing < index { samples[at] == positions[at * sample_spacing] }
+    }
+
     offset += cursor.next(:gap)
     lows.put_bits(offset, low_width)
     mark = index + (offset >> low_width)
+    prove offset == all[index] and mark == positions[index]
+    proof one_more_mark(marks, positions[..index], mark)
+    prove positions[..index + 1] == positions[..index] + [mark]
     marks[mark >> 6] |= u64(1) << (mark & 63)
     if index % sample_spacing == 0 { samples[index / sample_spacing] = mark }
   }
 
-  Offsets { size, low_width, lows: lows.finish(), marks, samples }
+  Offsets { size, low_width, lows: lows.finish(), marks, samples, all: @all }
 }
 
 pub type Offsets {
@@ -48,22 +84,47 @@ pub type Offsets {
   marks: List<u64>,
   // The position in `marks` of every 64th 1.
   samples: List<Int>,
+  // The offsets that it was built from.
+  pub readonly all: ProofOnly<List<Int>>,
 }
+  claim @size == @all.size and 0 <= @low_width <= 56 and never_falls(@all, 1 << 56)
+  claim @lows.holds(0, lows_of(@all, @low_width))
+  claim has_marks(@marks, marks_of(@all, @low_width))
+  claim has_samples(@samples, marks_of(@all, @low_width))
 
+// Every offset reads back as it was pushed.
 pub inline fn Offsets.get(self, index: Size) -> Int {
   require index < @size
+  claim result == @all[index]
+
+  spec positions = marks_of(@all, @low_width)
+  proof marks_rise(@all, 1 << 56, @low_width)
+  proof low_part_is_held(@lows, @all, @low_width, index)
 
   low = @lows.bits_at(index * @low_width, @low_width)
   sample = @samples[index / sample_spacing]
   var at = sample >> 6, skip = index % sample_spacing
   var word = @marks[at] & ~codes.low_mask(sample & 63)
+  spec var start = sample
+  proof rising.below_an_item(positions, index - skip)
+  proof first_word(@marks, positions, sample)
   while word.count_ones() <= skip {
+    invariant at == start / 64 and 0 <= start <= positions[index]
+    invariant has_marks_from(word, positions, start) and skip == index - below(positions, start)
+    decreases positions[index] - start
+
+    proof word_is_passed(word, positions, start, index)
     skip -= word.count_ones()
     at += 1
+    spec start = 64 * at
+    proof later_word(@marks, positions, at)
     word = @marks[at]
   }
 
+  proof rising.below_is_a_position(positions, start)
+  proof mark_is_found(word, positions, start, index, find_one(word, skip))
   high = 64 * at + find_one(word, skip) - index
+  proof parts_join(@all[index], @low_width)
   (high << @low_width) | low
 }
 
@@ -72,16 +133,46 @@ pub fn Offsets.byte_size(self) -> Int { @lows.byte_size() + 8 * (@marks.size + @
 // Returns the position of the 1 in a word that has `skip` others below it. It has no branches,
 // since they couldn't be predicted.
 inline fn find_one(word: u64, skip: Int) -> Int {
-  // Count the 1s in each byte, and then add to each count those of the bytes below.
-  pairs = word -% ((word >> 1) & 0x5555_5555_5555_5555)
-  nibbles = (pairs & 0x3333_3333_3333_3333) +% ((pairs >> 2) & 0x3333_3333_3333_3333)
-  totals = ((nibbles +% (nibbles >> 4)) & 0x0f0f_0f0f_0f0f_0f0f) *% each_byte
+  proved require 0 <= skip < word.count_ones()
+  claim 0 <= result < 64 and has_bit(word, result) and ones_below(word, result) == skip
+
+  totals = running_totals(word)
 
   // The 1 is in the first byte whose total is more than `skip`.
   is_past = (totals +% u64(127 - skip) *% each_byte) & (0x80 * each_byte)
   shift = is_past.trailing_zeros() - 7
+  proof first_byte_past(totals, skip)
   skipped = u8.wrap((totals <<% 8) >> shift)
-  shift + ones_of_byte[u8.wrap(word >> shift)][skip - skipped]
+  prove skipped == ones_below(word, shift) and skip < ones_below(word, shift + 8) by {
+    cases shift / 8
+  }
+
+  proof ones_in_byte(word, shift, 8)
+  bit = find_one_in_byte(u8.wrap(word >> shift), skip - skipped)
+  proof ones_in_byte(word, shift, bit)
+  shift + bit
+}
+
+// Counts the 1s in each byte, and then adds to each count those of the bytes below.
+inline fn running_totals(word: u64) -> u64 {
+  claim every byte in 0..8 { byte_of(result, byte) == ones_below(word, 8 * byte + 8) }
+
+  pairs = word -% ((word >> 1) & 0x5555_5555_5555_5555)
+  nibbles = (pairs & 0x3333_3333_3333_3333) +% ((pairs >> 2) & 0x3333_3333_3333_3333)
+  counts = (nibbles +% (nibbles >> 4)) & 0x0f0f_0f0f_0f0f_0f0f
+  prove every byte in 0..8 {
+    byte_of(counts, byte) == ones_below(u64(byte_of(word, byte)), 8)
+  } by bits
+
+  proof counts_add_up(word, counts)
+  counts *% each_byte
+}
+
+inline fn find_one_in_byte(byte: u8, skip: Int) -> Int {
+  proved require 0 <= skip < ones_below(u64(byte), 8)
+  claim 0 <= result < 8 and has_bit(byte, result) and ones_below(u64(byte), result) == skip
+
+  ones_of_byte[byte][skip]
 }
 
 const each_byte: u64 = 0x0101_0101_0101_0101

@@ -118,3 +118,11 @@ proof fn code_reads_back(bytes: [u8], position: Int, code: Code, number: Size) {
     tail_reads_back(number, word >> head_bits)
   }
 }
+
+pub proof fn holds_the_middle(stream: Stream, first: [Bool], middle: [Bool], last: [Bool]) {
+  require stream.holds(0, first + middle + last)
+  claim stream.holds(first.size, middle)
+
+  bits_split(stream.bytes, 0, first + middle, last)
+  bits_split(stream.bytes, 0, first, middle)
+}

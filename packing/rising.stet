@@ -1,0 +1,45 @@
+// Words and lemmas for proofs about lists of numbers that rise. There's no code here.
+
+// Each number is more than all those before it.
+pub spec fn is_rising(list: [Int]) -> Bool {
+  every later in 0..list.size {
+    every at in 0..later { list[at] < list[later] }
+  }
+}
+
+// How many of the numbers are less than the limit.
+pub spec fn below(list: [Int], limit: Int) -> Int {
+  opaque
+
+  claim 0 <= result <= list.size
+
+  list.count(number => number < limit)
+}
+
+// Those that are below a limit come first.
+pub proof fn below_is_a_position(list: [Int], limit: Int) {
+  require is_rising(list)
+  claim every at in 0..list.size { (list[at] < limit) == (at < below(list, limit)) }
+
+  if list.size > 0 {
+    below_is_a_position(list[..list.size - 1], limit)
+    prove below(list, limit)
+      == below(list[..list.size - 1], limit) + Int(list[list.size - 1] < limit)
+  }
+}
+
+pub proof fn below_an_item(list: [Int], at: Int) {
+  require is_rising(list), 0 <= at < list.size
+  claim below(list, list[at]) == at
+
+  below_is_a_position(list, list[at])
+}
+
+pub proof fn below_the_next(list: [Int], limit: Int) {
+  require is_rising(list)
+  claim below(list, limit + 1) == below(list, limit) + Int(list.has(limit))
+  claim list.has(limit) == (below(list, limit) < list.size and list[below(list, limit)] == limit)
+
+  below_is_a_position(list, limit)
+  below_is_a_position(list, limit + 1)
+}
