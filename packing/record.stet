@@ -14,6 +14,7 @@
 //               the start of another range, and then the count of its nodes after the first two.
 
 import ./codes { Code, Cursor, Stream, Writer }
+import ./contents as model { Contents, is_node_list }
 
 // One way to write a list: what to copy from an earlier one, and what's left over.
 pub type Plan {
@@ -22,31 +23,44 @@ pub type Plan {
   // The positions in the earlier list at which copying stops or starts.
   cuts: List<Int> = [],
   remainder: List<Int> = [],
+  // What it was made from.
+  pub readonly contents: ProofOnly<Contents> = proof_only(Contents.alone([])),
 }
+  // A plan describes the list that it was made from.
+  claim @contents.is_valid() and @degree == @contents.list.size and @distance == @contents.distance
+  claim @cuts == @contents.cuts() and @remainder == @contents.remainder()
 
 pub fn Plan.new() -> Plan { Plan {} }
 
 // The plan that refers to no other list.
 pub spec fn Plan.alone(list: [Int]) -> Plan {
-  require list.size <= 1 << 48
+  require is_node_list(list)
 
-  Plan { degree: list.size, remainder: list }
+  Plan { degree: list.size, remainder: list, contents: Contents.alone(list) }
 }
 
 pub fn Plan.stand_alone(edit self, list: [Int]) {
+  proved require is_node_list(list)
   claim self == Plan.alone(list)
 
+  @contents = proof_only(Contents.alone(list))
   @distance = 0
   @degree = list.size
   @cuts.clear()
   @remainder.clear()
   @remainder.extend(list)
+  proof model.rest_is_remainder(@contents, 0)
 }
 
 // Makes this the plan that copies all that the list shares with one that's `distance` nodes back.
 pub fn Plan.copy_from(edit self, list: [Int], earlier: [Int], distance: Size) {
-  require distance > 0
+  spec wanted = Contents { list, distance, earlier }
 
+  require distance > 0
+  proved require is_node_list(list), is_node_list(earlier)
+  claim @contents == wanted
+
+  @contents = proof_only(wanted)
   @distance = distance
   @degree = list.size
   @cuts.clear()
@@ -54,17 +68,34 @@ pub fn Plan.copy_from(edit self, list: [Int], earlier: [Int], distance: Size) {
 
   var at = 0
   for earlier_at, candidate in earlier {
+    invariant 0 <= at <= list.size and @remainder == wanted.remainder_before(at)
+    invariant @cuts == wanted.cuts_before(earlier_at)
+    invariant every passed in 0..earlier_at { at == list.size or earlier[passed] < list[at] }
+    invariant earlier_at == earlier.size or at == 0 or list[at - 1] < earlier[earlier_at]
+
     while at < list.size and list[at] < candidate {
+      invariant 0 <= at <= list.size and @remainder == wanted.remainder_before(at)
+      invariant every passed in 0..earlier_at { at == list.size or earlier[passed] < list[at] }
+      invariant at == 0 or list[at - 1] < candidate
+
+      prove not earlier.has(list[at])
       @remainder.push(list[at])
       at += 1
     }
 
     is_shared = at < list.size and list[at] == candidate
+    prove is_shared == wanted.copies(earlier_at)
     if is_shared != is_copied(@cuts.size) { @cuts.push(earlier_at) }
-    if at == list.size { break }
+    prove @cuts == wanted.cuts_before(earlier_at + 1)
+    if at == list.size {
+      proof model.no_more_cuts(wanted, earlier_at + 1, earlier.size)
+      break
+    }
+
     at += Int(is_shared)
   }
 
+  proof model.rest_is_remainder(wanted, at)
   @remainder.extend(list[at..])
 }
 
