@@ -75,6 +75,34 @@ pub spec fn Field.encoding(self) -> [Bool] {
 
 pub spec fn encoded(fields: [Field]) -> [Bool] { fields.flat_map(field => field.encoding()) }
 
+// Somewhere to put numbers: a Writer stores them, and a Meter only counts their bits.
+pub trait Sink {
+  // All that has been put.
+  spec bits(self) -> [Bool]
+
+  put(edit self, code: Code, number: Size)
+    claim @bits() == (old self).bits() + code.encoding(number)
+}
+
+pub type Meter { pub readonly total: Int = 0, counted: ProofOnly<List<Bool>> = proof_only([]) }
+  claim @total == @counted.size
+
+pub fn Meter.new() -> Meter { Meter {} }
+
+pub Meter is Sink {
+  spec fn bits(self) -> [Bool] { @counted }
+
+  inline fn put(edit self, code: Code, number: Size) {
+    @total += code.bits(number)
+    @counted = proof_only(@counted + code.encoding(number))
+  }
+}
+
+pub Writer is Sink {
+  spec fn bits(self) -> [Bool] { Writer.bits(self) }
+  inline fn put(edit self, code: Code, number: Size) { Writer.put(edit self, code, number) }
+}
+
 pub type Writer { stream: low_bits.Writer = low_bits.Writer.new() }
 
 pub fn Writer.new() -> Writer {
@@ -218,9 +246,13 @@ inline fn number_from(tail: u64, width: Int) -> Size {
   Int((tail & low_mask(width)) + low_mask(width))
 }
 
+// From a higher origin, node 0's rank wouldn't be a Size. No memory could hold that many lists.
+pub const max_origin = 1 << 55
+
 // Numbers the nodes by how near they are to an origin: the origin is 0, the node below it is 1, the
 // node above it is 2, and so on. Once there are no more nodes below, each node is its own rank.
 pub fn rank_near(origin: Size, node: Size) -> Size {
+  proved require origin <= max_origin
   claim node_near(origin, result) == node
 
   if node < origin { 2 * (origin - node) - 1 } else { min(2 * (node - origin), node) }

@@ -2,6 +2,7 @@
 
 part proofs/contents
 
+import ./codes { Field }
 import ./rising { is_rising }
 
 // A list of nodes that rises, and that fits in memory.
@@ -46,4 +47,74 @@ pub spec fn Contents.remainder_before(self, end: Int) -> [Int] {
   require 0 <= end <= @list.size
 
   @list[..end].filter(node => not @earlier.has(node))
+}
+
+// ## The format that record.stet describes
+
+pub spec fn count(number: Int) -> Field { Field { code: :count, number } }
+pub spec fn gap(number: Int) -> Field { Field { code: :gap, number } }
+
+// How many bits the record takes, if it's this node's.
+pub spec fn Contents.bits(self, node: Int) -> Int { codes.encoded(@fields(node)).size }
+
+pub spec fn Contents.fields(self, node: Int) -> [Field] {
+  if @list.size == 0 { return [count(0)] }
+  [count(@list.size), count(@distance)] + @body(node)
+}
+
+// What follows the header.
+pub spec fn Contents.body(self, node: Int) -> [Field] {
+  stretches = if @distance == 0 { [] } else { [count(@cuts().size)] + cut_fields(@cuts()) }
+  stretches + range_fields(node, @remainder(), 0)
+}
+
+pub spec fn cut_fields(cuts: [Int]) -> [Field] {
+  opaque
+
+  claim result.size == cuts.size
+  claim every at in 0..cuts.size { result[at] == count(cuts[at] - earliest_cut(cuts, at)) }
+
+  range_list(0, cuts.size).map(at => count(cuts[at] - earliest_cut(cuts, at)))
+}
+
+pub spec fn earliest_cut(cuts: [Int], at: Int) -> Int {
+  if 0 < at <= cuts.size { cuts[at - 1] + 1 } else { 0 }
+}
+
+// The fields of a remainder's ranges, from the one at `start` on.
+pub spec fn range_fields(node: Int, remainder: [Int], start: Int) -> [Field] {
+  opaque
+
+  decreases max(remainder.size - start, 0)
+
+  if not 0 <= start < remainder.size { return [] }
+  end = range_end(remainder, start)
+  [gap(start_gap(node, remainder, start))]
+    + length_fields(end - start)
+    + range_fields(node, remainder, end)
+}
+
+pub spec fn start_gap(node: Int, remainder: [Int], start: Int) -> Int {
+  require 0 <= start < remainder.size
+
+  first = remainder[start]
+  if start > 0 { return first - remainder[start - 1] - 1 }
+  if first < node { 2 * (node - first) - 1 } else { min(2 * (first - node), first) }
+}
+
+pub spec fn length_fields(length: Int) -> [Field] {
+  if length > 1 { [gap(0), count(length - 2)] } else { [] }
+}
+
+// The position after the run of consecutive nodes that starts here.
+pub spec fn range_end(remainder: [Int], start: Int) -> Int {
+  require 0 <= start < remainder.size
+  decreases remainder.size - start
+  claim start < result <= remainder.size
+  claim every at in start..result { remainder[at] == remainder[start] + at - start }
+  claim result == remainder.size or remainder[result] != remainder[result - 1] + 1
+
+  next = start + 1
+  if next == remainder.size or remainder[next] != remainder[start] + 1 { return next }
+  range_end(remainder, next)
 }

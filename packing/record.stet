@@ -13,8 +13,8 @@
 //     length    A range of one node has nothing more. A longer one has a gap of 0, which can't be
 //               the start of another range, and then the count of its nodes after the first two.
 
-import ./codes { Code, Cursor, Stream, Writer }
-import ./contents as model { Contents, is_node_list }
+import ./codes { Cursor, Meter, Sink, Stream, Writer, encoded }
+import ./contents as model { Contents, count, cut_fields, gap, is_node_list, range_fields }
 
 // One way to write a list: what to copy from an earlier one, and what's left over.
 pub type Plan {
@@ -106,51 +106,88 @@ pub fn Plan.copies_nothing(self) -> Bool { @remainder.size == @degree }
 
 // Returns how many bits `write` would write.
 pub fn Plan.bits(self, node: Size) -> Int {
-  var total = 0
-  @each_code(node, (code, number) => { total += code.bits(number) })
-  total
+  proved require node <= codes.max_origin
+  claim result == @contents.bits(node)
+
+  var meter = Meter.new()
+  @put_record(node, edit meter)
+  meter.total
 }
 
 pub fn Plan.write(self, node: Size, edit writer: Writer) {
-  tested claim writer.position() == (old writer).position() + @bits(node)
+  proved require node <= codes.max_origin
+  claim writer.position() == (old writer).position() + @bits(node)
+  claim writer.bits() == (old writer).bits() + encoded(@contents.fields(node))
 
-  @each_code(node, (code, number) => writer.put(code, number))
+  @put_record(node, edit writer)
 }
 
 // Measuring and writing both go through here, so that they can't disagree about the format.
-inline fn Plan.each_code(self, node: Size, put: fn(Code, Size)) {
-  put(:count, @degree)
+inline fn Plan.put_record<S: Sink>(self, node: Size, edit sink: S) {
+  proved require node <= codes.max_origin
+  claim sink.bits() == (old sink).bits() + encoded(@contents.fields(node))
+
+  sink.put(:count, @degree)
   if @degree == 0 { return }
 
-  put(:count, @distance)
+  sink.put(:count, @distance)
   if @distance > 0 {
-    put(:count, @cuts.size)
-    var earliest = 0
-    for cut in @cuts {
-      put(:count, cut - earliest)
-      earliest = cut + 1
-    }
+    sink.put(:count, @cuts.size)
+    put_cuts(@cuts, edit sink)
   }
 
-  each_remainder_code(node, @remainder, put)
+  proof model.remainder_rises(@contents)
+  put_remainder(node, @remainder, edit sink)
 }
 
-inline fn each_remainder_code(node: Size, remainder: [Int], put: fn(Code, Size)) {
+inline fn put_cuts<S: Sink>(cuts: [Int], edit sink: S) {
+  proved require is_node_list(cuts)
+  claim sink.bits() == (old sink).bits() + encoded(cut_fields(cuts))
+
+  var earliest = 0
+  for at, cut in cuts {
+    invariant earliest == model.earliest_cut(cuts, at)
+    invariant sink.bits() == (old sink).bits() + encoded(cut_fields(cuts)[..at])
+
+    sink.put(:count, cut - earliest)
+    earliest = cut + 1
+  }
+}
+
+inline fn put_remainder<S: Sink>(node: Size, remainder: [Int], edit sink: S) {
+  proved require node <= codes.max_origin, is_node_list(remainder)
+  claim sink.bits() == (old sink).bits() + encoded(range_fields(node, remainder, 0))
+
   var start = 0
   while start < remainder.size {
+    invariant 0 <= start <= remainder.size
+    invariant sink.bits() + encoded(range_fields(node, remainder, start))
+      == (old sink).bits() + encoded(range_fields(node, remainder, 0))
+
+    spec before = sink.bits()
     first = remainder[start]
-    put(
+    sink.put(
       :gap,
       if start == 0 { codes.rank_near(node, first) } else { first - remainder[start - 1] - 1 },
     )
 
     var end = start + 1
-    while end < remainder.size and remainder[end] - 1 == remainder[end - 1] { end += 1 }
-    if end - start > 1 {
-      put(:gap, 0)
-      put(:count, end - start - 2)
+    while end < remainder.size and remainder[end] - 1 == remainder[end - 1] {
+      invariant start < end <= model.range_end(remainder, start)
+
+      end += 1
     }
 
+    if end - start > 1 {
+      sink.put(:gap, 0)
+      sink.put(:count, end - start - 2)
+    }
+
+    prove end == model.range_end(remainder, start)
+    prove sink.bits()
+      == before
+        + encoded([gap(model.start_gap(node, remainder, start))] + model.length_fields(end - start))
+    proof unfold range_fields(node, remainder, start)
     start = end
   }
 }

@@ -1,3 +1,5 @@
+import ./codes { Code }
+
 fn stream_of(fields: [[(Code, Int)]]) -> Stream {
   var writer = Writer.new()
   for field in fields {
