@@ -5,6 +5,7 @@
 pub module
 
 import ./packing/codes
+import ./packing/contents { Contents }
 import ./packing/offsets { Offsets }
 import ./packing/record { Header, Place, Plan }
 import ./packing/window { Window }
@@ -241,5 +242,5 @@ fn Graph.known(self, node: Int) -> Size fails UnknownNode {
 }
 
 inline fn Graph.header(self, node: Size) -> Header {
-  record.read_header(@records, @starts.get(node), node)
+  record.read_header(@records, @starts.get(node), node, proof_only(Contents.alone([])))
 }

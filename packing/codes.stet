@@ -214,6 +214,12 @@ pub type Cursor {
 }
   claim has_bits(@bytes, @position, encoded(@ahead))
 
+pub spec fn Cursor.is_in(self, stream: Stream) -> Bool {
+  claim if result { stream.holds(@position, encoded(@ahead)) }
+
+  @bytes == stream.bytes
+}
+
 // Every number reads back as it was written.
 pub inline fn Cursor.next(edit self, code: Code) -> Size {
   proved require @ahead.size > 0, @ahead[0].code == code, 0 <= @ahead[0].number <= 1 << 56

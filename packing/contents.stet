@@ -3,7 +3,7 @@
 part proofs/contents
 
 import ./codes { Field }
-import ./rising { is_rising }
+import ./rising { below, is_rising }
 
 // A list of nodes that rises, and that fits in memory.
 pub spec fn is_node_list(list: [Int]) -> Bool {
@@ -38,6 +38,15 @@ pub spec fn Contents.cuts_before(self, end: Int) -> [Int] {
   if end <= 0 { return [] }
   if @copies(end - 1) == @copies(end - 2) { return @cuts_before(end - 1) }
   @cuts_before(end - 1) + [end - 1]
+}
+
+// The neighbors that are copied.
+pub spec fn Contents.copied(self) -> [Int] { @copied_before(@earlier.size) }
+
+pub spec fn Contents.copied_before(self, end: Int) -> [Int] {
+  require 0 <= end <= @earlier.size
+
+  @earlier[..end].filter(node => @list.has(node))
 }
 
 // The neighbors that aren't copied.

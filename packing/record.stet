@@ -14,7 +14,8 @@
 //               the start of another range, and then the count of its nodes after the first two.
 
 import ./codes { Cursor, Meter, Sink, Stream, Writer, encoded }
-import ./contents as model { Contents, count, cut_fields, gap, is_node_list, range_fields }
+import ./contents as model { Contents, cut_fields, is_node_list, range_fields }
+import ./rising
 
 // One way to write a list: what to copy from an earlier one, and what's left over.
 pub type Plan {
@@ -185,21 +186,60 @@ inline fn put_remainder<S: Sink>(node: Size, remainder: [Int], edit sink: S) {
 
     prove end == model.range_end(remainder, start)
     prove sink.bits()
-      == before
-        + encoded([gap(model.start_gap(node, remainder, start))] + model.length_fields(end - start))
+      == before + encoded(
+        [model.gap(model.start_gap(node, remainder, start))] + model.length_fields(end - start)
+      )
     proof unfold range_fields(node, remainder, start)
     start = end
   }
 }
 
-// The fields at the start of a record, and the position of the rest.
-pub data Header { node: Size, degree: Size, distance: Size, body: Int }
+// Whether the stream has a node's record at this position.
+pub spec fn is_stored(stream: Stream, position: Int, node: Int, contents: Contents) -> Bool {
+  contents.is_valid()
+    and (contents.list.size > 0 or contents.distance == 0)
+    and stream.holds(position, encoded(contents.fields(node)))
+}
 
-pub inline fn read_header(stream: Stream, position: Int, node: Size) -> Header {
-  var cursor = stream.cursor(position)
+// The fields at the start of a record, and the position of the rest.
+pub data Header {
+  node: Size,
+  degree: Size,
+  distance: Size,
+  body: Int,
+  // What the record stands for.
+  contents: ProofOnly<Contents>,
+}
+
+pub spec fn Header.is_in(self, stream: Stream) -> Bool {
+  @contents.is_valid()
+    and @node <= codes.max_origin
+    and @degree == @contents.list.size
+    and @distance == @contents.distance
+    and stream.holds(@body, encoded(@contents.body(@node)))
+}
+
+pub inline fn read_header(
+  stream: Stream,
+  position: Int,
+  node: Size,
+  contents: ProofOnly<Contents>,
+) -> Header {
+  proved require node <= codes.max_origin, is_stored(stream, position, node, contents)
+  claim result.node == node and result.contents == contents and result.is_in(stream)
+
+  var cursor = stream.cursor(position, proof_only(contents.fields(node)))
   degree = cursor.next(:count)
   distance = if degree == 0 { 0 } else { cursor.next(:count) }
-  Header { node, degree, distance, body: cursor.position }
+  prove cursor.is_in(stream) and cursor.ahead == contents.body(node)
+  Header { node, degree, distance, body: cursor.position, contents }
+}
+
+inline fn body_cursor(stream: Stream, header: Header) -> Cursor {
+  proved require header.is_in(stream)
+  claim result.ahead == header.contents.body(header.node)
+
+  stream.cursor(header.body, proof_only(header.contents.body(header.node)))
 }
 
 // Decodes a record into `list`. `earlier` has to be the list that it refers to, if there is one.
@@ -211,47 +251,117 @@ pub fn read_list(
   edit copied: List<Int>,
   edit list: List<Int>,
 ) {
-  var cursor = stream.cursor(header.body)
+  spec contents = header.contents
+
+  proved require header.is_in(stream), header.distance == 0 or earlier == contents.earlier
+  claim list == contents.list
+
+  proof model.parts_add_up(contents, 0)
+  var cursor = body_cursor(stream, header)
   copied.clear()
   if header.distance > 0 {
     copied.reserve(header.degree)
-    read_stretches(edit cursor, earlier.size, (start, end) => copied.extend(earlier[start..end]))
+    read_stretches(edit cursor, header, earlier.size, (start, end) => {
+      invariant 0 <= start <= earlier.size and copied == contents.copied_before(start)
+
+      copied.extend(earlier[start..end])
+    })
   }
 
+  prove copied == contents.copied_before(contents.earlier.size)
   list.clear()
   list.reserve(header.degree)
   var merged = 0
-  read_remainder(edit cursor, header.node, header.degree - copied.size, (first, length) => {
-    while merged < copied.size and copied[merged] < first {
-      list.push(copied[merged])
-      merged += 1
-    }
+  read_remainder(edit cursor, header, header.degree - copied.size, (first, length) => {
+    invariant model.is_merged(contents, list, merged, rising.below(contents.remainder(), first))
 
-    list.push(first)
-    for offset in 1..length { list.push(first + offset) }
+    merge_piece(copied, edit merged, first, length, edit list, header.contents)
     true
   })
 
+  proof model.rest_is_copied(contents, list, merged)
   list.extend(copied[merged..])
+}
+
+// Adds a piece of the remainder to the list, after the copied nodes that come before it.
+inline fn merge_piece(
+  copied: [Int],
+  edit merged: Int,
+  first: Int,
+  length: Int,
+  edit list: List<Int>,
+  contents: ProofOnly<Contents>,
+) {
+  spec done = rising.below(contents.remainder(), first)
+
+  proved require contents.is_valid(), copied == contents.copied()
+  proved require model.is_piece(contents.remainder(), done, first, length)
+  proved require model.is_merged(contents, list, merged, done)
+  claim model.is_merged(contents, list, merged, done + length)
+
+  while merged < copied.size and copied[merged] < first {
+    invariant model.is_merged(contents, list, merged, done)
+
+    proof model.copied_is_next(contents, list, merged, done)
+    list.push(copied[merged])
+    merged += 1
+  }
+
+  proof model.remainder_is_next(contents, list, merged, done)
+  list.push(first)
+  for offset in 1..length {
+    invariant model.is_merged(contents, list, merged, done + offset)
+
+    proof model.remainder_is_next(contents, list, merged, done + offset)
+    list.push(first + offset)
+  }
 }
 
 // Where a node falls in a list of `degree` neighbors. `below` of them are less than it.
 pub data Place { degree: Size = 0, below: Int = 0, is_present: Bool = false }
 
+pub spec fn Place.is_of(self, target: Int, list: [Int]) -> Bool {
+  @degree == list.size and @below == rising.below(list, target) and @is_present == list.has(target)
+}
+
 // Finds a node's place in a record's list, given its place in the list that the record refers to.
 // That's enough to tell how much of each stretch is below the node, so neither list is unpacked.
 pub fn locate(stream: Stream, header: Header, target: Size, earlier: Place) -> Place {
-  var cursor = stream.cursor(header.body)
+  spec contents = header.contents
+
+  proved require header.is_in(stream)
+  proved require header.distance == 0 or earlier.is_of(target, contents.earlier)
+  claim result.is_of(target, contents.list)
+
+  proof model.parts_add_up(contents, target)
+  var cursor = body_cursor(stream, header)
   var copied = 0, below = 0, is_present = false
+  spec var so_far: [Int] = []
   if header.distance > 0 {
-    read_stretches(edit cursor, earlier.degree, (start, end) => {
+    read_stretches(edit cursor, header, earlier.degree, (start, end) => {
+      invariant 0 <= start <= earlier.degree and so_far == contents.copied_before(start)
+      invariant copied == so_far.size and below == rising.below(so_far, target)
+      invariant is_present == so_far.has(target)
+
+      proof rising.place_in_slice(so_far, contents.earlier, start, end, target)
+      spec so_far = so_far + contents.earlier[start..end]
       copied += end - start
       below += earlier.below.clamp(start, end) - start
       is_present = is_present or (earlier.is_present and start <= earlier.below < end)
     })
   }
 
-  read_remainder(edit cursor, header.node, header.degree - copied, (first, length) => {
+  prove so_far == contents.copied_before(contents.earlier.size)
+  prove copied == contents.copied().size and below == rising.below(contents.copied(), target)
+  prove is_present == contents.copied().has(target)
+  spec remainder = contents.remainder()
+  proof rising.below_is_a_position(remainder, target)
+  read_remainder(edit cursor, header, header.degree - copied, (first, length) => {
+    invariant below == rising.below(contents.copied(), target) + rising.below(remainder, first)
+    invariant rising.below(remainder, first) <= rising.below(remainder, target)
+    invariant is_present == contents.copied().has(target)
+
+    proof model.place_in_piece(remainder, first, length, target)
     end = first + length
     below += target.clamp(first, end) - first
     is_present = is_present or first <= target < end
@@ -262,29 +372,65 @@ pub fn locate(stream: Stream, header: Header, target: Size, earlier: Place) -> P
 }
 
 // Calls visit with the start and end of each stretch to copy, from a list of the given degree.
-inline fn read_stretches(edit cursor: Cursor, earlier_degree: Int, visit: fn(Int, Int)) {
+inline fn read_stretches(
+  edit cursor: Cursor,
+  header: Header,
+  earlier_degree: Int,
+  visit: fn(Int, Int),
+) {
+  spec contents = header.contents
+  spec after = range_fields(header.node, contents.remainder(), 0)
+
+  proved require contents.is_valid(), contents.distance > 0, earlier_degree == contents.earlier.size
+  proved require cursor.ahead == contents.body(header.node)
+
   cuts = cursor.next(:count)
   var start = 0, earliest = 0
   for stretch in 0..cuts {
+    invariant cursor.ahead == cut_fields(contents.cuts())[stretch..] + after
+    invariant start == model.stretch_start(contents.cuts(), earlier_degree, stretch)
+    invariant earliest == model.earliest_cut(contents.cuts(), stretch)
+
     end = earliest + cursor.next(:count)
+    proof model.stretch_is_copied(contents, stretch)
     if is_copied(stretch) { visit(start, end) }
     start = end
     earliest = end + 1
   }
 
+  proof model.stretch_is_copied(contents, cuts)
   if is_copied(cuts) { visit(start, earlier_degree) }
 }
 
 // Calls visit with the first node and the length of each piece of a remainder that has `count`
 // nodes, until it returns false. A range comes in two pieces: its first node, and then the others.
-inline fn read_remainder(edit cursor: Cursor, node: Size, count: Int, visit: fn(Int, Int) -> Bool) {
+inline fn read_remainder(
+  edit cursor: Cursor,
+  header: Header,
+  count: Int,
+  visit: fn(Int, Int) -> Bool,
+) {
+  spec remainder = header.contents.remainder()
+
+  proved require header.node <= codes.max_origin, is_node_list(remainder), count == remainder.size
+  proved require cursor.ahead == range_fields(header.node, remainder, 0)
+
   if count == 0 { return }
 
-  var first = codes.node_near(node, cursor.next(:gap)), length = 1, left = count
+  proof model.range_starts(header.node, remainder, 0)
+  var first = codes.node_near(header.node, cursor.next(:gap)), length = 1, left = count
+  proof rising.below_an_item(remainder, 0)
   loop {
+    invariant model.is_piece(remainder, count - left, first, length)
+    invariant rising.below(remainder, first) == count - left
+    invariant cursor.ahead == model.fields_after(header.node, remainder, count - left + length)
+    decreases left
+
     left -= length
     if not visit(first, length) or left == 0 { return }
 
+    proof model.next_piece(header.node, remainder, count - left)
+    proof rising.below_an_item(remainder, count - left)
     gap = cursor.next(:gap)
     first += length + gap
     length = if gap == 0 { cursor.next(:count) + 1 } else { 1 }

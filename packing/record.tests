@@ -18,7 +18,7 @@ fn checked_record(node: Size, list: [Int], earlier: [Int], distance: Size) -> St
 
   stream = writer.finish()
   var copied = List<Int>(), decoded = List<Int>()
-  header = read_header(stream, 0, node)
+  header = read_header(stream, 0, node, plan.contents)
   read_list(stream, header, earlier, edit copied, edit decoded)
   expect decoded == list
   for target in 0..=(list.last() else 0) + 2 {

@@ -43,3 +43,19 @@ pub proof fn below_the_next(list: [Int], limit: Int) {
   below_is_a_position(list, limit)
   below_is_a_position(list, limit + 1)
 }
+
+// What a slice of a rising list adds to another list's counts.
+pub proof fn place_in_slice(other: [Int], list: [Int], start: Int, end: Int, limit: Int) {
+  spec joined = other + list[start..end]
+  spec place = below(list, limit)
+
+  require is_rising(list), 0 <= start <= end <= list.size
+
+  claim below(joined, limit) == below(other, limit) + min(max(place, start), end) - start
+  claim joined.has(limit) == (other.has(limit) or (list.has(limit) and start <= place < end))
+
+  below_is_a_position(list, limit)
+  below_is_a_position(list[start..end], limit)
+  below_the_next(list, limit)
+  prove below(joined, limit) == below(other, limit) + below(list[start..end], limit)
+}

@@ -22,3 +22,195 @@ pub proof fn remainder_rises(contents: Contents) {
   require contents.is_valid()
   claim is_node_list(contents.remainder())
 }
+
+// Each neighbor is either copied or in the remainder.
+pub proof fn parts_add_up(contents: Contents, limit: Int) {
+  spec copied = contents.copied()
+  spec remainder = contents.remainder()
+
+  require contents.is_valid()
+
+  claim is_node_list(copied), is_node_list(remainder)
+  claim contents.list.size == copied.size + remainder.size
+  claim below(contents.list, limit) == below(copied, limit) + below(remainder, limit)
+  claim Int(contents.list.has(limit)) == Int(copied.has(limit)) + Int(remainder.has(limit))
+
+  shared = contents.list.filter(node => contents.earlier.has(node))
+  prove is_rising(copied) and is_rising(shared) and is_rising(remainder)
+  same_members_sorted(copied, shared, (a, b) => a < b)
+  filters_add_up(contents.list, contents.earlier, limit)
+}
+
+proof fn filters_add_up(list: [Int], other: [Int], limit: Int) {
+  spec shared = list.filter(node => other.has(node))
+  spec rest = list.filter(node => not other.has(node))
+
+  claim list.size == shared.size + rest.size
+  claim below(list, limit) == below(shared, limit) + below(rest, limit)
+
+  if list.size > 0 { filters_add_up(list[..list.size - 1], other, limit) }
+}
+
+// ## Stretches
+
+// Where the stretch that follows this many cuts starts.
+pub spec fn stretch_start(cuts: [Int], size: Int, stretch: Int) -> Int {
+  if stretch <= 0 { 0 } else if stretch <= cuts.size { cuts[stretch - 1] } else { size }
+}
+
+proof fn stretch_is_alike(contents: Contents, size: Int, stretch: Int, at: Int) {
+  spec cuts = contents.cuts_before(size)
+
+  require 0 <= stretch <= cuts.size
+  require stretch_start(cuts, size, stretch) <= at < stretch_start(cuts, size, stretch + 1)
+  decreases max(size, 0)
+
+  claim contents.copies(at) == (stretch % 2 == 0)
+
+  if at < size - 1 { stretch_is_alike(contents, size - 1, stretch, at) }
+}
+
+// The stretches are copied and skipped in turn.
+pub proof fn stretch_is_copied(contents: Contents, stretch: Int) {
+  spec start = stretch_start(contents.cuts(), contents.earlier.size, stretch)
+  spec end = stretch_start(contents.cuts(), contents.earlier.size, stretch + 1)
+
+  require 0 <= stretch <= contents.cuts().size
+
+  claim 0 <= start <= end <= contents.earlier.size
+  claim contents.copied_before(end)
+    == contents.copied_before(start)
+      + if stretch % 2 == 0 { contents.earlier[start..end] } else { [] }
+
+  prove every at in start..end { contents.copies(at) == (stretch % 2 == 0) } by {
+    stretch_is_alike(contents, contents.earlier.size, stretch, at)
+  }
+
+  prove contents.earlier[..end] == contents.earlier[..start] + contents.earlier[start..end]
+}
+
+// ## Pieces of the remainder
+
+// The fields that are still to be read after the remainder's first `done` nodes.
+pub spec fn fields_after(node: Int, remainder: [Int], done: Int) -> [Field] {
+  opaque
+  if 0 < done < remainder.size and remainder[done] == remainder[done - 1] + 1 {
+    end = range_end(remainder, done)
+    return [gap(0), count(end - done - 1)] + range_fields(node, remainder, end)
+  }
+
+  range_fields(node, remainder, done)
+}
+
+pub proof fn range_starts(node: Int, remainder: [Int], start: Int) {
+  require 0 <= start < remainder.size
+  claim range_fields(node, remainder, start)
+    == [gap(start_gap(node, remainder, start))] + fields_after(node, remainder, start + 1)
+
+  unfold range_fields(node, remainder, start)
+  unfold fields_after(node, remainder, start + 1)
+}
+
+pub proof fn next_piece(node: Int, remainder: [Int], done: Int) {
+  require 0 < done < remainder.size
+  claim if remainder[done] == remainder[done - 1] + 1 {
+    end = range_end(remainder, done)
+    fields_after(node, remainder, done)
+      == [gap(0), count(end - done - 1)] + fields_after(node, remainder, end)
+  } else {
+    fields_after(node, remainder, done)
+      == [gap(remainder[done] - remainder[done - 1] - 1)] + fields_after(node, remainder, done + 1)
+  }
+
+  range_starts(node, remainder, done)
+  unfold fields_after(node, remainder, done)
+  unfold fields_after(node, remainder, range_end(remainder, done))
+}
+
+// The remainder has `length` consecutive nodes from `first` on, at this position.
+pub spec fn is_piece(remainder: [Int], done: Int, first: Int, length: Int) -> Bool {
+  0 <= done
+    and 0 < length <= remainder.size - done
+    and remainder[done] == first
+    and every at in done..done + length { remainder[at] == first + at - done }
+}
+
+pub proof fn place_in_piece(remainder: [Int], first: Int, length: Int, target: Int) {
+  spec done = below(remainder, first)
+  spec place = below(remainder, target)
+
+  require is_rising(remainder), is_piece(remainder, done, first, length), done <= place
+
+  claim if first + length <= target { done + length <= place }
+  claim if target < first + length {
+    place == done + max(target - first, 0) and remainder.has(target) == (first <= target)
+  }
+
+  claim if place == remainder.size { not remainder.has(target) }
+
+  rising.below_is_a_position(remainder, target)
+  rising.below_the_next(remainder, target)
+  prove remainder[done + length - 1] == first + length - 1
+  prove if first <= target < first + length { remainder[done + target - first] == target }
+}
+
+// ## Merging
+
+// `start` is the start of the list, and has the first nodes of both its parts.
+pub spec fn is_merged(contents: Contents, start: [Int], merged: Int, done: Int) -> Bool {
+  copied = contents.copied()
+  remainder = contents.remainder()
+  0 <= merged <= copied.size
+    and 0 <= done <= remainder.size
+    and merged + done <= contents.list.size
+    and start == contents.list[..merged + done]
+    and (merged == 0 or done == remainder.size or copied[merged - 1] < remainder[done])
+    and (done == 0 or merged == copied.size or remainder[done - 1] < copied[merged])
+}
+
+pub proof fn copied_is_next(contents: Contents, start: [Int], merged: Int, done: Int) {
+  spec copied = contents.copied()
+  spec remainder = contents.remainder()
+
+  require contents.is_valid(), is_merged(contents, start, merged, done), merged < copied.size
+  require done == remainder.size or copied[merged] < remainder[done]
+
+  claim is_merged(contents, start + [copied[merged]], merged + 1, done)
+
+  parts_add_up(contents, copied[merged])
+  rising.below_an_item(copied, merged)
+  rising.below_is_a_position(remainder, copied[merged])
+  rising.below_the_next(contents.list, copied[merged])
+  prove contents.list[merged + done] == copied[merged]
+}
+
+pub proof fn remainder_is_next(contents: Contents, start: [Int], merged: Int, done: Int) {
+  spec copied = contents.copied()
+  spec remainder = contents.remainder()
+
+  require contents.is_valid(), is_merged(contents, start, merged, done), done < remainder.size
+  require merged == copied.size or remainder[done] <= copied[merged]
+
+  claim is_merged(contents, start + [remainder[done]], merged, done + 1)
+
+  parts_add_up(contents, remainder[done])
+  rising.below_an_item(remainder, done)
+  rising.below_is_a_position(copied, remainder[done])
+  rising.below_the_next(contents.list, remainder[done])
+  prove contents.list[merged + done] == remainder[done]
+}
+
+pub proof fn rest_is_copied(contents: Contents, start: [Int], merged: Int) {
+  spec copied = contents.copied()
+
+  require contents.is_valid(), is_merged(contents, start, merged, contents.remainder().size)
+  decreases copied.size - merged
+
+  claim contents.list == start + copied[merged..]
+
+  parts_add_up(contents, 0)
+  if merged < copied.size {
+    copied_is_next(contents, start, merged, contents.remainder().size)
+    rest_is_copied(contents, start + [copied[merged]], merged + 1)
+  }
+}
