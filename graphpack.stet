@@ -72,13 +72,13 @@ pub fn Encoder.add(edit self, neighbors: [Int]) fails BadList {
 
   // A reference is only written if it takes fewer bits than standing alone.
   claim before Plan.write(plan, node, _) {
-    plan.distance == 0 or plan.bits(node) < Plan.alone(neighbors).bits(node)
+    plan.distance == 0 or plan.contents.bits(node) < Contents.alone(neighbors).bits(node)
   }
 
   // Window's claims limit the chains of its distances, and those are the ones that were written.
   claim Plan.write.calls.size == if succeeds { 1 } else { 0 }
   claim every Plan.write(plan, _, _) returned _ {
-    @window.distances == old @window.distances + [plan.distance]
+    @window.history == (old @window.history).after(neighbors, plan.distance)
   }
 
   claim @window.capacity == old @window.capacity and @window.max_chain == old @window.max_chain

@@ -33,16 +33,9 @@ pub type Plan {
 
 pub fn Plan.new() -> Plan { Plan {} }
 
-// The plan that refers to no other list.
-pub spec fn Plan.alone(list: [Int]) -> Plan {
-  require is_node_list(list)
-
-  Plan { degree: list.size, remainder: list, contents: Contents.alone(list) }
-}
-
 pub fn Plan.stand_alone(edit self, list: [Int]) {
   proved require is_node_list(list)
-  claim self == Plan.alone(list)
+  claim @contents == Contents.alone(list)
 
   @contents = proof_only(Contents.alone(list))
   @distance = 0
@@ -103,7 +96,11 @@ pub fn Plan.copy_from(edit self, list: [Int], earlier: [Int], distance: Size) {
 // Whether the stretch after this many cuts is one to copy.
 inline fn is_copied(cuts: Int) -> Bool { cuts & 1 == 0 }
 
-pub fn Plan.copies_nothing(self) -> Bool { @remainder.size == @degree }
+pub fn Plan.copies_nothing(self) -> Bool {
+  claim result == (@contents.remainder().size == @contents.list.size)
+
+  @remainder.size == @degree
+}
 
 // Returns how many bits `write` would write.
 pub fn Plan.bits(self, node: Size) -> Int {

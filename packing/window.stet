@@ -1,5 +1,8 @@
 // The last few lists that were added, and the choice of which one the next list copies from.
 
+import ./codes
+import ./contents { Contents, is_node_list }
+import ./history as past { History, chain_length }
 import ./record { Plan }
 
 pub type Limit = Int where it >= 0
@@ -12,52 +15,56 @@ pub type Window {
   pub readonly max_chain: Limit,
   // The newest list is first.
   recent: Deque<Earlier> = Deque(),
-  // The distance of every list so far, in node order.
-  pub readonly distances: ProofOnly<List<Size>> = proof_only([]),
+  // Every list so far, and the reference that it was given.
+  pub readonly history: ProofOnly<History>,
 }
-  // Every reference is to a list that exists and is in the window.
-  claim every node, distance in @distances { distance <= node and distance <= @capacity }
+  // Every list has the best reference that the limits allow.
+  claim @history.is_valid() and @history.window == @capacity and @history.max_chain == @max_chain
 
-  // No chain is longer than the limit.
-  claim every node in 0..@distances.size { chain_length(@distances, node) <= @max_chain }
-
-  // The window knows the true chain of each list in it.
-  claim @recent.size == min(@capacity, @distances.size)
+  // The window has the latest lists, and knows the true chain of each.
+  claim @recent.size == min(@capacity, @history.size())
   claim every back in 0..@recent.size {
-    @recent[back].chain == chain_length(@distances, @distances.size - 1 - back)
+    node = @history.size() - 1 - back
+    @recent[back].list == @history.lists[node]
+      and @recent[back].chain == chain_length(@history.distances, node)
   }
 
-// How many references lead from a node's list to one that stands alone.
-pub spec fn chain_length(distances: [Size], node: Int) -> Int {
-  decreases max(node + 1, 0)
+pub fn Window.new(capacity: Limit, max_chain: Limit) -> Window {
+  claim result.history == History { window: capacity, max_chain }
 
-  if not 0 <= node < distances.size or distances[node] == 0 { return 0 }
-  1 + chain_length(distances, node - distances[node])
-}
-
-pub fn Window.new(capacity: Limit, max_chain: Limit) -> Window { Window { capacity, max_chain } }
-
-// Whether the next list may have this distance.
-pub spec fn Window.allows(self, distance: Size) -> Bool {
-  distance == 0 or (distance <= @recent.size and @recent[distance - 1].chain < @max_chain)
+  Window { capacity, max_chain, history: proof_only(History { window: capacity, max_chain }) }
 }
 
 // Makes `best` the plan that takes fewest bits. `trial` is only working space.
 pub fn Window.choose(self, node: Size, list: [Int], edit best: Plan, edit trial: Plan) {
-  claim @allows(best.distance)
-  claim if best.distance > 0 { best.bits(node) < Plan.alone(list).bits(node) }
+  proved require node == @history.size(), node <= codes.max_origin, is_node_list(list)
+  claim @history.is_best(node, list, best.distance)
+  claim best.contents == @history.contents_with(node, list, best.distance)
 
   best.stand_alone(list)
   var best_bits = best.bits(node), best_chain = 0
-  spec alone_bits = best_bits
   for back, earlier in @recent {
-    invariant best_bits <= alone_bits
-    invariant if best.distance == 0 { best_chain == 0 } else { best_bits < alone_bits }
+    invariant best.contents == @history.contents_with(node, list, best.distance)
+    invariant best.distance <= back and @history.allows(node, best.distance)
+    invariant best_bits == @history.bits_with(node, list, best.distance)
+    invariant best_chain == @history.chain_with(node, best.distance)
+    invariant every other in 0..back + 1 {
+      if @history.allows(node, other) { @history.beats(node, list, best.distance, other) }
+    }
 
+    prove earlier.chain + 1 == @history.chain_with(node, back + 1)
     if earlier.chain >= @max_chain { continue }
 
     trial.copy_from(list, earlier.list, back + 1)
-    if trial.copies_nothing() { continue }  // That's standing alone with a longer header.
+    prove trial.contents == @history.contents_with(node, list, back + 1)
+    prove trial.contents.bits(node) == @history.bits_with(node, list, back + 1)
+    if trial.copies_nothing() {
+      proof contents.copying_nothing_saves_nothing(trial.contents, node)
+      prove @history.bits_with(node, list, 0) == Contents.alone(list).bits(node)
+      prove @history.beats(node, list, best.distance, 0)
+      continue  // That's standing alone with a longer header.
+    }
+
     bits = trial.bits(node)
 
     // A tie goes to the shorter chain, which is quicker to read and leaves more room for later
@@ -72,17 +79,15 @@ pub fn Window.choose(self, node: Size, list: [Int], edit best: Plan, edit trial:
 
 // Remembers a list that was written with a reference at this distance, or 0 if it stands alone.
 pub fn Window.push(edit self, list: [Int], distance: Size) {
-  proved require @allows(distance)
-  claim @distances == old @distances + [distance]
+  proved require is_node_list(list), @history.is_best(@history.size(), list, distance)
+  claim @history == (old @history).after(list, distance)
   claim @capacity == old @capacity and @max_chain == old @max_chain
 
-  // References only lead backward, so a new list changes no earlier chain.
-  prove every node in 0..@distances.size {
-    chain_length(@distances + [distance], node) == chain_length(@distances, node)
-  }
+  proof past.chains_are_kept(@history.distances, distance)
+  proof past.stays_valid(@history, list, distance)
 
   chain = if distance == 0 { 0 } else { @recent[distance - 1].chain + 1 }
-  @distances = proof_only(@distances + [distance])
+  @history = proof_only(@history.after(list, distance))
   if @capacity == 0 { return }
 
   // Once the window is full, the newest list takes over the oldest one's memory.

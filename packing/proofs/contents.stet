@@ -51,6 +51,19 @@ proof fn filters_add_up(list: [Int], other: [Int], limit: Int) {
   if list.size > 0 { filters_add_up(list[..list.size - 1], other, limit) }
 }
 
+// A reference that copies nothing is standing alone with a longer header.
+pub proof fn copying_nothing_saves_nothing(contents: Contents, node: Int) {
+  spec alone = Contents.alone(contents.list)
+
+  require contents.is_valid(), contents.remainder().size == contents.list.size
+
+  claim contents.bits(node) >= alone.bits(node)
+
+  rest_is_remainder(alone, 0)
+  prove contents.remainder() == contents.list
+  prove count(contents.distance).encoding().size >= count(0).encoding().size
+}
+
 // ## Stretches
 
 // Where the stretch that follows this many cuts starts.

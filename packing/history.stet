@@ -1,0 +1,76 @@
+// What has been packed, and the rules for its references, in the words that claims use. There's no
+// code here.
+
+part proofs/history
+
+import ./codes
+import ./contents as model { Contents, is_node_list }
+
+// The user's limits, and then each node's list and the distance of its reference, in node order.
+pub spec data History {
+  window: Int,
+  max_chain: Int,
+  lists: List<List<Int>> = [],
+  distances: List<Int> = [],
+}
+
+pub spec fn History.size(self) -> Int { @lists.size }
+
+pub spec fn History.after(self, list: [Int], distance: Int) -> History {
+  History { ..self, lists: @lists + [list], distances: @distances + [distance] }
+}
+
+pub spec fn History.is_valid(self) -> Bool {
+  @distances.size == @size() and every node in 0..@size() {
+    is_node_list(@lists[node]) and @is_best(node, @lists[node], @distances[node])
+  }
+}
+
+// How many references lead from a node's list to one that stands alone.
+pub spec fn chain_length(distances: [Int], node: Int) -> Int {
+  decreases max(node + 1, 0)
+  claim 0 <= result <= max(node + 1, 0)
+
+  if not 0 <= node < distances.size or distances[node] <= 0 { return 0 }
+  1 + chain_length(distances, node - distances[node])
+}
+
+// The chain that a node would have with a reference at this distance, or 0 for none.
+pub spec fn History.chain_with(self, node: Int, distance: Int) -> Int {
+  if distance == 0 { 0 } else { 1 + chain_length(@distances, node - distance) }
+}
+
+// What a node's record would stand for with that reference.
+pub spec fn History.contents_with(self, node: Int, list: [Int], distance: Int) -> Contents {
+  is_earlier = distance > 0 and 0 <= node - distance < @size()
+  Contents { list, distance, earlier: if is_earlier { @lists[node - distance] } else { [] } }
+}
+
+pub spec fn History.bits_with(self, node: Int, list: [Int], distance: Int) -> Int {
+  opaque
+  @contents_with(node, list, distance).bits(node)
+}
+
+// A reference has to be to a list that exists and is in the window, and keep the chain in its
+// limit.
+pub spec fn History.allows(self, node: Int, distance: Int) -> Bool {
+  0 <= distance <= min(node, @window) and @chain_with(node, distance) <= @max_chain
+}
+
+// Fewer bits win, then the shorter chain, and then the nearer list.
+pub spec fn History.beats(self, node: Int, list: [Int], distance: Int, other: Int) -> Bool {
+  bits = @bits_with(node, list, distance)
+  other_bits = @bits_with(node, list, other)
+  if bits != other_bits { return bits < other_bits }
+
+  chain = @chain_with(node, distance)
+  other_chain = @chain_with(node, other)
+  if chain != other_chain { chain < other_chain } else { distance <= other }
+}
+
+// Whether this distance is allowed, and beats all the others that are, including standing alone.
+pub spec fn History.is_best(self, node: Int, list: [Int], distance: Int) -> Bool {
+  @allows(node, distance) and every other in 0..node + 1 {
+    if @allows(node, other) { @beats(node, list, distance, other) }
+  }
+}
