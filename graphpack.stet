@@ -6,6 +6,7 @@ pub module
 
 import ./packing/codes
 import ./packing/contents { Contents }
+import ./packing/history as past { History, chain_length }
 import ./packing/offsets { Offsets }
 import ./packing/record { Header, Place, Plan }
 import ./packing/window { Window }
@@ -57,9 +58,19 @@ pub type Encoder {
   plan: Plan = Plan.new(),
   trial: Plan = Plan.new(),
 }
+  // The bits that have been written are the records of the window's history, and nothing else.
+  claim @records.bits() == @window.history.records_before(@starts.size)
+  claim @starts.size == @window.history.size() and @window.history.has_starts(@starts.all)
+  claim @starts.last <= @records.position()
+  claim every distance in @window.history.distances { distance <= @longest_distance }
+  claim @edge_count == @window.history.lists.sum(list => list.size)
+
+// The lists that have been added, in node order.
+pub spec fn Encoder.lists(self) -> [List<Int>] { @window.history.lists }
 
 pub fn Encoder.new(options: Options = Options {}) -> Encoder {
   claim result.window.capacity == options.window and result.window.max_chain == options.max_chain
+  claim result.lists().size == 0
 
   Encoder { window: Window.new(options.window, options.max_chain) }
 }
@@ -69,13 +80,14 @@ pub fn Encoder.new(options: Options = Options {}) -> Encoder {
 pub fn Encoder.add(edit self, neighbors: [Int]) fails BadList {
   claim succeeds == is_neighbor_list(neighbors)
   claim if fails { identical(self, old self) }
+  claim if succeeds { @lists() == (old self).lists() + [neighbors] }
 
   // A reference is only written if it takes fewer bits than standing alone.
   claim before Plan.write(plan, node, _) {
     plan.distance == 0 or plan.contents.bits(node) < Contents.alone(neighbors).bits(node)
   }
 
-  // Window's claims limit the chains of its distances, and those are the ones that were written.
+  // The reference that's written is the one that the window remembers.
   claim Plan.write.calls.size == if succeeds { 1 } else { 0 }
   claim every Plan.write(plan, _, _) returned _ {
     @window.history == (old @window.history).after(neighbors, plan.distance)
@@ -84,9 +96,12 @@ pub fn Encoder.add(edit self, neighbors: [Int]) fails BadList {
   claim @window.capacity == old @window.capacity and @window.max_chain == old @window.max_chain
 
   check_list(neighbors)
+  prove contents.is_node_list(neighbors)
   node = @starts.size
   @starts.push(@records.position())
   @window.choose(node, neighbors, edit @plan, edit @trial)
+  proof past.record_is_appended(@window.history, neighbors, @plan.distance, @starts.all)
+  prove @window.history.beats(node, neighbors, @plan.distance, 0)
   @plan.write(node, edit @records)
   @window.push(neighbors, @plan.distance)
   @edge_count += neighbors.size
@@ -111,6 +126,9 @@ fn check_list(list: [Int]) fails BadList {
 
 // Returns the graph of all the lists that have been added.
 pub fn Encoder.finish(take self) -> Graph {
+  claim result.lists() == @lists()
+  claim result.history.window == @window.capacity and result.history.max_chain == @window.max_chain
+
   node_count = @starts.size
   @starts.push(@records.position())
   Graph {
@@ -119,6 +137,7 @@ pub fn Encoder.finish(take self) -> Graph {
     longest_distance: @longest_distance,
     records: (take @records).finish(),
     starts: (take @starts).finish(),
+    history: @window.history,
   }
 }
 
@@ -131,16 +150,34 @@ pub type Graph {
   records: codes.Stream,
   // The position in `records` of each node's first bit, and then of the end.
   starts: Offsets,
+  // The lists that it was packed from, and their references.
+  history: ProofOnly<History>,
 }
+  claim @history.is_valid() and @node_count == @history.size() and @node_count <= codes.max_origin
+  claim @records.holds(0, @history.records_before(@node_count))
+  claim @starts.all.size == @node_count + 1 and @history.has_starts(@starts.all)
+  claim every distance in @history.distances { distance <= @longest_distance }
+  claim @edge_count == @history.lists.sum(list => list.size)
+
+// The lists that were added to its encoder, in node order.
+pub spec fn Graph.lists(self) -> [List<Int>] { @history.lists }
 
 // Returns the memory that the graph takes, for its lists and the index that finds them.
 pub fn Graph.byte_size(self) -> Int { @records.byte_size() + @starts.byte_size() }
 
 // Returns how many neighbors a node has, without decoding any of them.
-pub fn Graph.degree(self, node: Int) -> Size fails UnknownNode { @header(@known(node)).degree }
+pub fn Graph.degree(self, node: Int) -> Size fails UnknownNode {
+  claim succeeds == (0 <= node < @lists().size)
+  claim if succeeds { result == @lists()[node].size }
+
+  @header(@known(node)).degree
+}
 
 // Returns a node's neighbors, in rising order. For many queries, a Reader is faster.
 pub fn Graph.neighbors(self, node: Int) -> List<Int> fails UnknownNode {
+  claim succeeds == (0 <= node < @lists().size)
+  claim if succeeds { result == @lists()[node] }
+
   var reader = @reader()
   _ = reader.neighbors(node)
   take reader.list
@@ -155,20 +192,31 @@ pub type Reader {
   list: List<Int> = [],
 }
 
-pub fn Graph.reader(self) -> Reader { Reader { graph: self } }
+pub fn Graph.reader(self) -> Reader {
+  claim identical(result.graph, self)
+
+  Reader { graph: self }
+}
 
 // Returns a node's neighbors, in rising order. They're the reader's own copy, which its next call
 // replaces.
 pub fn Reader.neighbors(edit self, node: Int) -> edit [Int] fails UnknownNode {
-  @chain.clear()
-  root = @graph.follow_chain(@graph.known(node), header => @chain.push(header))
+  @decode(@graph.known(node))
+  @list
+}
+
+fn Reader.decode(edit self, node: Size) {
+  proved require node < @graph.node_count
+  claim @list == @graph.lists()[node] and identical(@graph, old @graph)
+
+  root = @graph.follow_chain(node, edit @chain)
   record.read_list(@graph.records, root, [], edit @copied, edit @list)
-  for header in reverse @chain {
+  for at, header in reverse @chain {
+    invariant @list == @graph.lists()[node_at(@chain, root, at)]
+
     swap(edit @earlier, edit @list)
     record.read_list(@graph.records, header, @earlier, edit @copied, edit @list)
   }
-
-  @list
 }
 
 // Calls visit with each node in order and its neighbors, and stops if a call fails. This decodes
@@ -177,6 +225,9 @@ pub fn Graph.each_list<E>(self, visit: fn(Int, [Int]) fails E) fails E {
   // The newest list is first.
   var recent = Deque<List<Int>>(), copied = List<Int>(), list = List<Int>()
   for node in 0..@node_count {
+    invariant recent.size == min(node, @longest_distance)
+    invariant every back in 0..recent.size { recent[back] == @lists()[node - 1 - back] }
+
     header = @header(node)
     earlier: [Int] = if header.distance == 0 { [] } else { recent[header.distance - 1] }
     record.read_list(@records, header, earlier, edit copied, edit list)
@@ -194,13 +245,21 @@ pub fn Graph.each_list<E>(self, visit: fn(Int, [Int]) fails E) fails E {
 // Returns whether `target` is one of a node's neighbors. This is quicker than searching what
 // `neighbors` returns, since no list is unpacked.
 pub fn Graph.has_edge(self, node: Int, target: Int) -> Bool fails UnknownNode {
+  claim succeeds == (0 <= node < @lists().size)
+  claim if succeeds { result == @lists()[node].has(target) }
+
   source = @known(node)
   if not 0 <= target <= max_node { return false }
 
   var chain = List<Header>()
-  root = @follow_chain(source, header => chain.push(header))
+  root = @follow_chain(source, edit chain)
   var place = record.locate(@records, root, target, Place {})
-  for header in reverse chain { place = record.locate(@records, header, target, place) }
+  for at, header in reverse chain {
+    invariant place.is_of(target, @lists()[node_at(chain, root, at)])
+
+    place = record.locate(@records, header, target, place)
+  }
+
   place.is_present
 }
 
@@ -214,9 +273,27 @@ pub data Layout {
 }
 
 pub fn Graph.layout(self, node: Int) -> Layout fails UnknownNode {
-  distance = @header(@known(node)).distance
-  var chain = 0
-  _ = @follow_chain(node, _ => { chain += 1 })
+  claim succeeds == (0 <= node < @lists().size)
+  claim if succeeds {
+    distance = @history.distances[node]
+    result.refers_to == (if distance == 0 { none } else { some(node - distance) })
+      and result.chain == chain_length(@history.distances, node)
+      and result.bits == @history.contents(node).bits(node)
+  }
+
+  var header = @header(@known(node)), chain = 0
+  distance = header.distance
+  while header.distance > 0 {
+    invariant @has_header(header)
+    invariant chain + chain_length(@history.distances, header.node)
+      == chain_length(@history.distances, node)
+    decreases header.node
+
+    chain += 1
+    header = @header(header.node - header.distance)
+  }
+
+  proof unfold @history.records_before(node + 1)
   Layout {
     refers_to: if distance == 0 { none } else { node - distance },
     chain,
@@ -224,16 +301,42 @@ pub fn Graph.layout(self, node: Int) -> Layout fails UnknownNode {
   }
 }
 
-// Follows references from a node, visiting each record that has one, and returns the record that
-// stands alone. This is a loop because the user's limit may allow a chain too long to recurse on.
-inline fn Graph.follow_chain(self, node: Size, visit: fn(Header)) -> Header {
+// Follows references from a node, and returns the record that stands alone. `chain` gets those that
+// came before it. This is a loop because the user's limit may allow a chain too long to recurse on.
+inline fn Graph.follow_chain(self, node: Size, edit chain: List<Header>) -> Header {
+  proved require node < @node_count
+  claim @is_chain(node, chain, result) and result.distance == 0
+
+  chain.clear()
   var header = @header(node)
   while header.distance > 0 {
-    visit(header)
+    invariant @is_chain(node, chain, header)
+    decreases header.node
+
+    chain.push(header)
     header = @header(header.node - header.distance)
   }
 
   header
+}
+
+// Whether the chain and then `last` are the records that a node's references lead through.
+spec fn Graph.is_chain(self, node: Int, chain: [Header], last: Header) -> Bool {
+  node_at(chain, last, 0) == node and @has_header(last) and every at, header in chain {
+    @has_header(header)
+      and header.distance > 0
+      and node_at(chain, last, at + 1) == header.node - header.distance
+  }
+}
+
+spec fn node_at(chain: [Header], last: Header, at: Int) -> Int {
+  if 0 <= at < chain.size { chain[at].node } else { last.node }
+}
+
+spec fn Graph.has_header(self, header: Header) -> Bool {
+  header.distance <= header.node < @node_count
+    and header.contents == @history.contents(header.node)
+    and header.is_in(@records)
 }
 
 fn Graph.known(self, node: Int) -> Size fails UnknownNode {
@@ -242,5 +345,10 @@ fn Graph.known(self, node: Int) -> Size fails UnknownNode {
 }
 
 inline fn Graph.header(self, node: Size) -> Header {
-  record.read_header(@records, @starts.get(node), node, proof_only(Contents.alone([])))
+  proved require node < @node_count
+  claim result.node == node and @has_header(result)
+
+  proof past.record_is_held(@history, @records, @node_count, node)
+  proof past.reference_is_sound(@history, node)
+  record.read_header(@records, @starts.get(node), node, proof_only(@history.contents(node)))
 }

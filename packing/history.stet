@@ -74,3 +74,28 @@ pub spec fn History.is_best(self, node: Int, list: [Int], distance: Int) -> Bool
     if @allows(node, other) { @beats(node, list, distance, other) }
   }
 }
+
+// ## The records
+
+pub spec fn History.contents(self, node: Int) -> Contents {
+  if not 0 <= node < min(@size(), @distances.size) { return Contents.alone([]) }
+  @contents_with(node, @lists[node], @distances[node])
+}
+
+pub spec fn History.record(self, node: Int) -> [Bool] {
+  codes.encoded(@contents(node).fields(node))
+}
+
+// The records of all the nodes before this one, end to end.
+pub spec fn History.records_before(self, node: Int) -> [Bool] {
+  opaque
+
+  decreases max(node, 0)
+
+  if node <= 0 { [] } else { @records_before(node - 1) + @record(node - 1) }
+}
+
+// Whether these are the positions of the first records.
+pub spec fn History.has_starts(self, starts: [Int]) -> Bool {
+  every node in 0..starts.size { starts[node] == @records_before(node).size }
+}

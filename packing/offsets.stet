@@ -15,7 +15,7 @@ const sample_spacing = 64
 // The split depends on the last offset, so until that's known, this keeps the steps between them.
 pub type Builder {
   pub readonly size: Size = 0,
-  last: Size = 0,
+  pub readonly last: Size = 0,
   steps: Writer = Writer.new(),
   // Every offset that has been pushed.
   pub readonly all: ProofOnly<List<Int>> = proof_only([]),

@@ -119,10 +119,9 @@ proof fn code_reads_back(bytes: [u8], position: Int, code: Code, number: Size) {
   }
 }
 
-pub proof fn holds_the_middle(stream: Stream, first: [Bool], middle: [Bool], last: [Bool]) {
-  require stream.holds(0, first + middle + last)
-  claim stream.holds(first.size, middle)
+pub proof fn holds_both(stream: Stream, first: [Bool], rest: [Bool]) {
+  require stream.holds(0, first + rest)
+  claim stream.holds(0, first), stream.holds(first.size, rest)
 
-  bits_split(stream.bytes, 0, first + middle, last)
-  bits_split(stream.bytes, 0, first, middle)
+  bits_split(stream.bytes, 0, first, rest)
 }

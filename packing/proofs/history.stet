@@ -1,4 +1,4 @@
-// Why adding a list changes nothing about the earlier ones.
+// Why adding a list changes nothing about the earlier ones, and where each record is.
 
 part of history
 
@@ -48,4 +48,68 @@ pub proof fn stays_valid(history: History, list: [Int], distance: Int) {
   } by {
     best_is_kept(history, list, distance, node, later.lists[node], later.distances[node])
   }
+}
+
+proof fn records_are_kept(history: History, list: [Int], distance: Int, end: Int) {
+  spec later = history.after(list, distance)
+
+  require history.distances.size == history.size(), end <= history.size()
+  decreases max(end, 0)
+
+  claim later.records_before(end) == history.records_before(end)
+
+  unfold later.records_before(end)
+  unfold history.records_before(end)
+  if end > 0 {
+    records_are_kept(history, list, distance, end - 1)
+    prove later.contents(end - 1) == history.contents(end - 1)
+  }
+}
+
+pub proof fn record_is_appended(history: History, list: [Int], distance: Int, starts: [Int]) {
+  spec node = history.size()
+  spec later = history.after(list, distance)
+  spec contents = history.contents_with(node, list, distance)
+
+  require history.distances.size == node, starts.size == node + 1, history.has_starts(starts)
+
+  claim later.records_before(node + 1)
+    == history.records_before(node) + codes.encoded(contents.fields(node))
+  claim later.has_starts(starts) by {
+    prove every at in 0..starts.size { starts[at] == later.records_before(at).size } by {
+      records_are_kept(history, list, distance, at)
+    }
+  }
+
+  records_are_kept(history, list, distance, node)
+  unfold later.records_before(node + 1)
+  prove later.contents(node) == contents
+}
+
+// A stream that has all the records has each one at its start.
+pub proof fn record_is_held(history: History, stream: codes.Stream, end: Int, node: Int) {
+  require 0 <= node < end, stream.holds(0, history.records_before(end))
+  decreases end
+  claim stream.holds(history.records_before(node).size, history.record(node))
+
+  unfold history.records_before(end)
+  codes.holds_both(stream, history.records_before(end - 1), history.record(end - 1))
+  if node < end - 1 { record_is_held(history, stream, end - 1, node) }
+}
+
+// What the rules for references mean for one node.
+pub proof fn reference_is_sound(history: History, node: Int) {
+  spec contents = history.contents(node)
+
+  require history.is_valid(), 0 <= node < history.size() <= 1 << 56
+
+  claim contents.is_valid()
+  claim chain_length(history.distances, node) <= history.max_chain
+  claim contents.distance == 0 or contents.bits(node) < Contents.alone(contents.list).bits(node)
+  claim contents.distance == 0 or contents.list.size > 0
+
+  prove history.allows(node, 0)
+  prove history.beats(node, contents.list, contents.distance, 0)
+  unfold history.bits_with(node, contents.list, 0)
+  unfold history.bits_with(node, contents.list, contents.distance)
 }

@@ -44,18 +44,13 @@ proof fn low_part_is_held(lows: Stream, all: [Int], low_width: Int, index: Int) 
   require low_width >= 0, 0 <= index < all.size, lows.holds(0, lows_of(all, low_width))
   claim lows.holds(index * low_width, low_part(all[index], low_width))
 
-  prove lows_of(all, low_width)
-    == lows_of(all[..index], low_width)
-      + low_part(all[index], low_width)
-      + lows_of(all[index + 1..], low_width)
-
+  first = lows_of(all[..index], low_width)
+  part = low_part(all[index], low_width)
+  rest = lows_of(all[index + 1..], low_width)
+  prove lows_of(all, low_width) == first + part + rest
   lows_have_one_width(all[..index], low_width)
-  codes.holds_the_middle(
-    lows,
-    lows_of(all[..index], low_width),
-    low_part(all[index], low_width),
-    lows_of(all[index + 1..], low_width),
-  )
+  codes.holds_both(lows, first + part, rest)
+  codes.holds_both(lows, first, part)
 }
 
 proof fn parts_join(offset: Int, low_width: Int) {
