@@ -4,6 +4,8 @@
 
 pub module
 
+must only panic explicitly
+
 import ./packing/codes
 import ./packing/contents { Contents }
 import ./packing/history as past { History, chain_length }
@@ -81,6 +83,8 @@ pub fn Encoder.add(edit self, neighbors: [Int]) fails BadList {
   claim succeeds == is_neighbor_list(neighbors)
   claim if fails { identical(self, old self) }
   claim if succeeds { @lists() == (old self).lists() + [neighbors] }
+  claim never panics except [too_many_edges]
+  claim terminates
 
   // A reference is only written if it takes fewer bits than standing alone.
   claim before Plan.write(plan, node, _) {
@@ -104,9 +108,12 @@ pub fn Encoder.add(edit self, neighbors: [Int]) fails BadList {
   prove @window.history.beats(node, neighbors, @plan.distance, 0)
   @plan.write(node, edit @records)
   @window.push(neighbors, @plan.distance)
-  @edge_count += neighbors.size
+  @edge_count = @edge_count.checked_add(neighbors.size) else too_many_edges()
   @longest_distance = max(@longest_distance, @plan.distance)
 }
+
+// Adding that many would take centuries.
+fn too_many_edges() -> never { panic("a graph can't have 2^63 edges") }
 
 spec fn is_neighbor_list(list: [Int]) -> Bool {
   (every neighbor in list { 0 <= neighbor <= 1 << 56 })
@@ -128,6 +135,8 @@ fn check_list(list: [Int]) fails BadList {
 pub fn Encoder.finish(take self) -> Graph {
   claim result.lists() == @lists()
   claim result.history.window == @window.capacity and result.history.max_chain == @window.max_chain
+  claim never panics
+  claim terminates
 
   node_count = @starts.size
   @starts.push(@records.position())
@@ -169,6 +178,8 @@ pub fn Graph.byte_size(self) -> Int { @records.byte_size() + @starts.byte_size()
 pub fn Graph.degree(self, node: Int) -> Size fails UnknownNode {
   claim succeeds == (0 <= node < @lists().size)
   claim if succeeds { result == @lists()[node].size }
+  claim never panics
+  claim terminates
 
   @header(@known(node)).degree
 }
@@ -177,6 +188,8 @@ pub fn Graph.degree(self, node: Int) -> Size fails UnknownNode {
 pub fn Graph.neighbors(self, node: Int) -> List<Int> fails UnknownNode {
   claim succeeds == (0 <= node < @lists().size)
   claim if succeeds { result == @lists()[node] }
+  claim never panics
+  claim terminates
 
   var reader = @reader()
   _ = reader.neighbors(node)
@@ -247,6 +260,8 @@ pub fn Graph.each_list<E>(self, visit: fn(Int, [Int]) fails E) fails E {
 pub fn Graph.has_edge(self, node: Int, target: Int) -> Bool fails UnknownNode {
   claim succeeds == (0 <= node < @lists().size)
   claim if succeeds { result == @lists()[node].has(target) }
+  claim never panics
+  claim terminates
 
   source = @known(node)
   if not 0 <= target <= max_node { return false }
@@ -280,6 +295,9 @@ pub fn Graph.layout(self, node: Int) -> Layout fails UnknownNode {
       and result.chain == chain_length(@history.distances, node)
       and result.bits == @history.contents(node).bits(node)
   }
+
+  claim never panics
+  claim terminates
 
   var header = @header(@known(node)), chain = 0
   distance = header.distance

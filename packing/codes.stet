@@ -36,17 +36,27 @@ inline fn tail_width(number: Size) -> Int { u64(number + 1).bit_width() - 1 }
 
 // A code's first two parts.
 inline fn Code.head(self, width: Int) -> u64 {
+  require 0 <= width <= 56
+
   ((u64(width) & low_mask(@plain_bits())) << 1 | 1) << (width >> @plain_bits())
 }
 
 // The size of a code's first two parts.
-inline fn Code.head_bits(self, zeros: Int) -> Int { zeros + 1 + @plain_bits() }
+inline fn Code.head_bits(self, zeros: Int) -> Int {
+  require 0 <= zeros <= 64
+
+  zeros + 1 + @plain_bits()
+}
 
 // One peek at a stream gives at least 57 bits. That's any tail, or the whole of a code whose tail
 // is narrower than this.
 const short_width = 28
 
-pub inline fn low_mask(width: Int) -> u64 { (u64(1) << width) - 1 }
+pub inline fn low_mask(width: Int) -> u64 {
+  require 0 <= width < 64
+
+  (u64(1) << width) - 1
+}
 
 // The lowest bits of a word, in the order that they're written.
 pub spec fn lowest_bits(word: u64, width: Int) -> [Bool] {
@@ -70,10 +80,14 @@ pub spec fn Code.encoding(self, number: Size) -> [Bool] {
 pub spec data Field { code: Code, number: Int }
 
 pub spec fn Field.encoding(self) -> [Bool] {
+  opaque
   if 0 <= @number <= 1 << 56 { @code.encoding(Size(@number)) } else { [] }
 }
 
 pub spec fn encoded(fields: [Field]) -> [Bool] { fields.flat_map(field => field.encoding()) }
+
+// More than any record or stream can take, and few enough that counting them can't overflow.
+pub const max_bits = 1 << 62
 
 // Somewhere to put numbers: a Writer stores them, and a Meter only counts their bits.
 pub trait Sink {
@@ -81,6 +95,7 @@ pub trait Sink {
   spec bits(self) -> [Bool]
 
   put(edit self, code: Code, number: Size)
+    proved require @bits().size <= max_bits
     claim @bits() == (old self).bits() + code.encoding(number)
 }
 
@@ -179,6 +194,7 @@ pub spec fn Stream.holds(self, position: Int, bits: [Bool]) -> Bool {
 
 pub inline fn Stream.bits_at(self, position: Int, width: Int) -> Int {
   require 0 <= width <= 57
+  proved require @holds(position, [])
   claim every word: u64 {
     if @holds(position, lowest_bits(word, width)) { result == word & low_mask(width) }
   } by {

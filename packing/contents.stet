@@ -44,7 +44,10 @@ pub spec fn Contents.cuts_before(self, end: Int) -> [Int] {
 pub spec fn Contents.copied(self) -> [Int] { @copied_before(@earlier.size) }
 
 pub spec fn Contents.copied_before(self, end: Int) -> [Int] {
+  opaque
+
   require 0 <= end <= @earlier.size
+  claim result.size <= end
 
   @earlier[..end].filter(node => @list.has(node))
 }

@@ -107,6 +107,7 @@ pub fn Plan.bits(self, node: Size) -> Int {
   proved require node <= codes.max_origin
   claim result == @contents.bits(node)
 
+  proof model.record_is_short(@contents, node)
   var meter = Meter.new()
   @put_record(node, edit meter)
   meter.total
@@ -114,20 +115,23 @@ pub fn Plan.bits(self, node: Size) -> Int {
 
 pub fn Plan.write(self, node: Size, edit writer: Writer) {
   proved require node <= codes.max_origin
-  claim writer.position() == (old writer).position() + @bits(node)
+  claim writer.position() == (old writer).position() + @contents.bits(node)
   claim writer.bits() == (old writer).bits() + encoded(@contents.fields(node))
 
+  proof model.record_is_short(@contents, node)
   @put_record(node, edit writer)
 }
 
 // Measuring and writing both go through here, so that they can't disagree about the format.
 inline fn Plan.put_record<S: Sink>(self, node: Size, edit sink: S) {
   proved require node <= codes.max_origin
+  proved require has_room(sink.bits(), @contents.fields(node))
   claim sink.bits() == (old sink).bits() + encoded(@contents.fields(node))
 
   sink.put(:count, @degree)
   if @degree == 0 { return }
 
+  proof model.record_has_three_parts(@contents, node)
   sink.put(:count, @distance)
   if @distance > 0 {
     sink.put(:count, @cuts.size)
@@ -138,8 +142,12 @@ inline fn Plan.put_record<S: Sink>(self, node: Size, edit sink: S) {
   put_remainder(node, @remainder, edit sink)
 }
 
+spec fn has_room(bits: [Bool], fields: [codes.Field]) -> Bool {
+  bits.size + encoded(fields).size <= codes.max_bits
+}
+
 inline fn put_cuts<S: Sink>(cuts: [Int], edit sink: S) {
-  proved require is_node_list(cuts)
+  proved require is_node_list(cuts), has_room(sink.bits(), cut_fields(cuts))
   claim sink.bits() == (old sink).bits() + encoded(cut_fields(cuts))
 
   var earliest = 0
@@ -154,6 +162,7 @@ inline fn put_cuts<S: Sink>(cuts: [Int], edit sink: S) {
 
 inline fn put_remainder<S: Sink>(node: Size, remainder: [Int], edit sink: S) {
   proved require node <= codes.max_origin, is_node_list(remainder)
+  proved require has_room(sink.bits(), range_fields(node, remainder, 0))
   claim sink.bits() == (old sink).bits() + encoded(range_fields(node, remainder, 0))
 
   var start = 0
@@ -161,13 +170,7 @@ inline fn put_remainder<S: Sink>(node: Size, remainder: [Int], edit sink: S) {
     invariant 0 <= start <= remainder.size
     invariant sink.bits() + encoded(range_fields(node, remainder, start))
       == (old sink).bits() + encoded(range_fields(node, remainder, 0))
-
-    spec before = sink.bits()
-    first = remainder[start]
-    sink.put(
-      :gap,
-      if start == 0 { codes.rank_near(node, first) } else { first - remainder[start - 1] - 1 },
-    )
+    decreases remainder.size - start
 
     var end = start + 1
     while end < remainder.size and remainder[end] - 1 == remainder[end - 1] {
@@ -176,18 +179,23 @@ inline fn put_remainder<S: Sink>(node: Size, remainder: [Int], edit sink: S) {
       end += 1
     }
 
-    if end - start > 1 {
-      sink.put(:gap, 0)
-      sink.put(:count, end - start - 2)
-    }
-
-    prove end == model.range_end(remainder, start)
-    prove sink.bits()
-      == before + encoded(
-        [model.gap(model.start_gap(node, remainder, start))] + model.length_fields(end - start)
-      )
-    proof unfold range_fields(node, remainder, start)
+    first = remainder[start]
+    gap = if start == 0 { codes.rank_near(node, first) } else { first - remainder[start - 1] - 1 }
+    proof model.range_comes_first(node, remainder, start, end, gap)
+    put_range(gap, end - start, edit sink)
     start = end
+  }
+}
+
+inline fn put_range<S: Sink>(gap: Size, length: Size, edit sink: S) {
+  proved require sink.bits().size + model.range_bits(gap, length).size <= codes.max_bits
+  claim sink.bits() == (old sink).bits() + model.range_bits(gap, length)
+
+  proof unfold model.range_bits(gap, length)
+  sink.put(:gap, gap)
+  if length > 1 {
+    sink.put(:gap, 0)
+    sink.put(:count, length - 2)
   }
 }
 
@@ -258,11 +266,15 @@ pub fn read_list(
   copied.clear()
   if header.distance > 0 {
     copied.reserve(header.degree)
-    read_stretches(edit cursor, header, earlier.size, (start, end) => {
-      invariant 0 <= start <= earlier.size and copied == contents.copied_before(start)
+    var stretches = Stretches.new(edit cursor, header, earlier.size)
+    while stretches.are_left() {
+      invariant stretches.are_next(cursor, header)
+      invariant copied == contents.copied_before(stretches.start)
+      decreases stretches.cuts + 2 - stretches.done
 
+      (start, end) = stretches.next_copied(edit cursor, header)
       copied.extend(earlier[start..end])
-    })
+    }
   }
 
   prove copied == contents.copied_before(contents.earlier.size)
@@ -333,22 +345,32 @@ pub fn locate(stream: Stream, header: Header, target: Size, earlier: Place) -> P
   proof model.parts_add_up(contents, target)
   var cursor = body_cursor(stream, header)
   var copied = 0, below = 0, is_present = false
-  spec var so_far: [Int] = []
   if header.distance > 0 {
-    read_stretches(edit cursor, header, earlier.degree, (start, end) => {
-      invariant 0 <= start <= earlier.degree and so_far == contents.copied_before(start)
+    var stretches = Stretches.new(edit cursor, header, earlier.degree)
+    while stretches.are_left() {
+      spec so_far = contents.copied_before(stretches.start)
+
+      invariant stretches.are_next(cursor, header)
       invariant copied == so_far.size and below == rising.below(so_far, target)
       invariant is_present == so_far.has(target)
+      decreases stretches.cuts + 2 - stretches.done
 
-      proof rising.place_in_slice(so_far, contents.earlier, start, end, target)
-      spec so_far = so_far + contents.earlier[start..end]
+      spec before = contents.copied_before(stretches.start)
+      (start, end) = stretches.next_copied(edit cursor, header)
+      proof rising.place_in_slice(
+        before,
+        contents.earlier,
+        start,
+        end,
+        target,
+        contents.copied_before(stretches.start),
+      )
       copied += end - start
       below += earlier.below.clamp(start, end) - start
       is_present = is_present or (earlier.is_present and start <= earlier.below < end)
-    })
+    }
   }
 
-  prove so_far == contents.copied_before(contents.earlier.size)
   prove copied == contents.copied().size and below == rising.below(contents.copied(), target)
   prove is_present == contents.copied().has(target)
   spec remainder = contents.remainder()
@@ -356,9 +378,11 @@ pub fn locate(stream: Stream, header: Header, target: Size, earlier: Place) -> P
   read_remainder(edit cursor, header, header.degree - copied, (first, length) => {
     invariant below == rising.below(contents.copied(), target) + rising.below(remainder, first)
     invariant rising.below(remainder, first) <= rising.below(remainder, target)
+    invariant 0 <= below <= 1 << 49
     invariant is_present == contents.copied().has(target)
 
     proof model.place_in_piece(remainder, first, length, target)
+    prove 0 <= first <= 1 << 56 and 0 < length <= 1 << 48 and 0 <= below <= 1 << 49
     end = first + length
     below += target.clamp(first, end) - first
     is_present = is_present or first <= target < end
@@ -368,35 +392,73 @@ pub fn locate(stream: Stream, header: Header, target: Size, earlier: Place) -> P
   Place { degree: header.degree, below, is_present }
 }
 
-// Calls visit with the start and end of each stretch to copy, from a list of the given degree.
-inline fn read_stretches(
-  edit cursor: Cursor,
-  header: Header,
-  earlier_degree: Int,
-  visit: fn(Int, Int),
-) {
+// Reads the stretches of an earlier list that has `earlier_degree` nodes. `done` of them have been
+// read, and the next one begins at `start`.
+type Stretches { cuts: Size, earlier_degree: Size, done: Int = 0, start: Int = 0 }
+
+inline fn Stretches.new(edit cursor: Cursor, header: Header, earlier_degree: Size) -> Stretches {
   spec contents = header.contents
-  spec after = range_fields(header.node, contents.remainder(), 0)
 
   proved require contents.is_valid(), contents.distance > 0, earlier_degree == contents.earlier.size
   proved require cursor.ahead == contents.body(header.node)
+  claim result.are_next(cursor, header) and result.start == 0
 
-  cuts = cursor.next(:count)
-  var start = 0, earliest = 0
-  for stretch in 0..cuts {
-    invariant cursor.ahead == cut_fields(contents.cuts())[stretch..] + after
-    invariant start == model.stretch_start(contents.cuts(), earlier_degree, stretch)
-    invariant earliest == model.earliest_cut(contents.cuts(), stretch)
+  Stretches { cuts: cursor.next(:count), earlier_degree }
+}
 
-    end = earliest + cursor.next(:count)
-    proof model.stretch_is_copied(contents, stretch)
-    if is_copied(stretch) { visit(start, end) }
-    start = end
-    earliest = end + 1
+inline fn Stretches.are_left(self) -> Bool { @done <= @cuts }
+
+// Whether the cursor is at the end of a skipped stretch, or before the first stretch.
+spec fn Stretches.are_next(self, cursor: Cursor, header: Header) -> Bool {
+  @are_at(cursor, header) and @done % 2 == 0
+}
+
+spec fn Stretches.are_at(self, cursor: Cursor, header: Header) -> Bool {
+  contents = header.contents
+  cuts = contents.cuts()
+  @cuts == cuts.size
+    and @earlier_degree == contents.earlier.size
+    and 0 <= @done <= @cuts + 2
+    and @start == model.stretch_start(cuts, @earlier_degree, @done)
+    and 0 <= @start <= @earlier_degree
+    and cursor.ahead
+      == cut_fields(cuts)[min(@done, @cuts)..] + range_fields(header.node, contents.remainder(), 0)
+}
+
+// Returns the start and end of the next stretch to copy, and passes the skipped one after it.
+inline fn Stretches.next_copied(edit self, edit cursor: Cursor, header: Header) -> (Int, Int) {
+  spec contents = header.contents
+
+  proved require contents.is_valid(), @are_next(cursor, header), @are_left()
+  claim @are_next(cursor, header) and @done == old @done + 2
+  claim result.0 == old @start and result.0 <= result.1 <= @start
+  claim contents.copied_before(@start)
+    == contents.copied_before(old @start) + contents.earlier[result.0..result.1]
+
+  start = @start
+  @pass(edit cursor, header)
+  end = @start
+  proof model.stretch_is_copied(contents, old @done, start, end)
+  @pass(edit cursor, header)
+  proof if old @done < @cuts {
+    model.stretch_is_copied(contents, old @done + 1, end, @start)
   }
 
-  proof model.stretch_is_copied(contents, cuts)
-  if is_copied(cuts) { visit(start, earlier_degree) }
+  (start, end)
+}
+
+// Only the first stretch can be empty, and the last one runs to the end of the list.
+inline fn Stretches.pass(edit self, edit cursor: Cursor, header: Header) {
+  proved require header.contents.is_valid(), @are_at(cursor, header), @done <= @cuts + 1
+  claim @are_at(cursor, header) and @done == old @done + 1
+
+  @start = if @done < @cuts {
+    @start + Int(@done > 0) + cursor.next(:count)
+  } else {
+    @earlier_degree
+  }
+
+  @done += 1
 }
 
 // Calls visit with the first node and the length of each piece of a remainder that has `count`

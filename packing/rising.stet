@@ -45,11 +45,17 @@ pub proof fn below_the_next(list: [Int], limit: Int) {
 }
 
 // What a slice of a rising list adds to another list's counts.
-pub proof fn place_in_slice(other: [Int], list: [Int], start: Int, end: Int, limit: Int) {
-  spec joined = other + list[start..end]
+pub proof fn place_in_slice(
+  other: [Int],
+  list: [Int],
+  start: Int,
+  end: Int,
+  limit: Int,
+  joined: [Int],
+) {
   spec place = below(list, limit)
 
-  require is_rising(list), 0 <= start <= end <= list.size
+  require is_rising(list), 0 <= start <= end <= list.size, joined == other + list[start..end]
 
   claim below(joined, limit) == below(other, limit) + min(max(place, start), end) - start
   claim joined.has(limit) == (other.has(limit) or (list.has(limit) and start <= place < end))

@@ -125,3 +125,18 @@ pub proof fn holds_both(stream: Stream, first: [Bool], rest: [Bool]) {
 
   bits_split(stream.bytes, 0, first, rest)
 }
+
+pub proof fn fields_are_short(fields: [Field]) {
+  claim encoded(fields).size <= 113 * fields.size
+
+  if fields.last() is some(last) {
+    fields_are_short(fields[..fields.size - 1])
+    prove if 0 <= last.number <= 1 << 56 { last.code.bits(Size(last.number)) <= 113 }
+  }
+}
+
+pub proof fn encodings_join(first: [Field], rest: [Field]) {
+  claim encoded(first + rest) == encoded(first) + encoded(rest)
+  claim if first.size == 1 { encoded(first) == first[0].encoding() }
+  claim if first.size == 2 { encoded(first) == first[0].encoding() + first[1].encoding() }
+}

@@ -36,6 +36,7 @@ pub proof fn parts_add_up(contents: Contents, limit: Int) {
   claim Int(contents.list.has(limit)) == Int(copied.has(limit)) + Int(remainder.has(limit))
 
   shared = contents.list.filter(node => contents.earlier.has(node))
+  unfold contents.copied_before(contents.earlier.size)
   prove is_rising(copied) and is_rising(shared) and is_rising(remainder)
   same_members_sorted(copied, shared, (a, b) => a < b)
   filters_add_up(contents.list, contents.earlier, limit)
@@ -51,6 +52,49 @@ proof fn filters_add_up(list: [Int], other: [Int], limit: Int) {
   if list.size > 0 { filters_add_up(list[..list.size - 1], other, limit) }
 }
 
+pub proof fn record_has_three_parts(contents: Contents, node: Int) {
+  spec header = count(contents.list.size).encoding() + count(contents.distance).encoding()
+  spec cuts = cut_fields(contents.cuts())
+  spec stretches = count(cuts.size).encoding() + codes.encoded(cuts)
+  spec ranges = range_fields(node, contents.remainder(), 0)
+
+  require contents.list.size > 0
+
+  claim codes.encoded(contents.fields(node))
+    == header + (if contents.distance == 0 { [] } else { stretches }) + codes.encoded(ranges)
+
+  codes.encodings_join([count(contents.list.size), count(contents.distance)], contents.body(node))
+  if contents.distance == 0 {
+    prove contents.body(node) == ranges
+  } else {
+    prove contents.body(node) == [count(cuts.size)] + cuts + ranges
+    codes.encodings_join([count(cuts.size)] + cuts, ranges)
+    codes.encodings_join([count(cuts.size)], cuts)
+  }
+}
+
+pub spec fn range_bits(start_gap: Int, length: Int) -> [Bool] {
+  opaque
+  first = gap(start_gap).encoding()
+  if length > 1 { first + gap(0).encoding() + count(length - 2).encoding() } else { first }
+}
+
+pub proof fn range_comes_first(node: Int, remainder: [Int], start: Int, end: Int, first_gap: Int) {
+  require 0 <= start < remainder.size, end == range_end(remainder, start)
+  require first_gap == start_gap(node, remainder, start)
+  claim codes.encoded(range_fields(node, remainder, start))
+    == range_bits(first_gap, end - start) + codes.encoded(range_fields(node, remainder, end))
+
+  unfold range_fields(node, remainder, start)
+  unfold range_bits(first_gap, end - start)
+  codes.encodings_join(
+    [gap(first_gap)] + length_fields(end - start),
+    range_fields(node, remainder, end),
+  )
+  codes.encodings_join([gap(first_gap)], length_fields(end - start))
+  codes.encodings_join(length_fields(end - start), [])
+}
+
 // A reference that copies nothing is standing alone with a longer header.
 pub proof fn copying_nothing_saves_nothing(contents: Contents, node: Int) {
   spec alone = Contents.alone(contents.list)
@@ -61,7 +105,31 @@ pub proof fn copying_nothing_saves_nothing(contents: Contents, node: Int) {
 
   rest_is_remainder(alone, 0)
   prove contents.remainder() == contents.list
-  prove count(contents.distance).encoding().size >= count(0).encoding().size
+  prove count(0).encoding().size == codes.Code.count.bits(0)
+  prove count(contents.distance).encoding().size == codes.Code.count.bits(Size(contents.distance))
+  if contents.list.size > 0 {
+    record_has_three_parts(contents, node)
+    record_has_three_parts(alone, node)
+  }
+}
+
+proof fn ranges_are_short(node: Int, remainder: [Int], start: Int) {
+  require 0 <= start <= remainder.size
+  decreases remainder.size - start
+  claim range_fields(node, remainder, start).size <= 3 * (remainder.size - start)
+
+  unfold range_fields(node, remainder, start)
+  if start < remainder.size {
+    ranges_are_short(node, remainder, range_end(remainder, start))
+  }
+}
+
+pub proof fn record_is_short(contents: Contents, node: Int) {
+  require contents.is_valid()
+  claim contents.bits(node) <= 1 << 58
+
+  ranges_are_short(node, contents.remainder(), 0)
+  codes.fields_are_short(contents.fields(node))
 }
 
 // ## Stretches
@@ -84,21 +152,23 @@ proof fn stretch_is_alike(contents: Contents, size: Int, stretch: Int, at: Int) 
 }
 
 // The stretches are copied and skipped in turn.
-pub proof fn stretch_is_copied(contents: Contents, stretch: Int) {
-  spec start = stretch_start(contents.cuts(), contents.earlier.size, stretch)
-  spec end = stretch_start(contents.cuts(), contents.earlier.size, stretch + 1)
-
+pub proof fn stretch_is_copied(contents: Contents, stretch: Int, start: Int, end: Int) {
   require 0 <= stretch <= contents.cuts().size
-
+  require start == stretch_start(contents.cuts(), contents.earlier.size, stretch)
+  require end == stretch_start(contents.cuts(), contents.earlier.size, stretch + 1)
   claim 0 <= start <= end <= contents.earlier.size
-  claim contents.copied_before(end)
-    == contents.copied_before(start)
-      + if stretch % 2 == 0 { contents.earlier[start..end] } else { [] }
+  claim if stretch % 2 == 0 {
+    contents.copied_before(end) == contents.copied_before(start) + contents.earlier[start..end]
+  } else {
+    contents.copied_before(end) == contents.copied_before(start)
+  }
 
   prove every at in start..end { contents.copies(at) == (stretch % 2 == 0) } by {
     stretch_is_alike(contents, contents.earlier.size, stretch, at)
   }
 
+  unfold contents.copied_before(start)
+  unfold contents.copied_before(end)
   prove contents.earlier[..end] == contents.earlier[..start] + contents.earlier[start..end]
 }
 
