@@ -84,7 +84,10 @@ pub spec fn Field.encoding(self) -> [Bool] {
   if 0 <= @number <= 1 << 56 { @code.encoding(Size(@number)) } else { [] }
 }
 
-pub spec fn encoded(fields: [Field]) -> [Bool] { fields.flat_map(field => field.encoding()) }
+pub spec fn encoded(fields: [Field]) -> [Bool] {
+  opaque
+  fields.flat_map(field => field.encoding())
+}
 
 // More than any record or stream can take, and few enough that counting them can't overflow.
 pub const max_bits = 1 << 62

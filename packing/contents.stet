@@ -31,6 +31,8 @@ pub spec fn Contents.copies(self, at: Int) -> Bool {
 pub spec fn Contents.cuts(self) -> [Int] { @cuts_before(@earlier.size) }
 
 pub spec fn Contents.cuts_before(self, end: Int) -> [Int] {
+  opaque
+
   decreases max(end, 0)
   claim result.size <= max(end, 0) and (result.size % 2 == 0) == @copies(end - 1)
   claim is_rising(result) and every cut in result { 0 <= cut < end }
@@ -56,6 +58,8 @@ pub spec fn Contents.copied_before(self, end: Int) -> [Int] {
 pub spec fn Contents.remainder(self) -> [Int] { @remainder_before(@list.size) }
 
 pub spec fn Contents.remainder_before(self, end: Int) -> [Int] {
+  opaque
+
   require 0 <= end <= @list.size
 
   @list[..end].filter(node => not @earlier.has(node))
@@ -120,6 +124,8 @@ pub spec fn length_fields(length: Int) -> [Field] {
 
 // The position after the run of consecutive nodes that starts here.
 pub spec fn range_end(remainder: [Int], start: Int) -> Int {
+  opaque
+
   require 0 <= start < remainder.size
   decreases remainder.size - start
   claim start < result <= remainder.size

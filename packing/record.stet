@@ -155,6 +155,7 @@ inline fn put_cuts<S: Sink>(cuts: [Int], edit sink: S) {
     invariant earliest == model.earliest_cut(cuts, at)
     invariant sink.bits() == (old sink).bits() + encoded(cut_fields(cuts)[..at])
 
+    proof codes.one_more_field(cut_fields(cuts), at)
     sink.put(:count, cut - earliest)
     earliest = cut + 1
   }

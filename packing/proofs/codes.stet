@@ -140,3 +140,16 @@ pub proof fn encodings_join(first: [Field], rest: [Field]) {
   claim if first.size == 1 { encoded(first) == first[0].encoding() }
   claim if first.size == 2 { encoded(first) == first[0].encoding() + first[1].encoding() }
 }
+
+pub proof fn one_more_field(fields: [Field], at: Int) {
+  require 0 <= at < fields.size
+  claim encoded(fields[..at + 1]) == encoded(fields[..at]) + fields[at].encoding()
+  claim encoded(fields[..at]).size <= encoded(fields).size
+
+  prove fields[..at + 1] == fields[..at] + [fields[at]]
+
+  encodings_join(fields[..at], [fields[at]])
+  encodings_join([fields[at]], [])
+  prove fields == fields[..at] + fields[at..]
+  encodings_join(fields[..at], fields[at..])
+}

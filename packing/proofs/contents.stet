@@ -241,6 +241,12 @@ pub proof fn place_in_piece(remainder: [Int], first: Int, length: Int, target: I
 
 // `start` is the start of the list, and has the first nodes of both its parts.
 pub spec fn is_merged(contents: Contents, start: [Int], merged: Int, done: Int) -> Bool {
+  opaque
+
+  claim if result {
+    0 <= merged <= contents.copied().size and start.size == merged + done
+  }
+
   copied = contents.copied()
   remainder = contents.remainder()
   0 <= merged <= copied.size
