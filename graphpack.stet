@@ -181,6 +181,11 @@ pub fn Graph.degree(self, node: Int) -> Size fails UnknownNode {
   claim never panics
   claim terminates
 
+  // It reads at most two numbers, which are the header of the node's own record.
+  claim codes.Cursor.next.calls.size <= 2
+  claim before record.read_header(_, _, other, _) { other == node }
+  claim never uses codes.peek except [Offsets.get, record.read_header]
+
   @header(@known(node)).degree
 }
 
@@ -190,6 +195,11 @@ pub fn Graph.neighbors(self, node: Int) -> List<Int> fails UnknownNode {
   claim if succeeds { result == @lists()[node] }
   claim never panics
   claim terminates
+
+  // It only decodes the records on the node's chain.
+  claim before record.read_header(_, _, other, _) { @history.is_on_chain(node, other) }
+  claim before record.read_list(_, header, _, _, _) { @history.is_on_chain(node, header.node) }
+  claim never uses codes.peek except [Offsets.get, record.read_header, record.read_list]
 
   var reader = @reader()
   _ = reader.neighbors(node)
@@ -263,6 +273,11 @@ pub fn Graph.has_edge(self, node: Int, target: Int) -> Bool fails UnknownNode {
   claim never panics
   claim terminates
 
+  // It only reads the records on the node's chain, and unpacks none.
+  claim before record.read_header(_, _, other, _) { @history.is_on_chain(node, other) }
+  claim before record.locate(_, header, _, _) { @history.is_on_chain(node, header.node) }
+  claim never uses codes.peek except [Offsets.get, record.read_header, record.locate]
+
   source = @known(node)
   if not 0 <= target <= max_node { return false }
 
@@ -331,6 +346,7 @@ inline fn Graph.follow_chain(self, node: Size, edit chain: List<Header>) -> Head
     invariant @is_chain(node, chain, header)
     decreases header.node
 
+    proof past.chain_goes_on(@history, node, header.node)
     chain.push(header)
     header = @header(header.node - header.distance)
   }
@@ -340,11 +356,15 @@ inline fn Graph.follow_chain(self, node: Size, edit chain: List<Header>) -> Head
 
 // Whether the chain and then `last` are the records that a node's references lead through.
 spec fn Graph.is_chain(self, node: Int, chain: [Header], last: Header) -> Bool {
-  node_at(chain, last, 0) == node and @has_header(last) and every at, header in chain {
-    @has_header(header)
-      and header.distance > 0
-      and node_at(chain, last, at + 1) == header.node - header.distance
-  }
+  node_at(chain, last, 0) == node
+    and @has_header(last)
+    and @history.is_on_chain(node, last.node)
+    and every at, header in chain {
+      @has_header(header)
+        and @history.is_on_chain(node, header.node)
+        and header.distance > 0
+        and node_at(chain, last, at + 1) == header.node - header.distance
+    }
 }
 
 spec fn node_at(chain: [Header], last: Header, at: Int) -> Int {

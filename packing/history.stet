@@ -35,6 +35,15 @@ pub spec fn chain_length(distances: [Int], node: Int) -> Int {
   1 + chain_length(distances, node - distances[node])
 }
 
+// Whether `other` is the node itself, or one that its references lead to.
+pub spec fn History.is_on_chain(self, node: Int, other: Int) -> Bool {
+  decreases max(node + 1, 0)
+
+  if node == other { return true }
+  if not 0 <= node < @distances.size or @distances[node] <= 0 { return false }
+  @is_on_chain(node - @distances[node], other)
+}
+
 // The chain that a node would have with a reference at this distance, or 0 for none.
 pub spec fn History.chain_with(self, node: Int, distance: Int) -> Int {
   if distance == 0 { 0 } else { 1 + chain_length(@distances, node - distance) }

@@ -113,3 +113,14 @@ pub proof fn reference_is_sound(history: History, node: Int) {
   unfold history.bits_with(node, contents.list, 0)
   unfold history.bits_with(node, contents.list, contents.distance)
 }
+
+pub proof fn chain_goes_on(history: History, node: Int, other: Int) {
+  require history.is_on_chain(node, other), 0 <= other < history.distances.size
+  require history.distances[other] > 0
+  decreases max(node + 1, 0)
+  claim history.is_on_chain(node, other - history.distances[other])
+
+  if node != other {
+    chain_goes_on(history, node - history.distances[node], other)
+  }
+}
