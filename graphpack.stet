@@ -70,6 +70,10 @@ pub type Encoder {
 // The lists that have been added, in node order.
 pub spec fn Encoder.lists(self) -> [List<Int>] { @window.history.lists }
 
+pub spec fn Encoder.has_limits(self, options: Options) -> Bool {
+  @window.capacity == options.window and @window.max_chain == options.max_chain
+}
+
 pub fn Encoder.new(options: Options = Options {}) -> Encoder {
   claim result.window.capacity == options.window and result.window.max_chain == options.max_chain
   claim result.lists().size == 0
@@ -171,6 +175,10 @@ pub type Graph {
 // The lists that were added to its encoder, in node order.
 pub spec fn Graph.lists(self) -> [List<Int>] { @history.lists }
 
+pub spec fn Graph.has_limits(self, options: Options) -> Bool {
+  @history.window == options.window and @history.max_chain == options.max_chain
+}
+
 // Returns the memory that the graph takes, for its lists and the index that finds them.
 pub fn Graph.byte_size(self) -> Int { @records.byte_size() + @starts.byte_size() }
 
@@ -214,6 +222,8 @@ pub type Reader {
   copied: List<Int> = [],
   list: List<Int> = [],
 }
+
+pub spec fn Reader.lists(self) -> [List<Int>] { @graph.lists() }
 
 pub fn Graph.reader(self) -> Reader {
   claim identical(result.graph, self)
@@ -308,7 +318,7 @@ pub fn Graph.layout(self, node: Int) -> Layout fails UnknownNode {
     distance = @history.distances[node]
     result.refers_to == (if distance == 0 { none } else { some(node - distance) })
       and result.chain == chain_length(@history.distances, node)
-      and result.bits == @history.contents(node).bits(node)
+      and result.bits == @history.bits_with(node, @lists()[node], distance)
   }
 
   claim never panics

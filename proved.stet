@@ -1,0 +1,109 @@
+// The package's rules, stated about a whole use of it: pack some lists, and then ask about them.
+// They name only the lists and options that went in and the answers that came out, so they don't
+// depend on what the proof-only fields hold. This file is only here for its proofs, and users
+// can't import it.
+
+import ./graphpack { Encoder, Graph, Options }
+import ./packing/contents { Contents, is_node_list }
+import ./packing/record
+
+pub fn packed(lists: [List<Int>], options: Options) -> Graph fails graphpack.BadList {
+  // Any lists that rise, and have only nodes, are accepted.
+  claim succeeds == every list in lists { is_node_list(list) }
+  claim if succeeds { result.lists() == lists and result.node_count == lists.size }
+  claim if succeeds { result.edge_count == lists.sum(list => list.size) }
+  claim if succeeds { result.has_limits(options) }
+
+  var encoder = Encoder.new(options)
+  for node, list in lists {
+    invariant encoder.lists() == lists[..node] and encoder.has_limits(options)
+    invariant every earlier in lists[..node] { is_node_list(earlier) }
+
+    encoder.add(list)
+  }
+
+  encoder.finish()
+}
+
+// Every list comes back exactly and in order, and the other queries agree with it.
+pub proof fn lists_come_back(lists: [List<Int>], options: Options, node: Int, target: Int) {
+  require 0 <= node < lists.size
+  claim if packed(lists, options) returns graph {
+    graph.neighbors(node) == lists[node]
+      and graph.degree(node) == lists[node].size
+      and graph.has_edge(node, target) == lists[node].has(target)
+  }
+}
+
+// A reader gives the same list whatever it has read before, and decodes only the node's chain.
+pub fn read_with(edit reader: graphpack.Reader, node: Int) -> List<Int> {
+  claim succeeds == (0 <= node < reader.lists().size)
+  claim if succeeds { result == reader.lists()[node] }
+  claim reader.lists() == (old reader).lists()
+  claim never panics
+  claim terminates
+
+  reader.neighbors(node)
+}
+
+// A scan visits each node in order with its list, and decodes each record once.
+pub fn scanned(graph: Graph) -> List<(Int, List<Int>)> {
+  claim result.size == graph.node_count
+  claim every node in 0..graph.node_count { result[node] == (node, graph.lists()[node]) }
+  claim record.read_list.calls.size == graph.node_count
+  claim terminates
+
+  var visits = List<(Int, List<Int>)>()
+  graph.each_list((node, list) => {
+    invariant visits.size == node
+    invariant every earlier in 0..node { visits[earlier] == (earlier, graph.lists()[earlier]) }
+
+    visits.push((node, list))
+  })
+
+  visits
+}
+
+// References lead back to a list in the window, and no chain of them is longer than the limit.
+pub proof fn limits_are_kept(lists: [List<Int>], options: Options, node: Int) {
+  require 0 <= node < lists.size
+  claim if packed(lists, options) returns graph {
+    layout = graph.layout(node)
+    layout.chain <= options.max_chain
+      and if layout.refers_to is some(earlier) {
+        0 <= earlier < node <= earlier + options.window
+          and layout.chain == graph.layout(earlier).chain + 1
+      } else {
+        layout.chain == 0
+      }
+  }
+}
+
+// A list refers to another only if it takes fewer bits than it would with copying turned off.
+pub proof fn references_save_bits(lists: [List<Int>], options: Options, node: Int) {
+  require 0 <= node < lists.size
+  claim if packed(lists, options) returns graph
+      and packed(lists, Options { window: 0 }) returns plain {
+    layout = graph.layout(node)
+    if layout.refers_to is none {
+      layout.bits == plain.layout(node).bits
+    } else {
+      layout.bits < plain.layout(node).bits
+    }
+  }
+}
+
+// No reference that the limits allow would take fewer bits.
+pub proof fn references_are_cheapest(lists: [List<Int>], options: Options, node: Int, other: Int) {
+  require 0 <= other < node < lists.size, node - other <= options.window
+  claim if packed(lists, options) returns graph {
+    if graph.layout(other).chain < options.max_chain {
+      graph.layout(node).bits
+        <= Contents { list: lists[node], distance: node - other, earlier: lists[other] }.bits(node)
+    }
+  }
+}
+
+pub proof fn defaults_are_as_documented() {
+  claim Encoder.new().has_limits(Options { window: 7, max_chain: 3 })
+}
