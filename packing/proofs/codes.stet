@@ -7,7 +7,8 @@ spec fn is_set(writer: low_bits.Writer, at: Int) -> Bool {
 }
 
 spec fn has_bits(bytes: [u8], position: Int, bits: [Bool]) -> Bool {
-  0 <= position
+  bytes.size <= Size.max_items()
+    and 0 <= position
     and position + bits.size + 64 <= 8 * bytes.size
     and every at in 0..bits.size { bits[at] == (low_bits.bit_at(bytes, position + at) == 1) }
 }
