@@ -255,24 +255,47 @@ fn Reader.decode(edit self, node: Size) {
 // Calls visit with each node in order and its neighbors, and stops if a call fails. This decodes
 // each list only once, so it's the fastest way to read the whole graph.
 pub fn Graph.each_list<E>(self, visit: fn(Int, [Int]) fails E) fails E {
-  // The newest list is first.
-  var recent = Deque<List<Int>>(), copied = List<Int>(), list = List<Int>()
+  var scan = Scan {}
   for node in 0..@node_count {
-    invariant recent.size == min(node, @longest_distance)
-    invariant every back in 0..recent.size { recent[back] == @lists()[node - 1 - back] }
+    invariant scan.is_before(self, node)
 
-    header = @header(node)
-    earlier: [Int] = if header.distance == 0 { [] } else { recent[header.distance - 1] }
-    record.read_list(@records, header, earlier, edit copied, edit list)
-    visit(node, list)
+    scan.decode(self, node)
+    visit(node, scan.list)
+  }
+}
 
-    recent.push_front(list)
-    list = if recent.size > @longest_distance and recent.pop_back() is some(oldest) {
-      oldest
-    } else {
-      []
+// The work of `each_list`. It's kept out of that function because claims can't rule out a guard in
+// generic code, and an importer's release would be refused.
+type Scan {
+  // The last list that was decoded.
+  list: List<Int> = [],
+  // The lists before that one, newest first.
+  recent: Deque<List<Int>> = Deque(),
+  copied: List<Int> = [],
+}
+
+spec fn Scan.is_before(self, graph: Graph, node: Int) -> Bool {
+  0 <= node <= graph.node_count
+    and (node == 0 or @list == graph.lists()[node - 1])
+    and @recent.size == min(max(node - 1, 0), graph.longest_distance)
+    and every back in 0..@recent.size { @recent[back] == graph.lists()[node - 2 - back] }
+}
+
+fn Scan.decode(edit self, graph: Graph, node: Size) {
+  proved require node < graph.node_count, @is_before(graph, node)
+  claim @is_before(graph, node + 1)
+  claim record.read_list.calls.size == 1
+
+  if node > 0 {
+    @recent.push_front(replace(edit @list, []))
+    if @recent.size > graph.longest_distance and @recent.pop_back() is some(oldest) {
+      @list = oldest
     }
   }
+
+  header = graph.header(node)
+  earlier: [Int] = if header.distance == 0 { [] } else { @recent[header.distance - 1] }
+  record.read_list(graph.records, header, earlier, edit @copied, edit @list)
 }
 
 // Returns whether `target` is one of a node's neighbors. This is quicker than searching what

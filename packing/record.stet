@@ -487,7 +487,7 @@ inline fn read_remainder(
     decreases left
 
     left -= length
-    if not visit(first, length) or left == 0 { return }
+    if not visit(first, length) or left <= 0 { return }
 
     proof model.next_piece(header.node, remainder, count - left)
     proof rising.below_an_item(remainder, count - left)
