@@ -138,7 +138,7 @@ fn check_list(list: [Int]) fails BadList {
 // Returns the graph of all the lists that have been added.
 pub fn Encoder.finish(take self) -> Graph {
   claim result.lists() == @lists()
-  claim result.history.window == @window.capacity and result.history.max_chain == @window.max_chain
+  claim result.has_limits(Options { window: @window.capacity, max_chain: @window.max_chain })
   claim never panics
   claim terminates
 
@@ -239,8 +239,14 @@ pub fn Reader.neighbors(edit self, node: Int) -> edit [Int] fails UnknownNode {
 }
 
 fn Reader.decode(edit self, node: Size) {
+  spec history = (old @graph).history
+
   proved require node < @graph.node_count
   claim @list == @graph.lists()[node] and identical(@graph, old @graph)
+
+  // It only decodes the records on the node's chain, whatever it has read before.
+  claim before record.read_header(_, _, other, _) { history.is_on_chain(node, other) }
+  claim before record.read_list(_, header, _, _, _) { history.is_on_chain(node, header.node) }
 
   root = @graph.follow_chain(node, edit @chain)
   record.read_list(@graph.records, root, [], edit @copied, edit @list)

@@ -35,7 +35,7 @@ pub proof fn lists_come_back(lists: [List<Int>], options: Options, node: Int, ta
   }
 }
 
-// A reader gives the same list whatever it has read before, and decodes only the node's chain.
+// A reader gives the same list whatever it has read before.
 pub fn read_with(edit reader: graphpack.Reader, node: Int) -> List<Int> {
   claim succeeds == (0 <= node < reader.lists().size)
   claim if succeeds { result == reader.lists()[node] }
