@@ -104,7 +104,6 @@ pub fn Encoder.add(edit self, neighbors: [Int]) fails BadList {
   claim @window.capacity == old @window.capacity and @window.max_chain == old @window.max_chain
 
   check_list(neighbors)
-  prove contents.is_node_list(neighbors)
   node = @starts.size
   @starts.push(@records.position())
   @window.choose(node, neighbors, edit @plan, edit @trial)
@@ -263,6 +262,7 @@ fn Reader.decode(edit self, node: Size) {
 pub fn Graph.each_list<E>(self, visit: fn(Int, [Int]) fails E) fails E {
   var scan = Scan {}
   for node in 0..@node_count {
+    // An importer proves this loop again for its own closure, so don't leave it to a search.
     invariant scan.is_before(self, node)
 
     scan.decode(self, node)

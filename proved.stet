@@ -15,12 +15,7 @@ pub fn packed(lists: [List<Int>], options: Options) -> Graph fails graphpack.Bad
   claim if succeeds { result.has_limits(options) }
 
   var encoder = Encoder.new(options)
-  for node, list in lists {
-    invariant encoder.lists() == lists[..node] and encoder.has_limits(options)
-    invariant every earlier in lists[..node] { is_node_list(earlier) }
-
-    encoder.add(list)
-  }
+  for list in lists { encoder.add(list) }
 
   encoder.finish()
 }
@@ -56,7 +51,6 @@ pub fn scanned(graph: Graph) -> List<(Int, List<Int>)> {
   var visits = List<(Int, List<Int>)>()
   graph.each_list((node, list) => {
     invariant visits.size == node
-    invariant every earlier in 0..node { visits[earlier] == (earlier, graph.lists()[earlier]) }
 
     visits.push((node, list))
   })

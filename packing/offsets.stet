@@ -98,8 +98,10 @@ pub inline fn Offsets.get(self, index: Size) -> Int {
   claim result == @all[index]
 
   spec positions = marks_of(@all, @low_width)
-  proof marks_rise(@all, 1 << 56, @low_width)
   proof low_part_is_held(@lows, @all, @low_width, index)
+
+  // The marks rise, so this offset's is the one that has `index` others below it.
+  proof marks_rise(@all, 1 << 56, @low_width)
 
   low = @lows.bits_at(index * @low_width, @low_width)
   sample = @samples[index / sample_spacing]
@@ -107,7 +109,6 @@ pub inline fn Offsets.get(self, index: Size) -> Int {
   var word = @marks[at] & ~codes.low_mask(sample & 63)
   spec var start = sample
   proof rising.below_an_item(positions, index - skip)
-  proof first_word(@marks, positions, sample)
   while word.count_ones() <= skip {
     invariant at == start / 64 and 0 <= start <= positions[index]
     invariant has_marks_from(word, positions, start) and skip == index - below(positions, start)
@@ -117,11 +118,9 @@ pub inline fn Offsets.get(self, index: Size) -> Int {
     skip -= word.count_ones()
     at += 1
     spec start = 64 * at
-    proof later_word(@marks, positions, at)
     word = @marks[at]
   }
 
-  proof rising.below_is_a_position(positions, start)
   proof mark_is_found(word, positions, start, index, find_one(word, skip))
   high = 64 * at + find_one(word, skip) - index
   proof parts_join(@all[index], @low_width)
@@ -143,9 +142,7 @@ inline fn find_one(word: u64, skip: Int) -> Int {
   shift = is_past.trailing_zeros() - 7
   proof first_byte_past(totals, skip)
   skipped = u8.wrap((totals <<% 8) >> shift)
-  prove skipped == ones_below(word, shift) and skip < ones_below(word, shift + 8) by {
-    cases shift / 8
-  }
+  prove skipped == ones_below(word, shift) and skip < ones_below(word, shift + 8)
 
   proof ones_in_byte(word, shift, 8)
   bit = find_one_in_byte(u8.wrap(word >> shift), skip - skipped)
@@ -160,11 +157,6 @@ inline fn running_totals(word: u64) -> u64 {
   pairs = word -% ((word >> 1) & 0x5555_5555_5555_5555)
   nibbles = (pairs & 0x3333_3333_3333_3333) +% ((pairs >> 2) & 0x3333_3333_3333_3333)
   counts = (nibbles +% (nibbles >> 4)) & 0x0f0f_0f0f_0f0f_0f0f
-  prove every byte in 0..8 {
-    byte_of(counts, byte) == ones_below(u64(byte_of(word, byte)), 8)
-  } by bits
-
-  proof counts_add_up(word, counts)
   counts *% each_byte
 }
 

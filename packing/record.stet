@@ -43,7 +43,6 @@ pub fn Plan.stand_alone(edit self, list: [Int]) {
   @cuts.clear()
   @remainder.clear()
   @remainder.extend(list)
-  proof model.rest_is_remainder(@contents, 0)
 }
 
 // Makes this the plan that copies all that the list shares with one that's `distance` nodes back.
@@ -168,17 +167,12 @@ inline fn put_remainder<S: Sink>(node: Size, remainder: [Int], edit sink: S) {
 
   var start = 0
   while start < remainder.size {
-    invariant 0 <= start <= remainder.size
     invariant sink.bits() + encoded(range_fields(node, remainder, start))
       == (old sink).bits() + encoded(range_fields(node, remainder, 0))
     decreases remainder.size - start
 
     var end = start + 1
-    while end < remainder.size and remainder[end] - 1 == remainder[end - 1] {
-      invariant start < end <= model.range_end(remainder, start)
-
-      end += 1
-    }
+    while end < remainder.size and remainder[end] - 1 == remainder[end - 1] { end += 1 }
 
     first = remainder[start]
     gap = if start == 0 { codes.rank_near(node, first) } else { first - remainder[start - 1] - 1 }
@@ -310,6 +304,7 @@ inline fn merge_piece(
   claim model.is_merged(contents, list, merged, done + length)
 
   while merged < copied.size and copied[merged] < first {
+    // The list so far is the start of the real one.
     invariant model.is_merged(contents, list, merged, done)
 
     proof model.copied_is_next(contents, list, merged, done)
@@ -322,6 +317,7 @@ inline fn merge_piece(
   for offset in 1..length {
     invariant model.is_merged(contents, list, merged, done + offset)
 
+    // No copied node can fall inside a range.
     proof model.remainder_is_next(contents, list, merged, done + offset)
     list.push(first + offset)
   }

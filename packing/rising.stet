@@ -21,27 +21,18 @@ pub proof fn below_is_a_position(list: [Int], limit: Int) {
   require is_rising(list)
   claim every at in 0..list.size { (list[at] < limit) == (at < below(list, limit)) }
 
-  if list.size > 0 {
-    below_is_a_position(list[..list.size - 1], limit)
-    prove below(list, limit)
-      == below(list[..list.size - 1], limit) + Int(list[list.size - 1] < limit)
-  }
+  if list.size > 0 { below_is_a_position(list[..list.size - 1], limit) }
 }
 
 pub proof fn below_an_item(list: [Int], at: Int) {
   require is_rising(list), 0 <= at < list.size
   claim below(list, list[at]) == at
-
-  below_is_a_position(list, list[at])
 }
 
 pub proof fn below_the_next(list: [Int], limit: Int) {
   require is_rising(list)
   claim below(list, limit + 1) == below(list, limit) + Int(list.has(limit))
   claim list.has(limit) == (below(list, limit) < list.size and list[below(list, limit)] == limit)
-
-  below_is_a_position(list, limit)
-  below_is_a_position(list, limit + 1)
 }
 
 // What a slice of a rising list adds to another list's counts.
@@ -63,5 +54,4 @@ pub proof fn place_in_slice(
   below_is_a_position(list, limit)
   below_is_a_position(list[start..end], limit)
   below_the_next(list, limit)
-  prove below(joined, limit) == below(other, limit) + below(list[start..end], limit)
 }

@@ -44,6 +44,7 @@ pub fn Window.choose(self, node: Size, list: [Int], edit best: Plan, edit trial:
   best.stand_alone(list)
   var best_bits = best.bits(node), best_chain = 0
   for back, earlier in @recent {
+    // `best` is a true plan for its distance, and beats all the allowed ones that have been tried.
     invariant best.contents == @history.contents_with(node, list, best.distance)
     invariant best.distance <= back and @history.allows(node, best.distance)
     invariant best_bits == @history.bits_with(node, list, best.distance)
@@ -61,7 +62,6 @@ pub fn Window.choose(self, node: Size, list: [Int], edit best: Plan, edit trial:
     if trial.copies_nothing() {
       proof contents.copying_nothing_saves_nothing(trial.contents, node)
       prove @history.bits_with(node, list, 0) == Contents.alone(list).bits(node)
-      prove @history.beats(node, list, best.distance, 0)
       continue  // That's standing alone with a longer header.
     }
 

@@ -22,7 +22,6 @@ proof fn number_has_bits(writer: low_bits.Writer, position: Int, word: u64, widt
   if width > 0 {
     prove word & low_mask(width) == (word & 1) + 2 * ((word >> 1) & low_mask(width - 1)) by bits
     number_has_bits(writer, position + 1, word >> 1, width - 1)
-    prove every at in 1..width { has_bit(word, at) == has_bit(word >> 1, at - 1) }
   }
 }
 
@@ -50,8 +49,6 @@ proof fn peek_finds(bytes: [u8], position: Int, skip: Int, word: u64, width: Int
 proof fn same_lowest_bits(a: u64, b: u64, width: Int) {
   require 0 <= width <= 57, every at in 0..width { has_bit(a, at) == has_bit(b, at) }
   claim a & low_mask(width) == b & low_mask(width)
-
-  prove every at in 0..64 { at >= width or has_bit(a, at) == has_bit(b, at) }
 }
 
 proof fn bits_split(bytes: [u8], position: Int, first: [Bool], rest: [Bool]) {
@@ -103,37 +100,24 @@ proof fn code_reads_back(bytes: [u8], position: Int, code: Code, number: Size) {
     ((word >> head_bits) & low_mask(width)) + low_mask(width) == number
   }
 
-  unfold code.encoding(number)
-  bits_split(
-    bytes,
-    position,
-    lowest_bits(code.head(width), head_bits),
-    lowest_bits(u64(number + 1), width),
-  )
   peek_finds(bytes, position, 0, code.head(width), head_bits)
   head_reads_back(code, width, word)
   peek_finds(bytes, position + head_bits, 0, u64(number + 1), width)
   tail_reads_back(number, peek(bytes, position + head_bits))
   if width < short_width {
     peek_finds(bytes, position, head_bits, u64(number + 1), width)
-    tail_reads_back(number, word >> head_bits)
   }
 }
 
 pub proof fn holds_both(stream: Stream, first: [Bool], rest: [Bool]) {
   require stream.holds(0, first + rest)
   claim stream.holds(0, first), stream.holds(first.size, rest)
-
-  bits_split(stream.bytes, 0, first, rest)
 }
 
 pub proof fn fields_are_short(fields: [Field]) {
   claim encoded(fields).size <= 113 * fields.size
 
-  if fields.last() is some(last) {
-    fields_are_short(fields[..fields.size - 1])
-    prove if 0 <= last.number <= 1 << 56 { last.code.bits(Size(last.number)) <= 113 }
-  }
+  if fields.last() is some(last) { fields_are_short(fields[..fields.size - 1]) }
 }
 
 pub proof fn encodings_join(first: [Field], rest: [Field]) {
@@ -147,10 +131,7 @@ pub proof fn one_more_field(fields: [Field], at: Int) {
   claim encoded(fields[..at + 1]) == encoded(fields[..at]) + fields[at].encoding()
   claim encoded(fields[..at]).size <= encoded(fields).size
 
-  prove fields[..at + 1] == fields[..at] + [fields[at]]
-
   encodings_join(fields[..at], [fields[at]])
   encodings_join([fields[at]], [])
-  prove fields == fields[..at] + fields[at..]
   encodings_join(fields[..at], fields[at..])
 }

@@ -37,7 +37,6 @@ pub proof fn parts_add_up(contents: Contents, limit: Int) {
 
   shared = contents.list.filter(node => contents.earlier.has(node))
   unfold contents.copied_before(contents.earlier.size)
-  prove is_rising(copied) and is_rising(shared) and is_rising(remainder)
   same_members_sorted(copied, shared, (a, b) => a < b)
   filters_add_up(contents.list, contents.earlier, limit)
 }
@@ -64,10 +63,7 @@ pub proof fn record_has_three_parts(contents: Contents, node: Int) {
     == header + (if contents.distance == 0 { [] } else { stretches }) + codes.encoded(ranges)
 
   codes.encodings_join([count(contents.list.size), count(contents.distance)], contents.body(node))
-  if contents.distance == 0 {
-    prove contents.body(node) == ranges
-  } else {
-    prove contents.body(node) == [count(cuts.size)] + cuts + ranges
+  if contents.distance != 0 {
     codes.encodings_join([count(cuts.size)] + cuts, ranges)
     codes.encodings_join([count(cuts.size)], cuts)
   }
@@ -85,8 +81,6 @@ pub proof fn range_comes_first(node: Int, remainder: [Int], start: Int, end: Int
   claim codes.encoded(range_fields(node, remainder, start))
     == range_bits(first_gap, end - start) + codes.encoded(range_fields(node, remainder, end))
 
-  unfold range_fields(node, remainder, start)
-  unfold range_bits(first_gap, end - start)
   codes.encodings_join(
     [gap(first_gap)] + length_fields(end - start),
     range_fields(node, remainder, end),
@@ -104,7 +98,6 @@ pub proof fn copying_nothing_saves_nothing(contents: Contents, node: Int) {
   claim contents.bits(node) >= alone.bits(node)
 
   rest_is_remainder(alone, 0)
-  prove contents.remainder() == contents.list
   prove count(0).encoding().size == codes.Code.count.bits(0)
   prove count(contents.distance).encoding().size == codes.Code.count.bits(Size(contents.distance))
   if contents.list.size > 0 {
@@ -118,7 +111,6 @@ proof fn ranges_are_short(node: Int, remainder: [Int], start: Int) {
   decreases remainder.size - start
   claim range_fields(node, remainder, start).size <= 3 * (remainder.size - start)
 
-  unfold range_fields(node, remainder, start)
   if start < remainder.size {
     ranges_are_short(node, remainder, range_end(remainder, start))
   }
@@ -139,18 +131,6 @@ pub spec fn stretch_start(cuts: [Int], size: Int, stretch: Int) -> Int {
   if stretch <= 0 { 0 } else if stretch <= cuts.size { cuts[stretch - 1] } else { size }
 }
 
-proof fn stretch_is_alike(contents: Contents, size: Int, stretch: Int, at: Int) {
-  spec cuts = contents.cuts_before(size)
-
-  require 0 <= stretch <= cuts.size
-  require stretch_start(cuts, size, stretch) <= at < stretch_start(cuts, size, stretch + 1)
-  decreases max(size, 0)
-
-  claim contents.copies(at) == (stretch % 2 == 0)
-
-  if at < size - 1 { stretch_is_alike(contents, size - 1, stretch, at) }
-}
-
 // The stretches are copied and skipped in turn.
 pub proof fn stretch_is_copied(contents: Contents, stretch: Int, start: Int, end: Int) {
   require 0 <= stretch <= contents.cuts().size
@@ -163,13 +143,10 @@ pub proof fn stretch_is_copied(contents: Contents, stretch: Int, start: Int, end
     contents.copied_before(end) == contents.copied_before(start)
   }
 
-  prove every at in start..end { contents.copies(at) == (stretch % 2 == 0) } by {
-    stretch_is_alike(contents, contents.earlier.size, stretch, at)
-  }
+  prove every at in start..end { contents.copies(at) == (stretch % 2 == 0) }
 
   unfold contents.copied_before(start)
   unfold contents.copied_before(end)
-  prove contents.earlier[..end] == contents.earlier[..start] + contents.earlier[start..end]
 }
 
 // ## Pieces of the remainder
@@ -189,9 +166,6 @@ pub proof fn range_starts(node: Int, remainder: [Int], start: Int) {
   require 0 <= start < remainder.size
   claim range_fields(node, remainder, start)
     == [gap(start_gap(node, remainder, start))] + fields_after(node, remainder, start + 1)
-
-  unfold range_fields(node, remainder, start)
-  unfold fields_after(node, remainder, start + 1)
 }
 
 pub proof fn next_piece(node: Int, remainder: [Int], done: Int) {
@@ -204,10 +178,6 @@ pub proof fn next_piece(node: Int, remainder: [Int], done: Int) {
     fields_after(node, remainder, done)
       == [gap(remainder[done] - remainder[done - 1] - 1)] + fields_after(node, remainder, done + 1)
   }
-
-  range_starts(node, remainder, done)
-  unfold fields_after(node, remainder, done)
-  unfold fields_after(node, remainder, range_end(remainder, done))
 }
 
 // The remainder has `length` consecutive nodes from `first` on, at this position.
@@ -232,9 +202,6 @@ pub proof fn place_in_piece(remainder: [Int], first: Int, length: Int, target: I
   claim if place == remainder.size { not remainder.has(target) }
 
   rising.below_is_a_position(remainder, target)
-  rising.below_the_next(remainder, target)
-  prove remainder[done + length - 1] == first + length - 1
-  prove if first <= target < first + length { remainder[done + target - first] == target }
 }
 
 // ## Merging
@@ -270,7 +237,6 @@ pub proof fn copied_is_next(contents: Contents, start: [Int], merged: Int, done:
   rising.below_an_item(copied, merged)
   rising.below_is_a_position(remainder, copied[merged])
   rising.below_the_next(contents.list, copied[merged])
-  prove contents.list[merged + done] == copied[merged]
 }
 
 pub proof fn remainder_is_next(contents: Contents, start: [Int], merged: Int, done: Int) {
@@ -286,7 +252,6 @@ pub proof fn remainder_is_next(contents: Contents, start: [Int], merged: Int, do
   rising.below_an_item(remainder, done)
   rising.below_is_a_position(copied, remainder[done])
   rising.below_the_next(contents.list, remainder[done])
-  prove contents.list[merged + done] == remainder[done]
 }
 
 pub proof fn rest_is_copied(contents: Contents, start: [Int], merged: Int) {

@@ -25,15 +25,6 @@ proof fn best_is_kept(
   claim later.is_best(node, list, distance)
 
   chains_are_kept(history.distances, added_distance)
-  prove every other in 0..node + 1 {
-    later.chain_with(node, other) == history.chain_with(node, other)
-  }
-
-  prove every other in 0..node + 1 {
-    later.bits_with(node, list, other) == history.bits_with(node, list, other)
-  } by {
-    prove later.contents_with(node, list, other) == history.contents_with(node, list, other)
-  }
 }
 
 pub proof fn stays_valid(history: History, list: [Int], distance: Int) {
@@ -58,12 +49,7 @@ proof fn records_are_kept(history: History, list: [Int], distance: Int, end: Int
 
   claim later.records_before(end) == history.records_before(end)
 
-  unfold later.records_before(end)
-  unfold history.records_before(end)
-  if end > 0 {
-    records_are_kept(history, list, distance, end - 1)
-    prove later.contents(end - 1) == history.contents(end - 1)
-  }
+  if end > 0 { records_are_kept(history, list, distance, end - 1) }
 }
 
 pub proof fn record_is_appended(history: History, list: [Int], distance: Int, starts: [Int]) {
@@ -80,10 +66,6 @@ pub proof fn record_is_appended(history: History, list: [Int], distance: Int, st
       records_are_kept(history, list, distance, at)
     }
   }
-
-  records_are_kept(history, list, distance, node)
-  unfold later.records_before(node + 1)
-  prove later.contents(node) == contents
 }
 
 // A stream that has all the records has each one at its start.
@@ -92,8 +74,6 @@ pub proof fn record_is_held(history: History, stream: codes.Stream, end: Int, no
   decreases end
   claim stream.holds(history.records_before(node).size, history.record(node))
 
-  unfold history.records_before(end)
-  codes.holds_both(stream, history.records_before(end - 1), history.record(end - 1))
   if node < end - 1 { record_is_held(history, stream, end - 1, node) }
 }
 
@@ -108,10 +88,8 @@ pub proof fn reference_is_sound(history: History, node: Int) {
   claim contents.distance == 0 or contents.bits(node) < Contents.alone(contents.list).bits(node)
   claim contents.distance == 0 or contents.list.size > 0
 
-  prove history.allows(node, 0)
   prove history.beats(node, contents.list, contents.distance, 0)
   unfold history.bits_with(node, contents.list, 0)
-  unfold history.bits_with(node, contents.list, contents.distance)
 }
 
 pub proof fn chain_goes_on(history: History, node: Int, other: Int) {

@@ -44,13 +44,7 @@ proof fn low_part_is_held(lows: Stream, all: [Int], low_width: Int, index: Int) 
   require low_width >= 0, 0 <= index < all.size, lows.holds(0, lows_of(all, low_width))
   claim lows.holds(index * low_width, low_part(all[index], low_width))
 
-  first = lows_of(all[..index], low_width)
-  part = low_part(all[index], low_width)
-  rest = lows_of(all[index + 1..], low_width)
-  prove lows_of(all, low_width) == first + part + rest
   lows_have_one_width(all[..index], low_width)
-  codes.holds_both(lows, first + part, rest)
-  codes.holds_both(lows, first, part)
 }
 
 proof fn parts_join(offset: Int, low_width: Int) {
@@ -72,27 +66,14 @@ spec fn marks_of(all: [Int], low_width: Int) -> [Int] {
   range_list(0, all.size).map(at => at + (all[at] >> low_width))
 }
 
-proof fn shift_keeps_order(less: Int, more: Int, width: Int) {
-  require 0 <= less <= more <= 1 << 56, 0 <= width <= 56
-  claim 0 <= less >> width <= more >> width
-}
-
 proof fn marks_rise(all: [Int], most: Int, low_width: Int) {
   spec positions = marks_of(all, low_width)
 
   require 0 <= low_width <= 56, most <= 1 << 56, never_falls(all, most)
 
-  claim is_rising(positions) by {
-    prove every later in 0..all.size {
-      every at in 0..later { positions[at] < positions[later] }
-    } by {
-      shift_keeps_order(all[at], all[later], low_width)
-    }
-  }
+  claim is_rising(positions)
 
-  claim every at in 0..all.size { 0 <= positions[at] < all.size + (most >> low_width) } by {
-    shift_keeps_order(all[at], most, low_width)
-  }
+  claim every at in 0..all.size { 0 <= positions[at] < all.size + (most >> low_width) }
 }
 
 // The words have a 1 at each of these positions, and nowhere else.
@@ -113,8 +94,6 @@ proof fn one_more_mark(marks: [u64], positions: [Int], mark: Int) {
     marks.with_item_at(mark >> 6, marks[mark >> 6] | (u64(1) <<% (mark & 63))),
     positions + [mark],
   )
-
-  set_bit_if(marks[mark >> 6], mark & 63, true)
 }
 
 // The word has the marks from `start` up to the next multiple of 64, and no others.
@@ -122,28 +101,6 @@ spec fn has_marks_from(word: u64, positions: [Int], start: Int) -> Bool {
   every bit in 0..64 {
     has_bit(word, bit) == (bit >= start % 64 and positions.has(64 * (start / 64) + bit))
   }
-}
-
-proof fn first_word(marks: [u64], positions: [Int], start: Int) {
-  spec word = marks[start >> 6] & ~codes.low_mask(start & 63)
-
-  require has_marks(marks, positions), 0 <= start < 64 * marks.size
-
-  claim has_marks_from(word, positions, start)
-
-  mask_clears_low_bits(marks[start >> 6], start & 63)
-}
-
-proof fn mask_clears_low_bits(word: u64, width: Int) {
-  require 0 <= width < 64
-  claim every bit in 0..64 {
-    has_bit(word & ~codes.low_mask(width), bit) == (bit >= width and has_bit(word, bit))
-  } by bits
-}
-
-proof fn later_word(marks: [u64], positions: [Int], at: Int) {
-  require has_marks(marks, positions), 0 <= at < marks.size
-  claim has_marks_from(marks[at], positions, 64 * at)
 }
 
 // How many of a word's lowest bits are 1s.
@@ -218,33 +175,6 @@ proof fn ones_in_byte(word: u64, shift: Int, bit: Int) {
   }
 }
 
-proof fn counts_add_up(word: u64, counts: u64) {
-  spec totals = counts *% each_byte
-
-  require every byte in 0..8 {
-    byte_of(counts, byte) == ones_below(u64(byte_of(word, byte)), 8)
-  }
-
-  claim every byte in 0..8 { byte_of(totals, byte) == ones_below(word, 8 * byte + 8) }
-
-  prove every byte in 0..8 { byte_of(counts, byte) <= 8 }
-  multiplying_adds_bytes(counts)
-  prove every byte in 0..8 { byte_of(totals, byte) == ones_below(word, 8 * byte + 8) } by {
-    ones_in_byte(word, 8 * byte, 8)
-  }
-}
-
-proof fn multiplying_adds_bytes(counts: u64) {
-  spec totals = counts *% each_byte
-
-  require every byte in 0..8 { byte_of(counts, byte) <= 8 }
-
-  claim byte_of(totals, 0) == byte_of(counts, 0) by bits
-  claim every byte in 1..8 {
-    byte_of(totals, byte) == byte_of(totals, byte - 1) + byte_of(counts, byte)
-  } by bits
-}
-
 proof fn adding_flags_bytes(totals: u64, added: u64) {
   spec flags = (totals +% added *% each_byte) & (0x80 * each_byte)
 
@@ -267,10 +197,7 @@ proof fn first_flag(word: u64) {
 
 proof fn byte_before(word: u64, byte: Int) {
   require 0 <= byte < 8
-  claim u8.wrap((word <<% 8) >> (8 * byte))
-      == if byte == 0 { 0 } else { byte_of(word, byte - 1) } by {
-    cases byte
-  }
+  claim u8.wrap((word <<% 8) >> (8 * byte)) == if byte == 0 { 0 } else { byte_of(word, byte - 1) }
 }
 
 proof fn first_byte_past(totals: u64, skip: Int) {
