@@ -9,7 +9,7 @@
 2. A list refers to another only when that takes fewer bits than standing alone, and then to the one that takes fewest, of those that my limits allow.
 3. No chain of references is longer than my limit.
 4. A degree or an edge query agrees with the list that I passed in.
-5. A query decodes only the node's own list and the lists on its chain.
+5. A query decodes only the node's own list and the lists on its chain, and `degree` only the start of its own.
 6. A list that can't be stored exactly is refused, and the graph is left as it was.
 
 ## Other rules
@@ -18,3 +18,4 @@
 - An empty list takes up a place in the window, like any other.
 - `has_edge` is false for any target that isn't a neighbor, even a negative one. Only its first node has to have a list.
 - A negative `window` or `max_chain` is the caller's mistake, which their type rules out. Neither has an upper limit.
+- A graph holds fewer than 2^63 edges, and `add` panics if it would reach that.

@@ -52,14 +52,27 @@ test/crawl.stet makes up a crawl of a million pages and 19.6 million links, and 
 The time to pack grows with `window`, and the time of a query with the sizes of the lists on its chain. packing/record.stet describes how a list is stored.
 
 ## What's proved
-These hold for every call that returns.
+These hold for any lists and any options, unless memory runs out. proved.stet states the main ones, from the lists that go in to the answers that come out, and so through the bits that are really written and read.
 - `add` accepts exactly the lists described above, and a refusal changes nothing.
-- The encoder only writes a reference that measures fewer bits than standing alone. That the measure is right, and is what gets written, is only tested.
-- Every reference that the encoder chooses is to a list in the window, and no chain of them is longer than `max_chain`. That the graph reads back the same references is only tested.
+- Every list comes back exactly and in order, from `neighbors`, a `Reader` and `each_list`. `degree`, `has_edge`, `node_count` and `edge_count` agree with the lists. A query fails just when its node has no list.
+- A list refers to another only if it then takes fewer bits than it would with copying off.
+- Every reference is to a list in the window, and no chain is longer than `max_chain`. The defaults are 7 and 3.
+- No other reference that those limits allow would take fewer bits. Ties go to the shorter chain, and then to the nearer list.
+- `layout` gives the reference, the chain and the bits that the list really has.
+- `neighbors` and `has_edge` read only the lists on the node's chain, and `has_edge` unpacks none. `degree` reads at most two numbers, from the start of the node's own list. `each_list` decodes as many lists as there are nodes.
+- No index, shift or sum can fail, and every loop ends. The only panic is in `add`, if a graph would reach 2^63 edges.
+
+Where the proofs stop:
+- "Fewer bits" compares the ways that this format has to write one list, given the references of those before it. A reference always copies all that the two lists share. It doesn't say that the graph is the smallest possible.
+- The claims about `each_list` are proved for a closure that collects the lists.
+- They take the claims of Stet's own libraries as given.
 
 ## What's only tested
-- Every list comes back exactly and in order, and `degree` and `has_edge` agree with it. That's tested on generated graphs, on every pair of lists drawn from six nodes, on the crawl, and on lists and chains of millions.
-- The reference that's chosen is the cheapest one allowed. Each list's reference and size are compared with a separate slow model.
-- A query decodes no list that's off its chain. It still gives the right answer when the others are erased.
+- That the format in packing/contents.stet, which the claims use, is the one that packing/record.stet describes in words. Some records are worked by hand, and each list's reference and size are compared with a separate slow model, on windows of up to 80.
+- Which fault and position a `BadList` names, which node an `UnknownNode` names, and their messages.
+- That `each_list` stops at its closure's first failure.
+- `byte_size`, and that the index takes about a byte for each node.
+- That lists and chains of millions work. The speeds above are only measured.
 
-Indexes and sums that aren't proved safe are checked as the code runs.
+## Proofs in your own build
+`stet add` and `stet release` prove the package's indexes and sums again, from its claims, which can take a minute the first time. `stet add` still lists the one panic, and guards on two counters, which the claims of `add`, `finish` and `layout` show can't fail. After changing a claim or a proof here, run slow/importer.sh, which checks that a new program can add the package and release.

@@ -1,7 +1,6 @@
 // The package's rules, stated about a whole use of it: pack some lists, and then ask about them.
-// They name only the lists and options that went in and the answers that came out, so they don't
-// depend on what the proof-only fields hold. This file is only here for its proofs, and users
-// can't import it.
+// The claims of `packed` tie `Graph.lists`, which is proof-only, to the lists that really went in.
+// This file is only here for its proofs, and users can't import it.
 
 import ./graphpack { Encoder, Graph, Options }
 import ./packing/contents { Contents, is_node_list }

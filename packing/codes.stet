@@ -219,6 +219,7 @@ pub inline fn Stream.cursor(
   Cursor { bytes: @bytes, position, ahead: fields }
 }
 
+// Tests keep no proof-only values, so they leave out a cursor's fields.
 fn no_fields() -> ProofOnly<List<Field>> { proof_only([]) }
 
 inline fn peek(bytes: [u8], position: Int) -> u64 {
