@@ -24,6 +24,17 @@ test "offsets read back around one huge record" {
   _ = checked_offsets(List.filled_by(1000, at => if at == huge_at { 1 << 55 } else { at % 3 }))
 }
 
+test "finding an offset doesn't walk across a huge record before it" {
+  var offsets = checked_offsets(List.filled_by(20_000, at => if at == 1 { 1 << 40 } else { 1 }))
+  expected = List.filled_by(100, index => offsets.get(index))
+
+  // The huge record's zeros come first in the marks. A walk across them would count these.
+  middle = offsets.samples[1] / 64 / 2
+  expect offsets.marks[middle] == 0
+  offsets.marks[middle] = u64.max_value()
+  for index, offset in expected { expect offsets.get(index) == offset }
+}
+
 test "records of about 100 bits need under 10 bits each" {
   offsets = checked_offsets(List.filled_by(10_000, at => at * at % 200))
   expect 8 * offsets.byte_size() < 10 * 10_000
