@@ -6,6 +6,7 @@ pub module
 
 must only panic explicitly
 
+import cost
 import ./packing/codes
 import ./packing/contents { Contents }
 import ./packing/history as past { History, chain_length }
@@ -187,6 +188,9 @@ pub fn Graph.degree(self, node: Int) -> Size fails UnknownNode {
   claim if succeeds { result == @lists()[node].size }
   claim never panics
   claim terminates
+
+  // Its work doesn't grow with the graph, or with any list in it.
+  claim cost.steps() <= 200
 
   // It reads at most two numbers, which are the header of the node's own record.
   claim codes.Cursor.next.calls.size <= 2

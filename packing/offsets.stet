@@ -7,6 +7,7 @@
 
 part proofs/offsets
 
+import cost
 import ./codes { Field, Stream, Writer }
 import ./rising { below, is_rising }
 
@@ -92,10 +93,11 @@ pub type Offsets {
   claim has_marks(@marks, marks_of(@all, @low_width))
   claim has_samples(@samples, marks_of(@all, @low_width))
 
-// Every offset reads back as it was pushed.
+// Every offset reads back as it was pushed, and quickly, however large the records around it are.
 pub inline fn Offsets.get(self, index: Size) -> Int {
   require index < @size
   claim result == @all[index]
+  claim cost.steps() <= 200
 
   spec positions = marks_of(@all, @low_width)
   proof low_part_is_held(@lows, @all, @low_width, index)
