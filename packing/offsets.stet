@@ -3,7 +3,8 @@
 //
 // Each offset is split in two. The low parts all have one width, and are stored side by side. The
 // high parts never fall, so offset i is marked by a 1 at bit i + its high part in `marks`. Finding
-// the i-th 1 starts from a sample.
+// the i-th 1 starts from a sample. A huge record leaves a long run of 0s, so `marks` is also
+// divided into blocks, and a search goes straight to the block that has its 1.
 
 part proofs/offsets
 
@@ -12,6 +13,7 @@ import ./codes { Field, Stream, Writer }
 import ./rising { below, is_rising }
 
 const sample_spacing = 64
+const block_bits = 4096
 
 // The split depends on the last offset, so until that's known, this keeps the steps between them.
 pub type Builder {
@@ -50,6 +52,7 @@ pub fn Builder.finish(take self) -> Offsets {
   low_width = if @last <= size or size == 0 { 0 } else { u64(@last / size).bit_width() - 1 }
   var marks = List.filled((size + (@last >> low_width)) / 64 + 1, u64(0))
   var samples = List.filled(size.ceil_div(sample_spacing), 0), lows = Writer.new()
+  var block_totals = List<Int>()
   prove 0 <= low_width <= 56
   spec positions = marks_of(all, low_width)
   proof marks_rise(all, @last, low_width)
@@ -65,6 +68,9 @@ pub fn Builder.finish(take self) -> Offsets {
       if at * sample_spacing < index { samples[at] == positions[at * sample_spacing] }
     }
 
+    invariant has_totals(block_totals, positions)
+    invariant block_totals.size == before(positions, index) / block_bits
+
     offset += cursor.next(:gap)
     lows.put_bits(offset, low_width)
     mark = index + (offset >> low_width)
@@ -73,9 +79,14 @@ pub fn Builder.finish(take self) -> Offsets {
     prove positions[..index + 1] == positions[..index] + [mark]
     marks[mark >> 6] |= u64(1) << (mark & 63)
     if index % sample_spacing == 0 { samples[index / sample_spacing] = mark }
+    proof blocks_end_before(positions, index)
+    block_totals.grow_to(mark / block_bits, index)
   }
 
-  Offsets { size, low_width, lows: lows.finish(), marks, samples, all: @all }
+  proof rising.below_is_a_position(positions, (block_totals.size + 1) * block_bits)
+  block_totals.push(size)
+  block_totals.shrink_to_fit()
+  Offsets { size, low_width, lows: lows.finish(), marks, samples, block_totals, all: @all }
 }
 
 pub type Offsets {
@@ -85,6 +96,8 @@ pub type Offsets {
   marks: List<u64>,
   // The position in `marks` of every 64th 1.
   samples: List<Int>,
+  // How many 1s `marks` has up to the end of each block.
+  block_totals: List<Int>,
   // The offsets that it was built from.
   pub readonly all: ProofOnly<List<Int>>,
 }
@@ -92,6 +105,8 @@ pub type Offsets {
   claim @lows.holds(0, lows_of(@all, @low_width))
   claim has_marks(@marks, marks_of(@all, @low_width))
   claim has_samples(@samples, marks_of(@all, @low_width))
+  claim has_totals(@block_totals, marks_of(@all, @low_width))
+  claim every mark in marks_of(@all, @low_width) { mark < @block_totals.size * block_bits }
 
 // Every offset reads back as it was pushed, and quickly, however large the records around it are.
 pub inline fn Offsets.get(self, index: Size) -> Int {
@@ -106,11 +121,10 @@ pub inline fn Offsets.get(self, index: Size) -> Int {
   proof marks_rise(@all, 1 << 56, @low_width)
 
   low = @lows.bits_at(index * @low_width, @low_width)
-  sample = @samples[index / sample_spacing]
-  var at = sample >> 6, skip = index % sample_spacing
-  var word = @marks[at] & ~codes.low_mask(sample & 63)
-  spec var start = sample
-  proof rising.below_an_item(positions, index - skip)
+  (near, passed) = @start_near(index)
+  var at = near >> 6, skip = index - passed
+  var word = @marks[at] & ~codes.low_mask(near & 63)
+  spec var start = near
   while word.count_ones() <= skip {
     invariant at == start / 64 and 0 <= start <= positions[index]
     invariant has_marks_from(word, positions, start) and skip == index - below(positions, start)
@@ -129,7 +143,29 @@ pub inline fn Offsets.get(self, index: Size) -> Int {
   (high << @low_width) | low
 }
 
-pub fn Offsets.byte_size(self) -> Int { @lows.byte_size() + 8 * (@marks.size + @samples.size) }
+// Returns where in `marks` to start looking for an offset's 1, and how many 1s come before that.
+inline fn Offsets.start_near(self, index: Size) -> (Int, Int) {
+  spec positions = marks_of(@all, @low_width)
+
+  proved require index < @size
+  claim 0 <= result.0 <= positions[index] < result.0 + block_bits
+  claim result.1 == below(positions, result.0) and result.1 <= index
+
+  proof marks_rise(@all, 1 << 56, @low_width)
+  proof totals_find_block(@block_totals, positions, index)
+  sample = @samples[index / sample_spacing]
+  if index < @block_totals[sample / block_bits] {
+    proof rising.below_an_item(positions, index - index % sample_spacing)
+    return (sample, index - index % sample_spacing)
+  }
+
+  block = @block_totals.partition_point(total => total <= index)
+  (block * block_bits, @block_totals[block - 1])
+}
+
+pub fn Offsets.byte_size(self) -> Int {
+  @lows.byte_size() + 8 * (@marks.size + @samples.size + @block_totals.size)
+}
 
 // Returns the position of the 1 in a word that has `skip` others below it. It has no branches,
 // since they couldn't be predicted.

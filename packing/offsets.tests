@@ -24,6 +24,12 @@ test "offsets read back around one huge record" {
   _ = checked_offsets(List.filled_by(1000, at => if at == huge_at { 1 << 55 } else { at % 3 }))
 }
 
+test "offsets read back on both sides of a block's edge" {
+  // The mean step is under 2, so there are no low parts, and the second mark is at `jump` + 1.
+  jump = each(1, 2) * block_bits + each(-3..=1)
+  _ = checked_offsets(List.filled_by(5000, at => if at == 1 { jump } else { 0 }))
+}
+
 test "finding an offset doesn't walk across a huge record before it" {
   var offsets = checked_offsets(List.filled_by(20_000, at => if at == 1 { 1 << 40 } else { 1 }))
   expected = List.filled_by(100, index => offsets.get(index))

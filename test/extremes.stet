@@ -29,8 +29,10 @@ fn no_edges() {
   graph = encoder.finish()
   confirm(graph.degree(19_999_999) == 0, "the last degree")
 
-  // Each node has one bit of record and three of index, and the graph has 32 bytes of padding.
-  confirm(graph.byte_size() == graph.node_count / 2 + 32, "the size of an empty graph")
+  // Each node has one bit of record and three of index. The index has 8 more bytes for each 2,048
+  // nodes, and the graph has 32 bytes of padding.
+  expected = graph.node_count / 2 + 8 * graph.node_count.ceil_div(2048) + 32
+  confirm(graph.byte_size() == expected, "the size of an empty graph")
 }
 
 // With no limit on chains, each list refers to the one before.

@@ -157,6 +157,31 @@ proof fn mark_is_found(word: u64, positions: [Int], start: Int, index: Int, bit:
   rising.below_the_next(positions, 64 * (start / 64) + bit)
 }
 
+// ## The blocks
+
+spec fn has_totals(totals: [Int], positions: [Int]) -> Bool {
+  every block in 0..totals.size { totals[block] == below(positions, (block + 1) * block_bits) }
+}
+
+// Each block that ends between two marks has the same total.
+proof fn blocks_end_before(positions: [Int], index: Int) {
+  require is_rising(positions), 0 <= index < positions.size, before(positions, index) >= 0
+  claim every block in before(positions, index) / block_bits..positions[index] / block_bits {
+    below(positions, (block + 1) * block_bits) == index
+  } by {
+    rising.below_is_a_position(positions, (block + 1) * block_bits)
+  }
+}
+
+proof fn totals_find_block(totals: [Int], positions: [Int], index: Int) {
+  require is_rising(positions), has_totals(totals, positions), 0 <= index < positions.size
+  claim every block in 0..totals.size {
+    (index < totals[block]) == (positions[index] < (block + 1) * block_bits)
+  } by {
+    rising.below_is_a_position(positions, (block + 1) * block_bits)
+  }
+}
+
 // ## Finding a 1 in a word
 
 proof fn ones_in_byte(word: u64, shift: Int, bit: Int) {
