@@ -1,0 +1,41 @@
+// An unpacked hub takes a lot of memory. These check that it's given back once the hub is done
+// with. A test fails if the work that it isolates goes over its limit.
+import graphpack { Encoder, Graph, Options }
+import tasks
+
+// Lists of these sizes all start alike, so each can copy from any other.
+fn packed(sizes: [Int], options: Options) -> Graph {
+  var encoder = Encoder.new(options)
+  for size in sizes { encoder.add(List.filled_by(size, at => 100_000 + at)) }
+  encoder.finish()
+}
+
+fn scanned_edges(graph: Graph) -> Int {
+  var edges = 0
+  graph.each_list((_, list) => { edges += list.size })
+  edges
+}
+
+const hub = 20_000
+const ten_hubs = tasks.Limits { memory: 10 * 8 * hub }
+
+test "a short list that was copied from a hub doesn't come with the hub's memory" {
+  graph = packed([hub, 2, 2], Options { window: 1 })
+  expect graph.layout(2).chain == 2
+  expect tasks.isolated(limits: ten_hubs, () => List.filled_by(100, _ => graph.neighbors(2)))
+    == List.filled(100, [100_000, 100_001])
+}
+
+// This window never has more than two of the hubs in it.
+const wide = Options { window: 41 }
+const spaced_hubs = List.filled_by(41 * 40, node => if node % 40 == 0 { hub } else { 0 })
+
+test "an encoder lets go of a hub that has left its window" {
+  expect tasks.isolated(limits: ten_hubs, () => packed(spaced_hubs, wide).edge_count)
+    == spaced_hubs.sum()
+}
+
+test "each_list lets go of a hub that has left the window" {
+  graph = packed(spaced_hubs, wide)
+  expect tasks.isolated(limits: ten_hubs, () => scanned_edges(graph)) == spaced_hubs.sum()
+}
