@@ -1,6 +1,7 @@
 // An unpacked hub takes a lot of memory. These check that it's given back once the hub is done
 // with. A test fails if the work that it isolates goes over its limit.
 import graphpack { Encoder, Graph, Options }
+import random
 import tasks
 
 // Lists of these sizes all start alike, so each can copy from any other.
@@ -38,4 +39,35 @@ test "an encoder lets go of a hub that has left its window" {
 test "each_list lets go of a hub that has left the window" {
   graph = packed(spaced_hubs, wide)
   expect tasks.isolated(limits: ten_hubs, () => scanned_edges(graph)) == spaced_hubs.sum()
+}
+
+// Room for this many lists and neighbors, twice over, since a List doubles as it grows.
+fn room_for(lists: Int, neighbors: Int) -> tasks.Limits {
+  tasks.Limits { memory: 2 * (64 * lists + 8 * neighbors) }
+}
+
+type Width = Int where 0 <= it <= 40
+
+test "memory is in proportion to the lists that are in use" (
+  seed: u64,
+  window: Width,
+  max_chain: Width,
+) {
+  var rng = random.new(seed)
+  sizes = List.filled_by(1000, _ => rng.below(if rng.chance(0.04) { 10_000 } else { 30 }))
+  options = Options { window, max_chain }
+  graph = packed(sizes, options)
+
+  working_space = 3 * (sizes.max() else 0)
+  fullest_window =
+    List.filled_by(sizes.size, node => sizes[node..].first_items(window + 1).sum()).max() else 0
+  one_window = room_for(sizes.size, fullest_window + working_space)
+  expect tasks.isolated(limits: one_window, () => packed(sizes, options).edge_count) == sizes.sum()
+  expect tasks.isolated(limits: one_window, () => scanned_edges(graph)) == sizes.sum()
+
+  short_nodes = List.filled_by(sizes.size, node => node).filter(node => sizes[node] < 30)
+  their_lists = room_for(sizes.size, short_nodes.sum(node => sizes[node]) + working_space)
+  answers =
+    tasks.isolated(limits: their_lists, () => short_nodes.map(node => graph.neighbors(node)))
+  expect answers.map(list => list.size) == short_nodes.map(node => sizes[node])
 }
