@@ -214,6 +214,9 @@ pub fn Graph.neighbors(self, node: Int) -> List<Int> fails UnknownNode {
 
   var reader = @reader()
   _ = reader.neighbors(node)
+
+  // The reader may have used this list for a much longer one on the chain.
+  reader.list.shrink_to_fit()
   take reader.list
 }
 
@@ -298,9 +301,9 @@ fn Scan.decode(edit self, graph: Graph, node: Size) {
 
   if node > 0 {
     @recent.push_front(replace(edit @list, []))
-    if @recent.size > graph.longest_distance and @recent.pop_back() is some(oldest) {
-      @list = oldest
-    }
+
+    // The oldest list isn't reused, or in time each would keep the room that a hub once took.
+    if @recent.size > graph.longest_distance { _ = @recent.pop_back() }
   }
 
   header = graph.header(node)

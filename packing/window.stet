@@ -90,11 +90,7 @@ pub fn Window.push(edit self, list: [Int], distance: Size) {
   @history = proof_only(@history.after(list, distance))
   if @capacity == 0 { return }
 
-  // Once the window is full, the newest list takes over the oldest one's memory.
-  oldest = if @recent.size == @capacity { @recent.pop_back() } else { none }
-  var newest = oldest else Earlier { list: [], chain }
-  newest.list.clear()
-  newest.list.extend(list)
-  newest.chain = chain
-  @recent.push_front(newest)
+  // The oldest list isn't reused, or in time each would keep the room that a hub once took.
+  if @recent.size == @capacity { _ = @recent.pop_back() }
+  @recent.push_front(Earlier { list, chain })
 }
