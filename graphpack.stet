@@ -78,6 +78,8 @@ pub spec fn Encoder.has_limits(self, options: Options) -> Bool {
 pub fn Encoder.new(options: Options = Options {}) -> Encoder {
   claim result.window.capacity == options.window and result.window.max_chain == options.max_chain
   claim result.lists().size == 0
+  claim never panics
+  claim terminates
 
   Encoder { window: Window.new(options.window, options.max_chain) }
 }
@@ -89,6 +91,7 @@ pub fn Encoder.add(edit self, neighbors: [Int]) fails BadList {
   claim if fails { identical(self, old self) }
   claim if succeeds { @lists() == (old self).lists() + [neighbors] }
   claim never panics except [too_many_edges]
+  claim before too_many_edges() { old @edge_count + neighbors.size >= 1 << 63 }
   claim terminates
 
   // A reference is only written if it takes fewer bits than standing alone.
@@ -180,7 +183,12 @@ pub spec fn Graph.has_limits(self, options: Options) -> Bool {
 }
 
 // Returns the memory that the graph takes, for its lists and the index that finds them.
-pub fn Graph.byte_size(self) -> Int { @records.byte_size() + @starts.byte_size() }
+pub fn Graph.byte_size(self) -> Int {
+  claim never panics
+  claim terminates
+
+  @records.byte_size() + @starts.byte_size()
+}
 
 // Returns how many neighbors a node has, without decoding any of them.
 pub fn Graph.degree(self, node: Int) -> Size fails UnknownNode {
@@ -233,6 +241,8 @@ pub spec fn Reader.lists(self) -> [List<Int>] { @graph.lists() }
 
 pub fn Graph.reader(self) -> Reader {
   claim identical(result.graph, self)
+  claim never panics
+  claim terminates
 
   Reader { graph: self }
 }

@@ -45,6 +45,7 @@ pub fn scanned(graph: Graph) -> List<(Int, List<Int>)> {
   claim result.size == graph.node_count
   claim every node in 0..graph.node_count { result[node] == (node, graph.lists()[node]) }
   claim record.read_list.calls.size == graph.node_count
+  claim never panics
   claim terminates
 
   var visits = List<(Int, List<Int>)>()
