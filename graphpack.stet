@@ -215,7 +215,11 @@ pub fn Graph.neighbors(self, node: Int) -> List<Int> fails UnknownNode {
   claim never panics
   claim terminates
 
-  // It only decodes the records on the node's chain.
+  // It only decodes the records on the node's chain, and as many as that has.
+  claim if succeeds {
+    record.read_list.calls.size == chain_length(@history.distances, node) + 1
+  }
+
   claim before record.read_header(_, _, other, _) { @history.is_on_chain(node, other) }
   claim before record.read_list(_, header, _, _, _) { @history.is_on_chain(node, header.node) }
   claim never uses codes.peek except [Offsets.get, record.read_header, record.read_list]
@@ -261,6 +265,7 @@ fn Reader.decode(edit self, node: Size) {
   claim @list == @graph.lists()[node] and identical(@graph, old @graph)
 
   // It only decodes the records on the node's chain, whatever it has read before.
+  claim record.read_list.calls.size == chain_length(history.distances, node) + 1
   claim before record.read_header(_, _, other, _) { history.is_on_chain(node, other) }
   claim before record.read_list(_, header, _, _, _) { history.is_on_chain(node, header.node) }
 
@@ -329,7 +334,11 @@ pub fn Graph.has_edge(self, node: Int, target: Int) -> Bool fails UnknownNode {
   claim never panics
   claim terminates
 
-  // It only reads the records on the node's chain, and unpacks none.
+  // It only reads the records on the node's chain, no more than that has, and unpacks none.
+  claim if succeeds {
+    record.locate.calls.size <= chain_length(@history.distances, node) + 1
+  }
+
   claim before record.read_header(_, _, other, _) { @history.is_on_chain(node, other) }
   claim before record.locate(_, header, _, _) { @history.is_on_chain(node, header.node) }
   claim never uses codes.peek except [Offsets.get, record.read_header, record.locate]
@@ -415,6 +424,8 @@ spec fn Graph.is_chain(self, node: Int, chain: [Header], last: Header) -> Bool {
   node_at(chain, last, 0) == node
     and @has_header(last)
     and @history.is_on_chain(node, last.node)
+    and chain.size + chain_length(@history.distances, last.node)
+      == chain_length(@history.distances, node)
     and every at, header in chain {
       @has_header(header)
         and @history.is_on_chain(node, header.node)

@@ -338,6 +338,7 @@ pub fn locate(stream: Stream, header: Header, target: Size, earlier: Place) -> P
   proved require header.is_in(stream)
   proved require header.distance == 0 or earlier.is_of(target, contents.earlier)
   claim result.is_of(target, contents.list)
+  claim never allocates
 
   proof model.parts_add_up(contents, target)
   var cursor = body_cursor(stream, header)
