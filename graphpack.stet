@@ -88,6 +88,7 @@ pub fn Encoder.new(options: Options = Options {}) -> Encoder {
 // needs a call, with an empty list.
 pub fn Encoder.add(edit self, neighbors: [Int]) fails BadList {
   claim succeeds == is_neighbor_list(neighbors)
+  claim if fails BadList(fault) { fault.is_first_in(neighbors) }
   claim if fails { identical(self, old self) }
   claim if succeeds { @lists() == (old self).lists() + [neighbors] }
   claim never panics except [too_many_edges]
@@ -127,8 +128,22 @@ spec fn is_neighbor_list(list: [Int]) -> Bool {
     and every at in 1..list.size { list[at - 1] < list[at] }
 }
 
+// Whether the list has this fault, and none before it.
+spec fn BadList.is_first_in(self, list: [Int]) -> Bool {
+  match self {
+    :out_of_range(at) => is_good_before(list, at) and not is_neighbor_list([list[at]])
+    :out_of_order(at) => is_good_before(list, at) and at > 0 and list[at] < list[at - 1]
+    :repeated(at) => is_good_before(list, at) and at > 0 and list[at] == list[at - 1]
+  }
+}
+
+spec fn is_good_before(list: [Int], at: Size) -> Bool {
+  at < list.size and is_neighbor_list(list[..at])
+}
+
 fn check_list(list: [Int]) fails BadList {
   claim succeeds == is_neighbor_list(list)
+  claim if fails BadList(fault) { fault.is_first_in(list) }
 
   for at, neighbor in list {
     if not 0 <= neighbor <= max_node { fail :out_of_range(at) }
@@ -193,6 +208,7 @@ pub fn Graph.byte_size(self) -> Int {
 // Returns how many neighbors a node has, without decoding any of them.
 pub fn Graph.degree(self, node: Int) -> Size fails UnknownNode {
   claim succeeds == (0 <= node < @lists().size)
+  claim if fails UnknownNode { node: named } { named == node }
   claim if succeeds { result == @lists()[node].size }
   claim never panics
   claim terminates
@@ -211,6 +227,7 @@ pub fn Graph.degree(self, node: Int) -> Size fails UnknownNode {
 // Returns a node's neighbors, in rising order. For many queries, a Reader is faster.
 pub fn Graph.neighbors(self, node: Int) -> List<Int> fails UnknownNode {
   claim succeeds == (0 <= node < @lists().size)
+  claim if fails UnknownNode { node: named } { named == node }
   claim if succeeds { result == @lists()[node] }
   claim never panics
   claim terminates
@@ -330,6 +347,7 @@ fn Scan.decode(edit self, graph: Graph, node: Size) {
 // `neighbors` returns, since no list is unpacked.
 pub fn Graph.has_edge(self, node: Int, target: Int) -> Bool fails UnknownNode {
   claim succeeds == (0 <= node < @lists().size)
+  claim if fails UnknownNode { node: named } { named == node }
   claim if succeeds { result == @lists()[node].has(target) }
   claim never panics
   claim terminates
@@ -369,6 +387,7 @@ pub data Layout {
 
 pub fn Graph.layout(self, node: Int) -> Layout fails UnknownNode {
   claim succeeds == (0 <= node < @lists().size)
+  claim if fails UnknownNode { node: named } { named == node }
   claim if succeeds {
     distance = @history.distances[node]
     result.refers_to == (if distance == 0 { none } else { some(node - distance) })

@@ -32,6 +32,7 @@ pub proof fn lists_come_back(lists: [List<Int>], options: Options, node: Int, ta
 // A reader gives the same list whatever it has read before.
 pub fn read_with(edit reader: graphpack.Reader, node: Int) -> List<Int> {
   claim succeeds == (0 <= node < reader.lists().size)
+  claim if fails graphpack.UnknownNode { node: named } { named == node }
   claim if succeeds { result == reader.lists()[node] }
   claim reader.lists() == (old reader).lists()
   claim never panics
