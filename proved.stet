@@ -59,6 +59,26 @@ pub fn scanned(graph: Graph) -> List<(Int, List<Int>)> {
   visits
 }
 
+data Stop {}
+
+// A scan ends at its closure's first failure, and passes it on. This returns how many lists had
+// been visited by then.
+pub fn visits_until(graph: Graph, last: Size) -> Int? {
+  claim result == if last < graph.node_count { some(last + 1) } else { none }
+
+  var visits = 0
+  graph.each_list((node, _) => {
+    invariant visits == node and node <= last
+
+    visits += 1
+    if node == last { fail Stop {} }
+  }) catch _ {
+    return visits
+  }
+
+  none
+}
+
 // References lead back to a list in the window, and no chain of them is longer than the limit.
 pub proof fn limits_are_kept(lists: [List<Int>], options: Options, node: Int) {
   require 0 <= node < lists.size
