@@ -51,26 +51,30 @@ test/crawl.stet makes up a crawl of a million pages and 19.6 million links, and 
 
 The time to pack grows with `window`, and the time of a query with the sizes of the lists on its chain. packing/record.stet describes how a list is stored.
 
+An encoder holds its last `window` lists unpacked, even if `max_chain` is 0, and `each_list` may hold as many. A `Reader` keeps the room that its longest list took.
+
 ## What's proved
 These hold for any lists and any options, unless memory runs out. proved.stet states the main ones, from the lists that go in to the answers that come out, and so through the bits that are really written and read.
-- `add` accepts exactly the lists described above, and a refusal changes nothing.
-- Every list comes back exactly and in order, from `neighbors`, a `Reader` and `each_list`. `degree`, `has_edge`, `node_count` and `edge_count` agree with the lists. A query fails just when its node has no list.
+- `add` accepts exactly the lists described above, and a refusal changes nothing. It names the first neighbor at fault, and a fault that it has.
+- Every list comes back exactly and in order, from `neighbors`, a `Reader` and `each_list`. `degree`, `has_edge`, `node_count` and `edge_count` agree with the lists. A query fails just when its node has no list, and names that node. `each_list` stops at its closure's first failure.
 - A list refers to another only if it then takes fewer bits than it would with copying off.
 - Every reference is to a list in the window, and no chain is longer than `max_chain`. The defaults are 7 and 3.
 - No other reference that those limits allow would take fewer bits. Ties go to the shorter chain, and then to the nearer list.
 - `layout` gives the reference, the chain and the bits that the list really has.
-- `neighbors` and `has_edge` read only the lists on the node's chain, and `has_edge` unpacks none. `degree` reads at most two numbers, from the start of the node's own list. `each_list` decodes as many lists as there are nodes.
+- `neighbors` and `has_edge` decode only lists on the node's chain, and no more than the chain has. `has_edge` unpacks none. `degree` reads at most two numbers, from the start of the node's own list. `each_list` decodes as many lists as there are nodes.
+- Finding where a list starts takes at most 200 passes of a loop, whatever else is in the graph, and so does the whole of `degree`.
 - No index, shift or sum can fail, and every loop ends. The only panic is in `add`, if a graph would reach 2^63 edges.
 
 Where the proofs stop:
 - "Fewer bits" compares the ways that this format has to write one list, given the references of those before it. A reference always copies all that the two lists share. It doesn't say that the graph is the smallest possible.
-- The claims about `each_list` are proved for a closure that collects the lists.
+- The claims about `each_list` are proved for a closure that collects the lists, and one that fails at a chosen node.
 - They take the claims of Stet's own libraries as given.
 
 ## What's only tested
 - That the format in packing/contents.stet, which the claims use, is the one that packing/record.stet describes in words. Some records are worked by hand, and each list's reference and size are compared with a separate slow model, on windows of up to 80.
-- Which fault and position a `BadList` names, which node an `UnknownNode` names, and their messages.
-- That `each_list` stops at its closure's first failure.
+- That decoding one list needs none of the bits around it.
+- The failures' messages.
+- That the memory of an encoder, of `each_list` and of what `neighbors` returns is in proportion to the lists in use.
 - `byte_size`, and that the index takes about a byte for each node.
 - That lists and chains of millions work. The speeds above are only measured.
 
