@@ -68,6 +68,7 @@ pub fn visits_until(graph: Graph, last: Size) -> Int? {
 
   var visits = 0
   graph.each_list((node, _) => {
+    // No visit comes after the one that fails.
     invariant visits == node and node <= last
 
     visits += 1

@@ -151,8 +151,10 @@ inline fn Offsets.start_near(self, index: Size) -> (Int, Int) {
   claim 0 <= result.0 <= positions[index] < result.0 + block_bits
   claim result.1 == below(positions, result.0) and result.1 <= index
 
+  // The marks rise, so this offset's is in the first block whose total is more than `index`.
   proof marks_rise(@all, 1 << 56, @low_width)
   proof totals_find_block(@block_totals, positions, index)
+
   sample = @samples[index / sample_spacing]
   if index < @block_totals[sample / block_bits] {
     proof rising.below_an_item(positions, index - index % sample_spacing)

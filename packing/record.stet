@@ -315,6 +315,7 @@ inline fn merge_piece(
   proof model.remainder_is_next(contents, list, merged, done)
   list.push(first)
   for offset in 1..length {
+    // Each node of the range is the next in the real list.
     invariant model.is_merged(contents, list, merged, done + offset)
 
     // No copied node can fall inside a range.

@@ -53,7 +53,6 @@ pub fn Window.choose(self, node: Size, list: [Int], edit best: Plan, edit trial:
       if @history.allows(node, other) { @history.beats(node, list, best.distance, other) }
     }
 
-    prove earlier.chain + 1 == @history.chain_with(node, back + 1)
     if earlier.chain >= @max_chain { continue }
 
     trial.copy_from(list, earlier.list, back + 1)

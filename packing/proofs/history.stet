@@ -88,7 +88,6 @@ pub proof fn reference_is_sound(history: History, node: Int) {
   claim contents.distance == 0 or contents.bits(node) < Contents.alone(contents.list).bits(node)
   claim contents.distance == 0 or contents.list.size > 0
 
-  prove history.beats(node, contents.list, contents.distance, 0)
   unfold history.bits_with(node, contents.list, 0)
 }
 

@@ -168,8 +168,6 @@ proof fn blocks_end_before(positions: [Int], index: Int) {
   require is_rising(positions), 0 <= index < positions.size, before(positions, index) >= 0
   claim every block in before(positions, index) / block_bits..positions[index] / block_bits {
     below(positions, (block + 1) * block_bits) == index
-  } by {
-    rising.below_is_a_position(positions, (block + 1) * block_bits)
   }
 }
 
