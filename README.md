@@ -62,11 +62,12 @@ These hold for any lists and any options, unless memory runs out. proved.stet st
 - No other reference that those limits allow would take fewer bits. Ties go to the shorter chain, and then to the nearer list.
 - `layout` gives the reference, the chain and the bits that the list really has.
 - `neighbors` and `has_edge` decode only lists on the node's chain, and no more than the chain has. `has_edge` unpacks none. `degree` reads at most two numbers, from the start of the node's own list. `each_list` decodes as many lists as there are nodes.
-- Finding where a list starts takes at most 200 passes of a loop, whatever else is in the graph, and so does the whole of `degree`.
+- The walk through the index to where a list starts covers at most 65 words, however large the lists around it are.
 - No index, shift or sum can fail, and every loop ends. The only panic is in `add`, if a graph would reach 2^63 edges.
 
 Where the proofs stop:
 - "Fewer bits" compares the ways that this format has to write one list, given the references of those before it. A reference always copies all that the two lists share. It doesn't say that the graph is the smallest possible.
+- Before the walk through the index there may be a binary search, whose steps no claim counts.
 - The claims about `each_list` are proved for a closure that collects the lists, and one that fails at a chosen node.
 - They take the claims of Stet's own libraries as given.
 

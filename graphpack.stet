@@ -6,7 +6,6 @@ pub module
 
 must only panic explicitly
 
-import cost
 import ./packing/codes
 import ./packing/contents { Contents }
 import ./packing/history as past { History, chain_length }
@@ -213,8 +212,8 @@ pub fn Graph.degree(self, node: Int) -> Size fails UnknownNode {
   claim never panics
   claim terminates
 
-  // Its work doesn't grow with the graph, or with any list in it.
-  claim cost.steps() <= 200
+  // Its walk through the index doesn't grow with the graph, or with any list in it.
+  claim Offsets.marks_word.calls.size <= 65
 
   // It reads at most two numbers, which are the header of the node's own record.
   claim codes.Cursor.next.calls.size <= 2

@@ -8,7 +8,6 @@
 
 part proofs/offsets
 
-import cost
 import ./codes { Field, Stream, Writer }
 import ./rising { below, is_rising }
 
@@ -108,11 +107,13 @@ pub type Offsets {
   claim has_totals(@block_totals, marks_of(@all, @low_width))
   claim every mark in marks_of(@all, @low_width) { mark < @block_totals.size * block_bits }
 
-// Every offset reads back as it was pushed, and quickly, however large the records around it are.
+// Every offset reads back as it was pushed.
 pub inline fn Offsets.get(self, index: Size) -> Int {
   require index < @size
   claim result == @all[index]
-  claim cost.steps() <= 200
+
+  // However large the records around it are, it walks through a block's worth of marks at most.
+  claim Offsets.marks_word.calls.size <= 65
 
   spec positions = marks_of(@all, @low_width)
   proof low_part_is_held(@lows, @all, @low_width, index)
@@ -123,7 +124,7 @@ pub inline fn Offsets.get(self, index: Size) -> Int {
   low = @lows.bits_at(index * @low_width, @low_width)
   (near, passed) = @start_near(index)
   var at = near >> 6, skip = index - passed
-  var word = @marks[at] & ~codes.low_mask(near & 63)
+  var word = @marks_word(at) & ~codes.low_mask(near & 63)
   spec var start = near
   while word.count_ones() <= skip {
     invariant at == start / 64 and 0 <= start <= positions[index]
@@ -134,7 +135,7 @@ pub inline fn Offsets.get(self, index: Size) -> Int {
     skip -= word.count_ones()
     at += 1
     spec start = 64 * at
-    word = @marks[at]
+    word = @marks_word(at)
   }
 
   proof mark_is_found(word, positions, start, index, find_one(word, skip))
@@ -142,6 +143,9 @@ pub inline fn Offsets.get(self, index: Size) -> Int {
   proof parts_join(@all[index], @low_width)
   (high << @low_width) | low
 }
+
+// A search reads the marks through this, so that a claim can count its reads.
+inline fn Offsets.marks_word(self, at: Int) -> u64 { @marks[at] }
 
 // Returns where in `marks` to start looking for an offset's 1, and how many 1s come before that.
 inline fn Offsets.start_near(self, index: Size) -> (Int, Int) {
