@@ -34,6 +34,7 @@ demo/main.stet is a longer example.
 | `graph.each_list((node, list) => …)` | Visits every list in order, and decodes each only once. |
 | `graph.layout(node)` | Says which list this one copies from, how long its chain is, and how many bits it takes. |
 | `graph.node_count`, `graph.edge_count`, `graph.byte_size()` | The graph's totals. The size includes its index. |
+| `graph.options` | The `window` and `max_chain` that it was packed with. |
 
 A query about a node whose list was never added fails with `UnknownNode`. A graph lives in memory, and can't be saved.
 

@@ -164,6 +164,7 @@ pub fn Encoder.finish(take self) -> Graph {
   Graph {
     node_count,
     edge_count: @edge_count,
+    options: Options { window: @window.capacity, max_chain: @window.max_chain },
     longest_distance: @longest_distance,
     records: (take @records).finish(),
     starts: (take @starts).finish(),
@@ -175,6 +176,8 @@ pub fn Encoder.finish(take self) -> Graph {
 pub type Graph {
   pub readonly node_count: Size,
   pub readonly edge_count: Int,
+  // The limits that it was packed with.
+  pub readonly options: Options,
   // No list refers to one that's more than this many nodes back.
   longest_distance: Size,
   records: codes.Stream,
@@ -184,6 +187,7 @@ pub type Graph {
   history: ProofOnly<History>,
 }
   claim @history.is_valid() and @node_count == @history.size() and @node_count <= codes.max_origin
+  claim @history.window == @options.window and @history.max_chain == @options.max_chain
   claim @records.holds(0, @history.records_before(@node_count))
   claim @starts.all.size == @node_count + 1 and @history.has_starts(@starts.all)
   claim every distance in @history.distances { distance <= @longest_distance }

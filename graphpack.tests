@@ -155,6 +155,10 @@ test "the defaults are a window of 7 and a chain of 3" {
   expect [8, 15, 22, 29, 36, 43].map(node => graph.layout(node).chain) == [0, 1, 2, 3, 0, 1]
 }
 
+test "a graph tells the options that it was packed with" (options: Options) {
+  expect packed([[1], [1]], options).options == options
+}
+
 test "the largest limits cost nothing up front" {
   lists = similar_lists(1)
   options = Options { window: Int.max_value(), max_chain: Int.max_value() }

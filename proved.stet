@@ -11,7 +11,7 @@ pub fn packed(lists: [List<Int>], options: Options) -> Graph fails graphpack.Bad
   claim succeeds == every list in lists { is_node_list(list) }
   claim if succeeds { result.lists() == lists and result.node_count == lists.size }
   claim if succeeds { result.edge_count == lists.sum(list => list.size) }
-  claim if succeeds { result.has_limits(options) }
+  claim if succeeds { result.has_limits(options) and result.options == options }
 
   var encoder = Encoder.new(options)
   for list in lists { encoder.add(list) }
