@@ -11,6 +11,7 @@ import ./packing/contents { Contents }
 import ./packing/history as past { History, chain_length }
 import ./packing/offsets { Offsets }
 import ./packing/record { Header, Place, Plan }
+import ./packing/saved { Summary }
 import ./packing/window { Window }
 
 // Nodes are numbered from 0, in the order that their lists are added. A node's number is a
@@ -206,6 +207,19 @@ pub fn Graph.byte_size(self) -> Int {
   claim terminates
 
   @records.byte_size() + @starts.byte_size()
+}
+
+// Returns the graph as bytes, in the format that FORMAT.md describes.
+pub fn Graph.save(self) -> List<u8> {
+  summary = Summary {
+    window: @options.window,
+    max_chain: @options.max_chain,
+    node_count: @node_count,
+    edge_count: @edge_count,
+    bit_count: @starts.get(@node_count),
+  }
+
+  saved.seal(summary, @records.written())
 }
 
 // Returns how many neighbors a node has, without decoding any of them.

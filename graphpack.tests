@@ -1,70 +1,10 @@
-import random
 import ./tests/model
-
-fn packed(lists: [List<Int>], options: Options = Options {}) -> Graph {
-  var encoder = Encoder.new(options)
-  for list in lists { encoder.add(list) }
-  encoder.finish()
-}
-
-fn expect_same_answers(graph: Graph, lists: [List<Int>]) {
-  expect graph.node_count == lists.size
-  expect graph.edge_count == lists.sum(list => list.size)
-
-  var visited = List<List<Int>>()
-  graph.each_list((node, list) => {
-    expect node == visited.size
-    visited.push(list)
-  })
-
-  expect visited == lists
-
-  var reader = graph.reader()
-  for node, list in reverse lists {
-    expect reader.neighbors(node) == list
-    expect graph.degree(node) == list.size
-    expect graph.neighbors(node) == list
-
-    // An edge is most likely to be made up next to a real one, or from a list that was copied.
-    targets = if graph.layout(node).refers_to is some(earlier) {
-      list + lists[earlier]
-    } else {
-      list
-    }
-
-    for target in targets {
-      for near in target - 1..=target + 1 { expect graph.has_edge(node, near) == list.has(near) }
-    }
-  }
-}
+import ./tests/samples { Small, expect_same_answers, packed, similar_lists }
 
 test "any lists come back exactly" (sets: List<Set<Size>>, options: Options) {
   lists = sets.map(set => set.map(node => Int(node)).sorted())
   expect_same_answers(packed(lists, options), lists)
 }
-
-// Generated sets seldom overlap, so here most lists are an earlier one with a few changes.
-fn similar_lists(seed: u64, count: Int = 24) -> List<List<Int>> {
-  var rng = random.new(seed), lists = List<List<Int>>()
-  for node in 0..count {
-    var list = List<Int>()
-    if node > 0 and rng.chance(0.8) {
-      kept = rng.choice([1.0, 0.9, 0.5]) else panic("there are choices")
-      list = lists[rng.below(node)].filter(_ => rng.chance(kept))
-    }
-
-    for _ in 0..rng.below(4) {
-      first = rng.below(if rng.chance(0.8) { 40 } else { 5000 })
-      for neighbor in first..=first + rng.below(4) { list.push_unique(neighbor) }
-    }
-
-    lists.push(list.sorted())
-  }
-
-  lists
-}
-
-type Small = Int where 0 <= it <= 12
 
 test "similar lists come back exactly" (seed: u64, width: Small, max_chain: Small) {
   lists = similar_lists(seed)

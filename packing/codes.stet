@@ -190,6 +190,13 @@ pub type Stream { bytes: List<u8> }
 
 pub fn Stream.byte_size(self) -> Size { @bytes.size }
 
+// Returns the bytes that were written, without the zeros that were added for peeks.
+pub fn Stream.written(self) -> [u8] {
+  proved require @holds(0, [])
+
+  @bytes[..@bytes.size - 8]
+}
+
 // Whether these bits are at this position, and a peek at any of them is in bounds.
 pub spec fn Stream.holds(self, position: Int, bits: [Bool]) -> Bool {
   has_bits(@bytes, position, bits)

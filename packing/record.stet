@@ -12,6 +12,9 @@
 //                      one has the number of nodes that lie between it and the range before.
 //     length    A range of one node has nothing more. A longer one has a gap of 0, which can't be
 //               the start of another range, and then the count of its nodes after the first two.
+//
+// Records are saved as they are, so they're also part of the format in FORMAT.md, and can't change
+// without a new version of that.
 
 import ./codes { Cursor, Meter, Sink, Stream, Writer, encoded }
 import ./contents as model { Contents, cut_fields, is_node_list, range_fields }
