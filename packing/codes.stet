@@ -214,6 +214,21 @@ pub inline fn Stream.bits_at(self, position: Int, width: Int) -> Int {
   Int(peek(@bytes, position) & low_mask(width))
 }
 
+// Returns the number at this position, or none if the bits there aren't one. Unlike a Cursor, this
+// takes nothing on trust.
+pub inline fn Stream.number_at(self, position: Int, code: Code) -> Size? {
+  proved require @holds(position, [])
+
+  word = peek(@bytes, position)
+  zeros = word.trailing_zeros()
+  if zeros > 56 >> code.plain_bits() { return none }
+
+  width = code.width_at(word, zeros)
+  tail_at = position + code.head_bits(zeros)
+  if width > 56 or tail_at + width > 8 * (@bytes.size - 8) { return none }
+  Size.of(Int((peek(@bytes, tail_at) & low_mask(width)) + low_mask(width)))
+}
+
 // Starts to read the fields that were written at this position.
 pub inline fn Stream.cursor(
   self,

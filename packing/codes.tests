@@ -41,8 +41,28 @@ test "every width reads back, from every bit of a byte" {
         var cursor = stream.cursor(offset)
         expect cursor.next(code) == number
         expect cursor.position == offset + code.bits(number)
+        expect stream.number_at(offset, code) == number
       }
     }
+  }
+}
+
+test "there's no number in zeros, past the end, or above 2^56" {
+  code = each(Code.all)
+  expect Writer.new().finish().number_at(0, code) is none
+  expect Stream { bytes: List.filled(40, 0) }.number_at(0, code) is none
+
+  whole = written(code, 1 << 56)
+  for size in 0..whole.size {
+    expect Stream { bytes: whole[..size] + [u8(0); 8] }.number_at(0, code) is none
+  }
+
+  for (width, tail) in [(56, 2), (56, -1), (57, 0), (59, 0), (63, 0)] {
+    var writer = Writer.new()
+    writer.put_bits(0, width >> code.plain_bits())
+    writer.put_bits(2 * width + 1, 1 + code.plain_bits())
+    writer.put_bits(tail, width)
+    expect writer.finish().number_at(0, code) is none
   }
 }
 

@@ -65,6 +65,23 @@ pub spec fn Contents.remainder_before(self, end: Int) -> [Int] {
   @list[..end].filter(node => not @earlier.has(node))
 }
 
+// The list that has these cuts and this remainder.
+pub spec fn rebuilt(earlier: [Int], cuts: [Int], remainder: [Int]) -> [Int] {
+  rising.merged(picked(earlier, cuts, earlier.size), remainder)
+}
+
+// The neighbors before `end` that these cuts say to copy.
+pub spec fn picked(earlier: [Int], cuts: [Int], end: Int) -> [Int] {
+  opaque
+
+  require 0 <= end <= earlier.size
+  decreases end
+
+  if end == 0 { return [] }
+  before = picked(earlier, cuts, end - 1)
+  if below(cuts, end) % 2 == 0 { before + [earlier[end - 1]] } else { before }
+}
+
 // ## The format that record.stet describes
 
 pub spec fn count(number: Int) -> Field { Field { code: :count, number } }

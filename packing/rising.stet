@@ -16,6 +16,26 @@ pub spec fn below(list: [Int], limit: Int) -> Int {
   list.count(number => number < limit)
 }
 
+// Consecutive numbers.
+pub spec fn run(first: Int, length: Int) -> [Int] {
+  opaque
+
+  claim result.size == max(length, 0) and every at in 0..length { result[at] == first + at }
+
+  range_list(first, first + length)
+}
+
+// The numbers of two rising lists that share none, in order.
+pub spec fn merged(a: [Int], b: [Int]) -> [Int] {
+  opaque
+
+  decreases a.size + b.size
+
+  if a.size == 0 or b.size == 0 { return a + b }
+  if a[a.size - 1] > b[b.size - 1] { return merged(a[..a.size - 1], b) + [a[a.size - 1]] }
+  merged(a, b[..b.size - 1]) + [b[b.size - 1]]
+}
+
 // Those that are below a limit come first.
 pub proof fn below_is_a_position(list: [Int], limit: Int) {
   require is_rising(list)
