@@ -9,6 +9,7 @@ must only panic explicitly
 import ./packing/codes
 import ./packing/contents { Contents }
 import ./packing/history as past { History, chain_length }
+import ./packing/loader
 import ./packing/offsets { Offsets }
 import ./packing/record { Header, Place, Plan }
 import ./packing/saved { Summary }
@@ -37,6 +38,10 @@ pub data UnknownNode { node: Int }
 UnknownNode is Shown {
   fn text(self) -> Text { "the graph has no list for node {@node}" }
 }
+
+// Why saved bytes were refused: `:not_a_graph`, `:unknown_version(version)`, `:damaged` or
+// `:too_large(edge_count)`.
+pub type LoadError = saved.LoadError
 
 // Any number that isn't negative.
 pub type Limit = window.Limit
@@ -220,6 +225,28 @@ pub fn Graph.save(self) -> List<u8> {
   }
 
   saved.seal(summary, @records.written())
+}
+
+// Returns the graph that was saved as these bytes, unless it has more than `max_edges`. Give that
+// limit for bytes that you don't trust, since a few of them can stand for an enormous list, and
+// checking a list unpacks it.
+pub fn Graph.load(bytes: [u8], max_edges: Limit = Int.max_value()) -> Graph fails LoadError {
+  (summary, written) = saved.unseal(bytes)
+  if summary.edge_count > max_edges { fail :too_large(summary.edge_count) }
+
+  records = codes.Stream.of(written)
+  checked = loader.check_records(records, summary) catch _ { fail :damaged }
+  var starts = checked.starts
+  starts.push(summary.bit_count)
+  Graph {
+    node_count: summary.node_count,
+    edge_count: summary.edge_count,
+    options: Options { window: summary.window, max_chain: summary.max_chain },
+    longest_distance: checked.longest_distance,
+    records,
+    starts: starts.finish(),
+    history: checked.window.history,
+  }
 }
 
 // Returns how many neighbors a node has, without decoding any of them.

@@ -184,9 +184,17 @@ pub fn Writer.finish(take self) -> Stream {
   Stream { bytes }
 }
 
-// What a Writer wrote, and then enough zeros that a peek at any position is a single load. Nothing
-// else can make one, which is why the code that reads it doesn't look for damage.
+// What a Writer wrote, and then enough zeros that a peek at any position is a single load. A Cursor
+// doesn't look for damage, so bytes from outside have to be checked with `number_at` first.
 pub type Stream { bytes: List<u8> }
+
+pub fn Stream.of(written: [u8]) -> Stream {
+  var bytes = List<u8>()
+  bytes.reserve(written.size + 8)
+  bytes.extend(written)
+  bytes.grow_by(8, 0)
+  Stream { bytes }
+}
 
 pub fn Stream.byte_size(self) -> Size { @bytes.size }
 
@@ -195,6 +203,14 @@ pub fn Stream.written(self) -> [u8] {
   proved require @holds(0, [])
 
   @bytes[..@bytes.size - 8]
+}
+
+// Whether all that follows this position is the zeros that fill its byte.
+pub fn Stream.ends_at(self, position: Int) -> Bool {
+  proved require @holds(position, [])
+
+  (position + 7) / 8 == @bytes.size - 8
+    and (position % 8 == 0 or @bytes[position / 8] >> (position % 8) == 0)
 }
 
 // Whether these bits are at this position, and a peek at any of them is in bounds.

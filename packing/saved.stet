@@ -11,6 +11,26 @@ const version: u32 = 1
 const header_size = 52
 const checksum_size = 4
 
+// Why bytes were refused.
+pub type LoadError =
+  | not_a_graph
+  | unknown_version(Int)
+  | damaged
+  // The graph has this many edges, which is more than the caller's limit.
+  | too_large(Int)
+
+pub LoadError is Shown {
+  fn text(self) -> Text {
+    match self {
+      :not_a_graph => "these bytes aren't a packed graph"
+      :unknown_version(found) =>
+        "the graph was saved in version {found} of the format, which this release doesn't know"
+      :damaged => "the saved graph is damaged"
+      :too_large(edges) => "the graph is too large: its edge count, {edges}, is over max_edges"
+    }
+  }
+}
+
 // What the header says about the graph.
 pub data Summary {
   window: Limit,
@@ -34,4 +54,34 @@ pub fn seal(summary: Summary, records: [u8]) -> List<u8> {
   bytes.extend(records)
   bytes.put_le32(crc.crc32(0, bytes))
   bytes
+}
+
+// Returns what was sealed, if the bytes are all there and unchanged. The records aren't looked at.
+pub fn unseal(bytes: [u8]) -> (Summary, [u8]) fails LoadError {
+  if not bytes.starts_with(mark) { fail :not_a_graph }
+
+  // This comes before the checksum, which a later version may do differently.
+  found = bytes.le32(8) else fail :damaged
+  if found != version { fail :unknown_version(found) }
+
+  end = bytes.size - checksum_size
+  if end < header_size or bytes.load_le32(end) != crc.crc32(0, bytes[..end]) { fail :damaged }
+
+  summary = Summary {
+    window: number_at(bytes, 12),
+    max_chain: number_at(bytes, 20),
+    node_count: number_at(bytes, 28),
+    edge_count: number_at(bytes, 36),
+    bit_count: number_at(bytes, 44),
+  }
+
+  // Bytes that were cut short or added to can end with a right checksum by chance.
+  if end - header_size != summary.bit_count.ceil_div(8) { fail :damaged }
+  (summary, bytes[header_size..end])
+}
+
+fn number_at(bytes: [u8], at: Size) -> Limit fails LoadError {
+  require at + 8 <= bytes.size
+
+  Int.of(bytes.load_le64(at)) else fail :damaged
 }

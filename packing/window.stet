@@ -35,6 +35,18 @@ pub fn Window.new(capacity: Limit, max_chain: Limit) -> Window {
   Window { capacity, max_chain, history: proof_only(History { window: capacity, max_chain }) }
 }
 
+// Whether the limits let the next list have a reference at this distance, or 0 for none.
+pub fn Window.allows(self, distance: Size) -> Bool {
+  distance == 0 or (distance <= @recent.size and @recent[distance - 1].chain < @max_chain)
+}
+
+// Returns the list that such a reference leads to, which is empty for none.
+pub fn Window.list_at(self, distance: Size) -> [Int] {
+  proved require @history.allows(@history.size(), distance)
+
+  if distance == 0 { [] } else { @recent[distance - 1].list }
+}
+
 // Makes `best` the plan that takes fewest bits. `trial` is only working space.
 pub fn Window.choose(self, node: Size, list: [Int], edit best: Plan, edit trial: Plan) {
   proved require node == @history.size(), node <= codes.max_origin, is_node_list(list)

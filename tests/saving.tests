@@ -1,9 +1,9 @@
 import codec
-import graphpack { Options, max_node }
+import graphpack { Graph, Options, UnknownNode, max_node }
 
 import ./by_hand { Handmade }
 import ./model
-import ./samples { Small, packed, similar_lists }
+import ./samples { Small, expect_same_answers, packed, similar_lists }
 
 const three_lists: List<List<Int>> = [[1, 2, 3, 40, 95], [0, 2, 3, 40, 95], []]
 const extreme_lists: List<List<Int>> = [[0, max_node], [0, max_node]]
@@ -52,4 +52,45 @@ test "saved bytes are at most 100 more than the graph's size" (
 ) {
   graph = packed(sets.map(set => set.map(node => Int(node)).sorted()), options)
   expect graph.save().size <= graph.byte_size() + 100
+}
+
+fn loaded(hex: Str) -> Graph { Graph.load(codec.from_hex(hex) else panic("it's hex")) }
+
+test "three saved lists load" {
+  graph = loaded(three_lists_saved)
+  expect graph.node_count == 3 and graph.edge_count == 10
+  expect graph.options == Options { window: 7, max_chain: 3 }
+  expect_same_answers(graph, three_lists)
+  expect [0, 1, 2].map(node => graph.layout(node).bits) == [34, 17, 1]
+  expect graph.layout(1).refers_to == 0
+  expect graph.neighbors(3) fails UnknownNode { node: 3 }
+  expect codec.hex(graph.save()) == three_lists_saved
+}
+
+test "the largest options and the highest node load" {
+  graph = loaded(extreme_lists_saved)
+  expect graph.options == no_limits
+  expect_same_answers(graph, extreme_lists)
+  expect [0, 1].map(node => graph.layout(node).bits) == [80, 7]
+}
+
+test "a graph with no nodes loads with a limit of no edges" {
+  expect_same_answers(Graph.load(packed([]).save(), max_edges: 0), [])
+}
+
+fn expect_round_trip(lists: [List<Int>], options: Options) {
+  graph = packed(lists, options)
+  again = Graph.load(graph.save(), max_edges: graph.edge_count)
+  expect_same_answers(again, lists)
+  expect again.options == options and again.byte_size() == graph.byte_size()
+  for node in 0..lists.size { expect again.layout(node) == graph.layout(node) }
+  expect again.save() == graph.save()
+}
+
+test "any graph loads as it was saved" (sets: List<Set<Size>>, options: Options) {
+  expect_round_trip(sets.map(set => set.map(node => Int(node)).sorted()), options)
+}
+
+test "similar lists load as they were saved" (seed: u64, window: Small, max_chain: Small) {
+  expect_round_trip(similar_lists(seed), Options { window, max_chain })
 }
