@@ -41,6 +41,11 @@ test "each_list lets go of a hub that has left the window" {
   expect tasks.isolated(limits: ten_hubs, () => scanned_edges(graph)) == spaced_hubs.sum()
 }
 
+test "loading lets go of a hub that has left the window" {
+  bytes = packed(spaced_hubs, wide).save()
+  expect tasks.isolated(limits: ten_hubs, () => Graph.load(bytes).edge_count) == spaced_hubs.sum()
+}
+
 // Room for this many lists and neighbors, twice over, since a List doubles as it grows.
 fn room_for(lists: Int, neighbors: Int) -> tasks.Limits {
   tasks.Limits { memory: 2 * (64 * lists + 8 * neighbors) }
@@ -64,6 +69,8 @@ test "memory is in proportion to the lists that are in use" (
   one_window = room_for(sizes.size, fullest_window + working_space)
   expect tasks.isolated(limits: one_window, () => packed(sizes, options).edge_count) == sizes.sum()
   expect tasks.isolated(limits: one_window, () => scanned_edges(graph)) == sizes.sum()
+  expect tasks.isolated(limits: one_window, () => Graph.load(graph.save()).edge_count)
+    == sizes.sum()
 
   short_nodes = List.filled_by(sizes.size, node => node).filter(node => sizes[node] < 30)
   their_lists = room_for(sizes.size, short_nodes.sum(node => sizes[node]) + working_space)

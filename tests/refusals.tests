@@ -1,9 +1,10 @@
 import crc
 import graphpack { Graph, LoadError, Options }
+import random
 import tasks
 
 import ./by_hand { Handmade, count, gap, graph_of }
-import ./samples { expect_same_answers, packed }
+import ./samples { Small, expect_same_answers, packed, similar_lists }
 
 const three_lists: List<List<Int>> = [[1, 2, 3, 40, 95], [0, 2, 3, 40, 95], []]
 const three = graph_of(three_lists, [0, 1, 0])
@@ -142,6 +143,65 @@ test "the bits after the last record have to be zeros" {
   bytes.truncate(bytes.size - 4)
   bytes[bytes.size - 1] |= u8(1) << each(4..8)
   expect refusal(with_checksum(bytes)) == :damaged
+}
+
+// The ticket's rules for references.
+fn keeps_rules(lists: [List<Int>], distances: [Int], options: Options) -> Bool {
+  var chains = List<Int>()
+  for node, distance in distances {
+    chains.push(if distance == 0 { 0 } else { chains[node - distance] + 1 })
+    bits = by_hand.record(node, lists[node], distance, lists[node - distance]).size
+    if distance > 0 and bits >= by_hand.record(node, lists[node], 0, []).size { return false }
+  }
+
+  distances.all(distance => distance <= options.window)
+    and chains.all(chain => chain <= options.max_chain)
+}
+
+test "references chosen at random load just if they keep the rules" (
+  seed: u64,
+  window: Small,
+  max_chain: Small,
+) {
+  var rng = random.new(seed), distances = List<Int>()
+  lists = similar_lists(seed, 12)
+  options = Options { window, max_chain }
+  for node, list in lists {
+    distances.push(if list.is_empty() { 0 } else { rng.below(node + 1) })
+    bytes = Handmade { ..graph_of(lists[..=node], distances), window, max_chain }.bytes()
+    if keeps_rules(lists, distances, options) {
+      expect_same_answers(Graph.load(bytes), lists[..=node])
+    } else {
+      expect refusal(bytes) == :damaged
+      distances[node] = 0
+    }
+  }
+}
+
+// Checks that bytes are refused, or are exactly those of a graph that keeps the rules.
+fn expect_refused_or_sound(bytes: [u8]) {
+  graph = Graph.load(bytes, max_edges: 1000) catch _ { return }
+  lists = List.filled_by(graph.node_count, node => graph.neighbors(node))
+  distances = List.filled_by(lists.size, node => node - (graph.layout(node).refers_to else node))
+
+  // Packing them fails unless they rise and are in range.
+  _ = packed(lists)
+  expect_same_answers(graph, lists)
+  expect keeps_rules(lists, distances, graph.options)
+
+  Options { window, max_chain } = graph.options
+  expect Handmade { ..graph_of(lists, distances), window, max_chain }.bytes() == bytes
+}
+
+test "with any bit changed and a right checksum, a graph is refused or keeps the rules" (
+  seed: u64,
+) {
+  bytes = packed(similar_lists(seed, 5)).save()
+  for bit in 0..8 * (bytes.size - 4) {
+    var changed = copy bytes[..bytes.size - 4]
+    changed[bit / 8] ^= u8(1) << (bit % 8)
+    expect_refused_or_sound(with_checksum(changed))
+  }
 }
 
 test "refusals explain themselves" {
