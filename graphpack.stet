@@ -13,7 +13,7 @@ import ./packing/loader
 import ./packing/offsets { Offsets }
 import ./packing/record { Header, Place, Plan }
 import ./packing/saved { Summary }
-import ./packing/window { Window }
+import ./packing/window { Earlier, Window }
 
 // Nodes are numbered from 0, in the order that their lists are added. A node's number is a
 // position in a sequence, so it's at most the largest Size.
@@ -87,6 +87,21 @@ pub fn Encoder.new(options: Options = Options {}) -> Encoder {
   claim terminates
 
   Encoder { window: Window.new(options.window, options.max_chain) }
+}
+
+// Returns an encoder that carries on from a graph's last node, with its options, just as the one
+// that packed it would have.
+pub fn Encoder.resume(graph: Graph) -> Encoder {
+  var starts = offsets.Builder.new()
+  for node in 0..graph.node_count { starts.push(graph.starts.get(node)) }
+
+  Encoder {
+    edge_count: graph.edge_count,
+    records: codes.Writer.after(graph.records, graph.starts.get(graph.node_count)),
+    starts,
+    longest_distance: graph.longest_distance,
+    window: graph.last_window(),
+  }
 }
 
 // Adds the next node's neighbors, which have to be in rising order. A node that has none still
@@ -385,6 +400,46 @@ fn Scan.decode(edit self, graph: Graph, node: Size) {
   header = graph.header(node)
   earlier: [Int] = if header.distance == 0 { [] } else { @recent[header.distance - 1] }
   record.read_list(graph.records, header, earlier, edit @copied, edit @list)
+}
+
+// Unpacks the lists that a new one could copy from. Their chains may be long and have much in
+// common, so this goes through them in node order, and decodes no list twice.
+fn Graph.last_window(self) -> Window {
+  var recent = Deque<Earlier>(), copied = List<Int>()
+  for back, is_needed in reverse @needed_for_last_window() {
+    // A list that isn't needed only keeps a place, and has left the window by the end.
+    var unpacked = Earlier { list: [], chain: 0 }
+    if is_needed {
+      header = @header(@node_count - 1 - back)
+      earlier: [Int] = if header.distance == 0 { [] } else { recent[header.distance - 1].list }
+      record.read_list(@records, header, earlier, edit copied, edit unpacked.list)
+      if header.distance > 0 { unpacked.chain = recent[header.distance - 1].chain + 1 }
+    }
+
+    recent.push_front(unpacked)
+    if recent.size > @options.window { _ = recent.pop_back() }
+  }
+
+  Window.after(@history, @options.window, @options.max_chain, recent)
+}
+
+// Says which lists are in the last window or on their chains, from the newest to the oldest of
+// those.
+fn Graph.needed_for_last_window(self) -> List<Bool> {
+  var needed = List.filled(min(@options.window, @node_count), true), back = 0
+  while back < needed.size {
+    decreases @node_count - back
+
+    if needed[back] {
+      referred = back + @header(@node_count - 1 - back).distance
+      needed.grow_to(referred + 1, false)
+      needed[referred] = true
+    }
+
+    back += 1
+  }
+
+  needed
 }
 
 // Returns whether `target` is one of a node's neighbors. This is quicker than searching what

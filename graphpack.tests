@@ -204,6 +204,26 @@ test "degree reads only the header of one record" (seed: u64) {
   }
 }
 
+test "carrying on decodes only the last window and its chains" (
+  seed: u64,
+  width: Small,
+  max_chain: Small,
+) {
+  lists = similar_lists(seed, 48)
+  options = Options { window: width, max_chain }
+  graph = packed(lists[..24], options)
+  var needed = List.filled_by(width, back => 23 - back)
+  for node in reverse 0..24 {
+    if needed.has(node) and graph.layout(node).refers_to is some(earlier) { needed.push(earlier) }
+  }
+
+  var encoder = Encoder.resume(erased(graph, (node, _) => needed.has(node)))
+  for list in lists[24..] { encoder.add(list) }
+  whole = packed(lists, options)
+  resumed = encoder.finish()
+  for node in 24..48 { expect resumed.layout(node) == whole.layout(node) }
+}
+
 test "failures explain themselves" {
   expect "{BadList.repeated(1)}" == "the neighbor at position 1 repeats the one before it"
   expect "{BadList.out_of_order(2)}" == "the neighbor at position 2 is less than the one before it"

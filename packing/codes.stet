@@ -129,6 +129,15 @@ pub fn Writer.new() -> Writer {
   Writer {}
 }
 
+// Returns a writer that has already written the stream's first bits.
+pub fn Writer.after(stream: Stream, bit_count: Int) -> Writer {
+  proved require stream.holds(bit_count, [])
+
+  var writer = Writer { stream: low_bits.Writer.append_to(stream.bytes[..bit_count / 8]) }
+  writer.put_bits(stream.bytes[bit_count / 8], bit_count % 8)
+  writer
+}
+
 // All that has been written.
 pub spec fn Writer.bits(self) -> [Bool] {
   opaque

@@ -8,7 +8,7 @@ import ./record { Plan }
 pub type Limit = Int where it >= 0
 
 // `chain` is how many references it takes to get from this list to one that stands alone.
-type Earlier { list: List<Int>, chain: Limit }
+pub data Earlier { list: List<Int>, chain: Limit }
 
 pub type Window {
   pub readonly capacity: Limit,
@@ -33,6 +33,16 @@ pub fn Window.new(capacity: Limit, max_chain: Limit) -> Window {
   claim result.history == History { window: capacity, max_chain }
 
   Window { capacity, max_chain, history: proof_only(History { window: capacity, max_chain }) }
+}
+
+// Returns the window that an encoder has after packing this history.
+pub fn Window.after(
+  history: ProofOnly<History>,
+  capacity: Limit,
+  max_chain: Limit,
+  take recent: Deque<Earlier>,
+) -> Window {
+  Window { capacity, max_chain, recent, history }
 }
 
 // Whether the limits let the next list have a reference at this distance, or 0 for none.

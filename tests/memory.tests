@@ -46,6 +46,12 @@ test "loading lets go of a hub that has left the window" {
   expect tasks.isolated(limits: ten_hubs, () => Graph.load(bytes).edge_count) == spaced_hubs.sum()
 }
 
+test "carrying on lets go of the hubs on a chain once it has passed them" {
+  graph = packed(List.filled(100, hub), Options { window: 1, max_chain: 100 })
+  expect graph.layout(99).chain == 99
+  expect tasks.isolated(limits: ten_hubs, () => Encoder.resume(graph).edge_count) == 100 * hub
+}
+
 // Room for this many lists and neighbors, twice over, since a List doubles as it grows.
 fn room_for(lists: Int, neighbors: Int) -> tasks.Limits {
   tasks.Limits { memory: 2 * (64 * lists + 8 * neighbors) }
@@ -69,6 +75,7 @@ test "memory is in proportion to the lists that are in use" (
   one_window = room_for(sizes.size, fullest_window + working_space)
   expect tasks.isolated(limits: one_window, () => packed(sizes, options).edge_count) == sizes.sum()
   expect tasks.isolated(limits: one_window, () => scanned_edges(graph)) == sizes.sum()
+  expect tasks.isolated(limits: one_window, () => Encoder.resume(graph).edge_count) == sizes.sum()
   expect tasks.isolated(limits: one_window, () => Graph.load(graph.save()).edge_count)
     == sizes.sum()
 
