@@ -1,5 +1,5 @@
 // Packs a large made-up web crawl, checks every kind of query against the plain lists, and prints
-// sizes and times. Its optional argument is the number of pages.
+// sizes and times. Its optional arguments are the number of pages, and one more window to try.
 import graphpack { Encoder, Graph, Options }
 import random
 
@@ -104,19 +104,47 @@ fn time_queries(graph: Graph) {
   if total < graph.edge_count { panic("some edges were missed") }
 }
 
-fn main() {
-  pages = match Env.args() {
-    [count] => count.to_int() else panic("the argument is a number of pages")
-    else => 1_000_000
+// Saves a graph, loads it and carries on from it, and returns the graph that was loaded.
+fn time_saving(graph: Graph) -> Graph {
+  var bytes = List<u8>(), loaded = Encoder.new().finish(), encoder = Encoder.new()
+  timed("save", graph.edge_count, "edge", () => { bytes = graph.save() })
+  timed("load", graph.edge_count, "edge", () => { loaded = Graph.load(bytes) })
+  timed("Encoder.resume", graph.node_count, "node", () => { encoder = Encoder.resume(loaded) })
+  if bytes.size > graph.byte_size() + 100 { panic("the saved size") }
+  if loaded.byte_size() != graph.byte_size() { panic("the loaded size") }
+  if encoder.finish().save() != bytes { panic("saving again") }
+  Console.print("  {"saved".pad_end(18)}{bytes.size.with_commas()} bytes")
+  loaded
+}
+
+fn check_stopping(graph: Graph, crawl: Crawl) {
+  var encoder = Encoder.new(graph.options)
+  for page in 0..crawl.pages() {
+    if page % 300_007 == 0 {
+      encoder = Encoder.resume(Graph.load(encoder.finish().save()))
+    }
+
+    encoder.add(crawl.list(page))
   }
+
+  if encoder.finish().save() != graph.save() { panic("packing with stops") }
+}
+
+fn main() {
+  numbers = Env.args().map(arg => arg.to_int() else panic("the arguments are numbers"))
+  pages = numbers.first() else 1_000_000
+  var choices: List<Options> = [Options { window: 0 }, Options {}]
+  if numbers.get(1) is some(window) { choices.push(Options { window }) }
 
   crawl = make_crawl(pages)
   Console.print("{pages.with_commas()} pages, {crawl.links.size.with_commas()} links")
-  for options in [Options { window: 0 }, Options {}] {
+  for options in choices {
     Console.print("window {options.window}, max_chain {options.max_chain}")
     graph = pack(crawl, options)
     check_answers(graph, crawl, options)
     time_queries(graph)
+    check_answers(time_saving(graph), crawl, options)
+    check_stopping(graph, crawl)
     bits = 8.0 * F64(graph.byte_size()) / F64(graph.edge_count)
     Console.print("  {"size".pad_end(18)}{bits.to_fixed(2).pad_start(8)} bits for each edge")
   }

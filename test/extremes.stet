@@ -1,8 +1,17 @@
 // Packs graphs whose shapes would show up work that grows too fast, or a stack that runs out.
-import graphpack { Encoder, Options }
+import crc
+import graphpack { Encoder, Graph, Options }
+import cursor/low_bits
 
 fn confirm(holds: Bool, what: Str) {
   if not holds { panic("wrong: {what}") }
+}
+
+fn confirm_round_trip(graph: Graph, what: Str) {
+  bytes = graph.save()
+  loaded = Graph.load(bytes, max_edges: graph.edge_count)
+  confirm(loaded.byte_size() == graph.byte_size(), "the loaded size of {what}")
+  confirm(Encoder.resume(loaded).finish().save() == bytes, "the bytes of {what}")
 }
 
 // Two lists of millions of neighbors, among tiny ones that share a neighbor with them.
@@ -20,6 +29,8 @@ fn hubs() {
     confirm(graph.neighbors(node) == list, "the neighbors of {node}")
     confirm(graph.has_edge(node, tiny[0]), "the last edge of {node}")
   }
+
+  confirm_round_trip(graph, "the hubs")
 }
 
 // Millions of nodes that have no neighbors.
@@ -33,6 +44,7 @@ fn no_edges() {
   // nodes, and the graph has 32 bytes of padding.
   expected = graph.node_count / 2 + 8 * graph.node_count.ceil_div(2048) + 32
   confirm(graph.byte_size() == expected, "the size of an empty graph")
+  confirm_round_trip(graph, "an empty graph")
 }
 
 // With no limit on chains, each list refers to the one before.
@@ -45,10 +57,65 @@ fn one_chain() {
   confirm(graph.layout(last).chain == last, "the chain's length")
   confirm(graph.neighbors(last) == list and graph.has_edge(last, 1 << 50), "the last list")
   graph.each_list((_, neighbors) => confirm(neighbors == list, "a scanned list"))
+  confirm_round_trip(graph, "one chain")
+
+  // These would each take hours if loading searched the window, or if carrying on followed each
+  // list's chain by itself.
+  for window in [graph.node_count / 2, Int.max_value()] {
+    var bytes = graph.save()
+    bytes.truncate(bytes.size - 4)
+    bytes.store_le64(12, u64(window))
+    bytes.put_le32(crc.crc32(0, bytes))
+    confirm_round_trip(Graph.load(bytes), "one chain in a wide window")
+  }
+}
+
+// A million short lists that all copy the last two neighbors of one hub, and add a node that it
+// doesn't have. Packing them would go through the hub each time, so the bytes are made by hand, and
+// loading mustn't do the same.
+fn many_copies_of_a_hub() {
+  size = 1_000_000
+  far = 1 << 55
+  var bits = low_bits.Writer.new()
+  put_counts([size + 2, 0], edit bits)
+
+  // The hub has the first million even nodes, and then `far` and twice that.
+  for at in 0..size { put_number(Int(at > 0), 2, edit bits) }
+  put_number(far - 2 * size + 1, 2, edit bits)
+  put_number(far - 1, 2, edit bits)
+  for node in 1..=size {
+    // It skips all of the hub but those two. The other node is odd, and is its own rank.
+    put_counts([3, node, 2, 0, size - 1], edit bits)
+    put_number(2 * node + 1, 2, edit bits)
+  }
+
+  var bytes = copy Encoder.new(Options { window: size }).finish().save()[..28]
+  for number in [size + 1, 4 * size + 2, 8 * bits.out.size + bits.pending] {
+    bytes.put_le64(u64(number))
+  }
+
+  bytes.extend(bits.finish())
+  bytes.put_le32(crc.crc32(0, bytes))
+  graph = Graph.load(bytes, max_edges: 4 * size + 2)
+  confirm(graph.neighbors(size / 2) == [size + 1, far, 2 * far], "a list that copies from the hub")
+  confirm_round_trip(graph, "many copies of a hub")
+}
+
+fn put_counts(numbers: [Int], edit bits: low_bits.Writer) {
+  for number in numbers { put_number(number, 0, edit bits) }
+}
+
+// Writes a number as FORMAT.md says.
+fn put_number(number: Int, k: Int, edit bits: low_bits.Writer) {
+  width = u64(number + 1).bit_width() - 1
+  bits.unary(u32(width >> k))
+  bits.put(width, k)
+  for at in 0..width { bits.put((number + 1) >> at, 1) }
 }
 
 fn main() {
   hubs()
   no_edges()
   one_chain()
+  many_copies_of_a_hub()
 }
