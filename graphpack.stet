@@ -80,9 +80,12 @@ pub spec fn Encoder.has_limits(self, options: Options) -> Bool {
   @window.capacity == options.window and @window.max_chain == options.max_chain
 }
 
+// Its limits, its lists and their references.
+internal spec fn Encoder.packing(self) -> History { @window.history }
+
 pub fn Encoder.new(options: Options = Options {}) -> Encoder {
   claim result.window.capacity == options.window and result.window.max_chain == options.max_chain
-  claim result.lists().size == 0
+  claim result.lists().size == 0 and result.packing().is_optimal()
   claim never panics
   claim terminates
 
@@ -92,12 +95,22 @@ pub fn Encoder.new(options: Options = Options {}) -> Encoder {
 // Returns an encoder that carries on from a graph's last node, with its options, just as the one
 // that packed it would have.
 pub fn Encoder.resume(graph: Graph) -> Encoder {
-  var starts = offsets.Builder.new()
-  for node in 0..graph.node_count { starts.push(graph.starts.get(node)) }
+  claim result.packing() == graph.packing()
+  claim never panics
+  claim terminates
 
+  var starts = offsets.Builder.new()
+  for node in 0..graph.node_count {
+    invariant starts.all == graph.starts.all[..node]
+
+    starts.push(graph.starts.get(node))
+  }
+
+  spec bits = graph.history.records_before(graph.node_count)
+  bit_count = graph.starts.get(graph.node_count)
   Encoder {
     edge_count: graph.edge_count,
-    records: codes.Writer.after(graph.records, graph.starts.get(graph.node_count)),
+    records: codes.Writer.after(graph.records, bit_count, proof_only(bits)),
     starts,
     longest_distance: graph.longest_distance,
     window: graph.last_window(),
@@ -120,6 +133,13 @@ pub fn Encoder.add(edit self, neighbors: [Int]) fails BadList {
     plan.distance == 0 or plan.contents.bits(node) < Contents.alone(neighbors).bits(node)
   }
 
+  // It's the best that the limits allow, even after lists whose references aren't.
+  claim every Plan.write(plan, node, _) returned _ {
+    (old self).packing().is_best(node, neighbors, plan.distance)
+  }
+
+  claim if (old self).packing().is_optimal() { @packing().is_optimal() }
+
   // The reference that's written is the one that the window remembers.
   claim Plan.write.calls.size == if succeeds { 1 } else { 0 }
   claim every Plan.write(plan, _, _) returned _ {
@@ -134,6 +154,10 @@ pub fn Encoder.add(edit self, neighbors: [Int]) fails BadList {
   @window.choose(node, neighbors, edit @plan, edit @trial)
   proof past.record_is_appended(@window.history, neighbors, @plan.distance, @starts.all)
   prove @window.history.beats(node, neighbors, @plan.distance, 0)
+  proof if @window.history.is_optimal() {
+    past.stays_optimal(@window.history, neighbors, @plan.distance)
+  }
+
   @plan.write(node, edit @records)
   @window.push(neighbors, @plan.distance)
   @edge_count = @edge_count.checked_add(neighbors.size) else too_many_edges()
@@ -175,7 +199,7 @@ fn check_list(list: [Int]) fails BadList {
 
 // Returns the graph of all the lists that have been added.
 pub fn Encoder.finish(take self) -> Graph {
-  claim result.lists() == @lists()
+  claim result.lists() == @lists() and result.packing() == @packing()
   claim result.has_limits(Options { window: @window.capacity, max_chain: @window.max_chain })
   claim never panics
   claim terminates
@@ -221,6 +245,9 @@ pub spec fn Graph.has_limits(self, options: Options) -> Bool {
   @history.window == options.window and @history.max_chain == options.max_chain
 }
 
+// Its limits, its lists and their references.
+internal spec fn Graph.packing(self) -> History { @history }
+
 // Returns the memory that the graph takes, for its lists and the index that finds them.
 pub fn Graph.byte_size(self) -> Int {
   claim never panics
@@ -231,6 +258,10 @@ pub fn Graph.byte_size(self) -> Int {
 
 // Returns the graph as bytes, in the format that FORMAT.md describes.
 pub fn Graph.save(self) -> List<u8> {
+  claim result.size <= @byte_size() + 100
+  claim never panics
+  claim terminates
+
   summary = Summary {
     window: @options.window,
     max_chain: @options.max_chain,
@@ -246,6 +277,10 @@ pub fn Graph.save(self) -> List<u8> {
 // limit for bytes that you don't trust, since a few of them can stand for an enormous list, and
 // checking a list unpacks it.
 pub fn Graph.load(bytes: [u8], max_edges: Limit = Int.max_value()) -> Graph fails LoadError {
+  claim if succeeds { result.edge_count <= max_edges }
+  claim never panics
+  claim terminates
+
   (summary, written) = saved.unseal(bytes)
   if summary.edge_count > max_edges { fail :too_large(summary.edge_count) }
 
@@ -405,12 +440,21 @@ fn Scan.decode(edit self, graph: Graph, node: Size) {
 // Unpacks the lists that a new one could copy from. Their chains may be long and have much in
 // common, so this goes through them in node order, and decodes no list twice.
 fn Graph.last_window(self) -> Window {
+  claim result.history == @history
+
+  needed = @needed_for_last_window()
   var recent = Deque<Earlier>(), copied = List<Int>()
-  for back, is_needed in reverse @needed_for_last_window() {
+  for back, is_needed in reverse needed {
+    invariant recent.size == min(@options.window, needed.size - back)
+    invariant every at in 0..recent.size {
+      if needed[back + at] { recent[at].is_of(@history, @node_count - 1 - back - at) }
+    }
+
     // A list that isn't needed only keeps a place, and has left the window by the end.
     var unpacked = Earlier { list: [], chain: 0 }
     if is_needed {
       header = @header(@node_count - 1 - back)
+      prove @history.allows(header.node, header.distance)
       earlier: [Int] = if header.distance == 0 { [] } else { recent[header.distance - 1].list }
       record.read_list(@records, header, earlier, edit copied, edit unpacked.list)
       if header.distance > 0 { unpacked.chain = recent[header.distance - 1].chain + 1 }
@@ -426,8 +470,17 @@ fn Graph.last_window(self) -> Window {
 // Says which lists are in the last window or on their chains, from the newest to the oldest of
 // those.
 fn Graph.needed_for_last_window(self) -> List<Bool> {
+  spec window_size = min(@options.window, @node_count)
+
+  claim window_size <= result.size <= @node_count
+  claim every back in 0..window_size { result[back] }
+  claim every back in 0..result.size { @is_followed(result, back) }
+
   var needed = List.filled(min(@options.window, @node_count), true), back = 0
   while back < needed.size {
+    invariant window_size <= needed.size <= @node_count and 0 <= back <= needed.size
+    invariant every at in 0..window_size { needed[at] }
+    invariant every at in 0..back { @is_followed(needed, at) }
     decreases @node_count - back
 
     if needed[back] {
@@ -440,6 +493,14 @@ fn Graph.needed_for_last_window(self) -> List<Bool> {
   }
 
   needed
+}
+
+// If this list is needed, so is the one that it refers to.
+spec fn Graph.is_followed(self, needed: [Bool], back: Int) -> Bool {
+  require 0 <= back < needed.size <= @node_count
+
+  referred = back + @history.distances[@node_count - 1 - back]
+  not needed[back] or (0 <= referred < needed.size and needed[referred])
 }
 
 // Returns whether `target` is one of a node's neighbors. This is quicker than searching what

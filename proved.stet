@@ -12,6 +12,7 @@ pub fn packed(lists: [List<Int>], options: Options) -> Graph fails graphpack.Bad
   claim if succeeds { result.lists() == lists and result.node_count == lists.size }
   claim if succeeds { result.edge_count == lists.sum(list => list.size) }
   claim if succeeds { result.has_limits(options) and result.options == options }
+  claim if succeeds { result.packing().is_optimal() }
 
   var encoder = Encoder.new(options)
   for list in lists { encoder.add(list) }

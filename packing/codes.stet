@@ -130,10 +130,13 @@ pub fn Writer.new() -> Writer {
 }
 
 // Returns a writer that has already written the stream's first bits.
-pub fn Writer.after(stream: Stream, bit_count: Int) -> Writer {
-  proved require stream.holds(bit_count, [])
+pub fn Writer.after(stream: Stream, bit_count: Int, bits: ProofOnly<List<Bool>>) -> Writer {
+  proved require stream.holds(0, bits), bit_count == bits.size
+  claim result.bits() == bits
 
   var writer = Writer { stream: low_bits.Writer.append_to(stream.bytes[..bit_count / 8]) }
+  prove writer.bits() == bits[..8 * (bit_count / 8)]
+  proof byte_has_bits(stream.bytes, bit_count / 8)
   writer.put_bits(stream.bytes[bit_count / 8], bit_count % 8)
   writer
 }
@@ -198,6 +201,8 @@ pub fn Writer.finish(take self) -> Stream {
 pub type Stream { bytes: List<u8> }
 
 pub fn Stream.of(written: [u8]) -> Stream {
+  claim result.holds(0, [])
+
   var bytes = List<u8>()
   bytes.reserve(written.size + 8)
   bytes.extend(written)
@@ -227,6 +232,15 @@ pub spec fn Stream.holds(self, position: Int, bits: [Bool]) -> Bool {
   has_bits(@bytes, position, bits)
 }
 
+// Whether the bits from `start` to `end` are these fields.
+pub spec fn Stream.spans(self, start: Int, end: Int, fields: [Field]) -> Bool {
+  opaque
+
+  claim if result { start <= end and @holds(start, []) and @holds(end, []) }
+
+  @holds(start, encoded(fields)) and end == start + encoded(fields).size
+}
+
 pub inline fn Stream.bits_at(self, position: Int, width: Int) -> Int {
   require 0 <= width <= 57
   proved require @holds(position, [])
@@ -243,6 +257,7 @@ pub inline fn Stream.bits_at(self, position: Int, width: Int) -> Int {
 // takes nothing on trust.
 pub inline fn Stream.number_at(self, position: Int, code: Code) -> Size? {
   proved require @holds(position, [])
+  claim if result is some(number) { @holds(position, code.encoding(number)) }
 
   word = peek(@bytes, position)
   zeros = word.trailing_zeros()
@@ -251,7 +266,10 @@ pub inline fn Stream.number_at(self, position: Int, code: Code) -> Size? {
   width = code.width_at(word, zeros)
   tail_at = position + code.head_bits(zeros)
   if width > 56 or tail_at + width > 8 * (@bytes.size - 8) { return none }
-  Size.of(Int((peek(@bytes, tail_at) & low_mask(width)) + low_mask(width)))
+
+  number = try Size.of(Int((peek(@bytes, tail_at) & low_mask(width)) + low_mask(width)))
+  proof number_is_written(@bytes, position, code, number)
+  number
 }
 
 // Starts to read the fields that were written at this position.

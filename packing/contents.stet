@@ -1,6 +1,6 @@
 // What a record stands for, in the words that claims use. There's no code here.
 
-part proofs/contents
+part proofs/contents, proofs/rebuilding
 
 import ./codes { Field }
 import ./rising { below, is_rising }
@@ -63,6 +63,26 @@ pub spec fn Contents.remainder_before(self, end: Int) -> [Int] {
   require 0 <= end <= @list.size
 
   @list[..end].filter(node => not @earlier.has(node))
+}
+
+pub spec fn are_cuts(cuts: [Int], earlier_degree: Int) -> Bool {
+  is_rising(cuts) and every cut in cuts { 0 <= cut < earlier_degree }
+}
+
+pub spec fn is_remainder(remainder: [Int], earlier: [Int]) -> Bool {
+  opaque
+
+  claim if result { is_node_list(remainder) }
+
+  is_node_list(remainder) and every node in remainder { not earlier.has(node) }
+}
+
+// How many neighbors are copied, if the stretch after these cuts runs to `end`.
+pub spec fn copied_size(cuts: [Int], end: Int) -> Int {
+  decreases cuts.size
+
+  last = cuts.last() else return end
+  copied_size(cuts[..cuts.size - 1], last) + if cuts.size % 2 == 0 { end - last } else { 0 }
 }
 
 // The list that has these cuts and this remainder.

@@ -22,8 +22,15 @@ pub spec fn History.after(self, list: [Int], distance: Int) -> History {
 
 pub spec fn History.is_valid(self) -> Bool {
   @distances.size == @size() and every node in 0..@size() {
-    is_node_list(@lists[node]) and @is_best(node, @lists[node], @distances[node])
+    is_node_list(@lists[node]) and @is_sound(node, @lists[node], @distances[node])
   }
+}
+
+// Whether every list has the best reference. That isn't asked of bytes that were made by hand.
+pub spec fn History.is_optimal(self) -> Bool {
+  opaque
+  @distances.size == @size()
+    and every node in 0..@size() { @is_best(node, @lists[node], @distances[node]) }
 }
 
 // How many references lead from a node's list to one that stands alone.
@@ -64,6 +71,12 @@ pub spec fn History.bits_with(self, node: Int, list: [Int], distance: Int) -> In
 // limit.
 pub spec fn History.allows(self, node: Int, distance: Int) -> Bool {
   0 <= distance <= min(node, @window) and @chain_with(node, distance) <= @max_chain
+}
+
+// Whether this distance is allowed, and is 0 or saves bits.
+pub spec fn History.is_sound(self, node: Int, list: [Int], distance: Int) -> Bool {
+  @allows(node, distance)
+    and (distance == 0 or @bits_with(node, list, distance) < @bits_with(node, list, 0))
 }
 
 // Fewer bits win, then the shorter chain, and then the nearer list.

@@ -2,6 +2,7 @@
 // one starts. The work for a list is in proportion to its own degree and bits, whatever the window.
 
 import ./codes { Stream }
+import ./history as past
 import ./offsets
 import ./record { Plan }
 import ./saved { Summary }
@@ -21,13 +22,34 @@ pub type Loader {
   list: List<Int> = [],
   alone: Plan = Plan.new(),
 }
+  claim @position == @window.history.records_before(@starts.size).size
+  claim @starts.size == @window.history.size() and @window.history.has_starts(@starts.all)
+  claim @starts.last <= @position
+  claim every distance in @window.history.distances { distance <= @longest_distance }
+  claim 0 <= @edge_count == @window.history.lists.sum(list => list.size)
+
+// Whether the stream starts with the records that have been checked.
+pub spec fn Loader.is_in(self, stream: Stream) -> Bool {
+  stream.holds(0, @window.history.records_before(@starts.size))
+}
 
 // Checks that the stream has just the records that the summary says.
 pub fn check_records(stream: Stream, summary: Summary) -> Loader fails Damaged {
+  proved require stream.holds(0, [])
+  claim if succeeds {
+    result.is_in(stream) and summary.is_of(result.window.history)
+  }
+
   var loader = Loader { window: Window.new(summary.window, summary.max_chain) }
 
   // Each record takes a bit at least, so a false count fails at the end of the stream.
-  for _ in 0..summary.node_count { loader.check_next(stream, summary.edge_count) }
+  for node in 0..summary.node_count {
+    invariant loader.is_in(stream) and loader.starts.size == node
+    invariant loader.window.capacity == summary.window
+    invariant loader.window.max_chain == summary.max_chain
+
+    loader.check_next(stream, summary.edge_count)
+  }
 
   if loader.edge_count != summary.edge_count
       or loader.position != summary.bit_count
@@ -39,6 +61,12 @@ pub fn check_records(stream: Stream, summary: Summary) -> Loader fails Damaged {
 }
 
 fn Loader.check_next(edit self, stream: Stream, stated_edges: Limit) fails Damaged {
+  spec history = (old @window).history
+
+  proved require @is_in(stream)
+  claim if succeeds { @is_in(stream) and @starts.size == old @starts.size + 1 }
+  claim @window.capacity == old @window.capacity and @window.max_chain == old @window.max_chain
+
   node = @starts.size
   var end = @position
   (degree, distance) = untrusted.check_header(stream, edit end)
@@ -49,12 +77,26 @@ fn Loader.check_next(edit self, stream: Stream, stated_edges: Limit) fails Damag
   earlier = @window.list_at(distance)
   header = untrusted.check_body(stream, edit end, node, degree, distance, earlier)
   record.read_list(stream, header, earlier, edit @copied, edit @list)
+  prove header.contents == history.contents_with(node, @list, distance)
+  proof untrusted.record_is_whole(stream, @position, end, header)
   if distance > 0 {
     @alone.stand_alone(@list)
     if end - @position >= @alone.bits(node) { fail Damaged {} }
   }
 
+  prove history.is_sound(node, @list, distance) by {
+    unfold history.bits_with(node, @list, distance)
+    unfold history.bits_with(node, @list, 0)
+  }
+
   @starts.push(@position)
+  proof past.record_is_appended(history, @list, distance, @starts.all)
+  proof codes.holds_join(
+    stream,
+    0,
+    history.records_before(node),
+    codes.encoded(header.contents.fields(node)),
+  )
   @window.push(@list, distance)
   @position = end
   @edge_count += degree

@@ -36,6 +36,27 @@ pub spec fn merged(a: [Int], b: [Int]) -> [Int] {
   merged(a, b[..b.size - 1]) + [b[b.size - 1]]
 }
 
+pub proof fn merging_keeps_all(a: [Int], b: [Int]) {
+  spec both = merged(a, b)
+
+  require is_rising(a), is_rising(b), every number in b { not a.has(number) }
+  decreases a.size + b.size
+
+  claim both.size == a.size + b.size
+  claim every number in both { a.has(number) or b.has(number) }
+  claim (every number in a { both.has(number) }) and every number in b { both.has(number) }
+  claim is_rising(both)
+
+  unfold merged(a, b)
+  if a.size > 0 and b.size > 0 {
+    if a[a.size - 1] > b[b.size - 1] {
+      merging_keeps_all(a[..a.size - 1], b)
+    } else {
+      merging_keeps_all(a, b[..b.size - 1])
+    }
+  }
+}
+
 // Those that are below a limit come first.
 pub proof fn below_is_a_position(list: [Int], limit: Int) {
   require is_rising(list)

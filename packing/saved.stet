@@ -3,6 +3,7 @@
 
 import crc
 
+import ./history { History }
 import ./window { Limit }
 
 // The first byte isn't text, and the last two show up a transfer that changes line endings.
@@ -41,7 +42,17 @@ pub data Summary {
   bit_count: Limit,
 }
 
+pub spec fn Summary.is_of(self, history: History) -> Bool {
+  @window == history.window
+    and @max_chain == history.max_chain
+    and @node_count == history.size()
+    and @edge_count == history.lists.sum(list => list.size)
+    and @bit_count == history.records_before(history.size()).size
+}
+
 pub fn seal(summary: Summary, records: [u8]) -> List<u8> {
+  claim result.size == records.size + 56
+
   var bytes = List<u8>()
   bytes.reserve(header_size + records.size + checksum_size)
   bytes.extend(mark)

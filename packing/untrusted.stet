@@ -1,8 +1,10 @@
 // Checks a record that came from outside, without unpacking it. The code that decodes records
 // doesn't look for damage, so this accepts only what a Plan would write for some list.
 
-import ./codes { Code, Stream }
-import ./contents as model { Contents }
+part proofs/untrusted
+
+import ./codes { Code, Field, Stream }
+import ./contents as model { Contents, cut_fields, is_node_list, range_fields }
 import ./record { Header }
 import ./rising { run }
 
@@ -13,9 +15,29 @@ const max_degree = 1 << 48
 
 // Reads the degree and the distance at the start of a record.
 pub fn check_header(stream: Stream, edit position: Int) -> (Size, Size) fails Damaged {
+  proved require stream.holds(position, [])
+  claim if succeeds {
+    (degree, distance) = result
+    degree <= max_degree
+      and (degree > 0 or distance == 0)
+      and stream.spans(old position, position, header_fields(degree, distance))
+  }
+
   degree = next(stream, edit position, :count)
   if degree > max_degree { fail Damaged {} }
-  (degree, if degree == 0 { 0 } else { next(stream, edit position, :count) })
+  if degree == 0 { return (0, 0) }
+
+  spec middle = position
+  distance = next(stream, edit position, :count)
+  proof codes.spans_join(
+    stream,
+    old position,
+    middle,
+    position,
+    [model.count(degree)],
+    [model.count(distance)],
+  )
+  (degree, distance)
 }
 
 // Checks the rest of it, and returns what `read_list` needs. `earlier` is the list that it refers
@@ -29,6 +51,16 @@ pub fn check_body(
   distance: Size,
   earlier: [Int],
 ) -> Header fails Damaged {
+  proved require stream.holds(position, []), node <= codes.max_origin, degree <= max_degree
+  proved require is_node_list(earlier), distance > 0 or earlier.size == 0
+  claim if succeeds {
+    result.is_in(stream)
+      and (result.node, result.degree, result.distance) == (node, degree, distance)
+      and result.body == old position
+      and result.contents.earlier == earlier
+      and stream.spans(old position, position, result.contents.body(node))
+  }
+
   body = position
   (copied, cuts) = if distance == 0 {
     (0, proof_only(List<Int>()))
@@ -37,8 +69,21 @@ pub fn check_body(
   }
 
   if copied > degree { fail Damaged {} }
+  spec middle = position
   remainder = check_remainder(stream, edit position, node, degree - copied, earlier)
   spec contents = Contents { list: model.rebuilt(earlier, cuts, remainder), distance, earlier }
+  proof model.is_rebuilt(contents, cuts, remainder)
+  proof if distance > 0 {
+    codes.spans_join(
+      stream,
+      body,
+      middle,
+      position,
+      stretch_fields(cuts),
+      range_fields(node, remainder, 0),
+    )
+  }
+
   Header { node, degree, distance, body, contents: proof_only(contents) }
 }
 
@@ -48,16 +93,31 @@ fn check_stretches(
   edit position: Int,
   earlier_degree: Size,
 ) -> (Int, ProofOnly<List<Int>>) fails Damaged {
+  proved require stream.holds(position, [])
+  claim if succeeds {
+    (copied, cuts) = result
+    model.are_cuts(cuts, earlier_degree)
+      and 0 <= copied == model.copied_size(cuts, earlier_degree)
+      and stream.spans(old position, position, stretch_fields(cuts))
+  }
+
   cut_count = next(stream, edit position, :count)
   var start = 0, copied = 0
   spec var cuts = List<Int>()
   for done in 0..cut_count {
+    invariant cuts.size == done and model.are_cuts(cuts, earlier_degree)
+    invariant start == model.stretch_start(cuts, earlier_degree, done)
+    invariant 0 <= copied <= start <= earlier_degree and copied == model.copied_size(cuts, start)
+    invariant stream.spans(old position, position, [model.count(cut_count)] + cut_fields(cuts))
+
+    spec middle = position
     end = start + Int(done > 0) + next(stream, edit position, :count)
 
     // The last stretch can't be empty.
     if end >= earlier_degree { fail Damaged {} }
     if done % 2 == 0 { copied += end - start }
     start = end
+    proof cut_is_added(stream, old position, middle, position, cut_count, cuts, end)
     spec cuts = cuts + [end]
   }
 
@@ -73,11 +133,23 @@ fn check_remainder(
   size: Size,
   earlier: [Int],
 ) -> ProofOnly<List<Int>> fails Damaged {
+  proved require stream.holds(position, []), node <= codes.max_origin
+  proved require size <= max_degree, is_node_list(earlier)
+  claim if succeeds {
+    result.size == size
+      and model.is_remainder(result, earlier)
+      and stream.spans(old position, position, range_fields(node, result, 0))
+  }
+
   var done = 0, end = 0
   spec var remainder = List<Int>()
   while done < size {
+    invariant done == remainder.size <= size and model.is_remainder(remainder, earlier)
+    invariant end == model.earliest_cut(remainder, done) and 0 <= end <= (1 << 56) + 1
+    invariant stream.spans(old position, position, range_fields(node, remainder, 0))
     decreases size - done
 
+    spec middle = position
     (gap, length) = next_range(stream, edit position, size - done)
     if done > 0 and gap == 0 { fail Damaged {} }
 
@@ -85,6 +157,15 @@ fn check_remainder(
     end = first + length
     if end - 1 > 1 << 56 or has_any(earlier, first, end) { fail Damaged {} }
     done += length
+    proof model.run_is_added(node, remainder, earlier, gap, first, length)
+    proof codes.spans_join(
+      stream,
+      old position,
+      middle,
+      position,
+      range_fields(node, remainder, 0),
+      [model.gap(gap)] + model.length_fields(length),
+    )
     spec remainder = remainder + run(first, length)
   }
 
@@ -93,23 +174,58 @@ fn check_remainder(
 
 // Reads the gap before a range, and its length, which can't be more than the nodes that are left.
 inline fn next_range(stream: Stream, edit position: Int, left: Int) -> (Size, Size) fails Damaged {
+  proved require stream.holds(position, []), 0 < left <= max_degree
+  claim if succeeds {
+    (gap, length) = result
+    0 < length <= left
+      and stream.spans(old position, position, [model.gap(gap)] + model.length_fields(length))
+  }
+
   gap = next(stream, edit position, :gap)
   if left == 1 or stream.number_at(position, :gap) != 0 { return (gap, 1) }
 
+  spec after_gap = position
+  proof codes.spans_one(stream, position, :gap, 0)
   position += Code.gap.bits(0)
+  spec after_zero = position
   length = next(stream, edit position, :count) + 2
   if length > left { fail Damaged {} }
+  proof codes.spans_join(
+    stream,
+    after_gap,
+    after_zero,
+    position,
+    [model.gap(0)],
+    [model.count(length - 2)],
+  )
+  proof codes.spans_join(
+    stream,
+    old position,
+    after_gap,
+    position,
+    [model.gap(gap)],
+    model.length_fields(length),
+  )
   (gap, length)
 }
 
 // Whether a rising list has any node from `first` to just before `end`.
 inline fn has_any(list: [Int], first: Int, end: Int) -> Bool {
+  proved require rising.is_rising(list)
+  claim result == any node in list { first <= node < end }
+
   at = list.partition_point(node => node < first)
   at < list.size and list[at] < end
 }
 
 inline fn next(stream: Stream, edit position: Int, code: Code) -> Size fails Damaged {
+  proved require stream.holds(position, [])
+  claim if succeeds {
+    stream.spans(old position, position, [Field { code, number: result }])
+  }
+
   number = stream.number_at(position, code) else fail Damaged {}
+  proof codes.spans_one(stream, position, code, number)
   position += code.bits(number)
   number
 }

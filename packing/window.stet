@@ -10,6 +10,12 @@ pub type Limit = Int where it >= 0
 // `chain` is how many references it takes to get from this list to one that stands alone.
 pub data Earlier { list: List<Int>, chain: Limit }
 
+pub spec fn Earlier.is_of(self, history: History, node: Int) -> Bool {
+  0 <= node < history.size()
+    and @list == history.lists[node]
+    and @chain == chain_length(history.distances, node)
+}
+
 pub type Window {
   pub readonly capacity: Limit,
   pub readonly max_chain: Limit,
@@ -18,16 +24,12 @@ pub type Window {
   // Every list so far, and the reference that it was given.
   pub readonly history: ProofOnly<History>,
 }
-  // Every list has the best reference that the limits allow.
+  // Every reference keeps the limits, and saves bits.
   claim @history.is_valid() and @history.window == @capacity and @history.max_chain == @max_chain
 
   // The window has the latest lists, and knows the true chain of each.
   claim @recent.size == min(@capacity, @history.size())
-  claim every back in 0..@recent.size {
-    node = @history.size() - 1 - back
-    @recent[back].list == @history.lists[node]
-      and @recent[back].chain == chain_length(@history.distances, node)
-  }
+  claim every back in 0..@recent.size { @recent[back].is_of(@history, @history.size() - 1 - back) }
 
 pub fn Window.new(capacity: Limit, max_chain: Limit) -> Window {
   claim result.history == History { window: capacity, max_chain }
@@ -42,17 +44,29 @@ pub fn Window.after(
   max_chain: Limit,
   take recent: Deque<Earlier>,
 ) -> Window {
+  proved require history.is_valid(), history.window == capacity, history.max_chain == max_chain
+  proved require recent.size == min(capacity, history.size())
+  proved require every back in 0..recent.size {
+    recent[back].is_of(history, history.size() - 1 - back)
+  }
+
+  claim result.history == history
+
   Window { capacity, max_chain, recent, history }
 }
 
 // Whether the limits let the next list have a reference at this distance, or 0 for none.
 pub fn Window.allows(self, distance: Size) -> Bool {
+  claim result == @history.allows(@history.size(), distance)
+
   distance == 0 or (distance <= @recent.size and @recent[distance - 1].chain < @max_chain)
 }
 
 // Returns the list that such a reference leads to, which is empty for none.
 pub fn Window.list_at(self, distance: Size) -> [Int] {
   proved require @history.allows(@history.size(), distance)
+  claim result == @history.contents_with(@history.size(), [], distance).earlier
+  claim is_node_list(result)
 
   if distance == 0 { [] } else { @recent[distance - 1].list }
 }
@@ -100,7 +114,7 @@ pub fn Window.choose(self, node: Size, list: [Int], edit best: Plan, edit trial:
 
 // Remembers a list that was written with a reference at this distance, or 0 if it stands alone.
 pub fn Window.push(edit self, list: [Int], distance: Size) {
-  proved require is_node_list(list), @history.is_best(@history.size(), list, distance)
+  proved require is_node_list(list), @history.is_sound(@history.size(), list, distance)
   claim @history == (old @history).after(list, distance)
   claim @capacity == old @capacity and @max_chain == old @max_chain
 

@@ -135,3 +135,100 @@ pub proof fn one_more_field(fields: [Field], at: Int) {
   encodings_join([fields[at]], [])
   encodings_join(fields[..at], fields[at..])
 }
+
+// ## Bits that came from outside
+
+proof fn byte_has_bits(bytes: [u8], index: Int) {
+  require 0 <= index < bytes.size
+  claim every at in 0..8 {
+    has_bit(u64.wrap(Int(bytes[index])), at) == (low_bits.bit_at(bytes, 8 * index + at) == 1)
+  }
+}
+
+// The stream has the bits that a peek at it gives.
+proof fn peek_is_true(bytes: [u8], position: Int, word: u64, width: Int) {
+  require 0 <= width <= 57, has_bits(bytes, position, []), has_bits(bytes, position + width, [])
+  require peek(bytes, position) & low_mask(width) == word & low_mask(width)
+  claim has_bits(bytes, position, lowest_bits(word, width))
+
+  low_bits.shifted_load_matches(bytes, position)
+  lowest_bits_agree(peek(bytes, position), word, width)
+}
+
+proof fn lowest_bits_agree(a: u64, b: u64, width: Int) {
+  require 0 <= width <= 57, a & low_mask(width) == b & low_mask(width)
+  claim every at in 0..57 { at >= width or has_bit(a, at) == has_bit(b, at) } by bits
+}
+
+proof fn head_is_written(code: Code, word: u64, zeros: Int, width: Int) {
+  require zeros == word.trailing_zeros(), zeros <= 56 >> code.plain_bits()
+  require width == code.width_at(word, zeros), 0 <= width <= 56
+
+  claim width >> code.plain_bits() == zeros by bits
+  claim word & low_mask(code.head_bits(zeros))
+    == code.head(width) & low_mask(code.head_bits(zeros)) by bits
+}
+
+proof fn tail_is_written(number: Size, word: u64, width: Int) {
+  require 0 <= width <= 56, number == (word & low_mask(width)) + low_mask(width)
+
+  claim tail_width(number) == width by bits
+  claim word & low_mask(width) == u64(number + 1) & low_mask(width) by bits
+}
+
+proof fn bits_join(bytes: [u8], position: Int, first: [Bool], rest: [Bool]) {
+  require has_bits(bytes, position, first), has_bits(bytes, position + first.size, rest)
+  claim has_bits(bytes, position, first + rest)
+}
+
+// This follows the steps of Stream.number_at.
+proof fn number_is_written(bytes: [u8], position: Int, code: Code, number: Size) {
+  spec word = peek(bytes, position)
+  spec zeros = word.trailing_zeros()
+  spec width = code.width_at(word, zeros)
+  spec tail_at = position + code.head_bits(zeros)
+
+  require has_bits(bytes, position, []), zeros <= 56 >> code.plain_bits(), 0 <= width <= 56
+  require has_bits(bytes, tail_at + width, [])
+  require number == (peek(bytes, tail_at) & low_mask(width)) + low_mask(width)
+
+  claim has_bits(bytes, position, code.encoding(number))
+
+  head_is_written(code, word, zeros, width)
+  tail_is_written(number, peek(bytes, tail_at), width)
+  peek_is_true(bytes, position, code.head(width), code.head_bits(zeros))
+  peek_is_true(bytes, tail_at, u64(number + 1), width)
+  bits_join(
+    bytes,
+    position,
+    lowest_bits(code.head(width), code.head_bits(zeros)),
+    lowest_bits(u64(number + 1), width),
+  )
+}
+
+pub proof fn holds_join(stream: Stream, position: Int, first: [Bool], rest: [Bool]) {
+  require stream.holds(position, first), stream.holds(position + first.size, rest)
+  claim stream.holds(position, first + rest)
+}
+
+pub proof fn spans_one(stream: Stream, start: Int, code: Code, number: Size) {
+  require stream.holds(start, code.encoding(number))
+  claim stream.spans(start, start + code.bits(number), [Field { code, number }])
+
+  encodings_join([Field { code, number }], [])
+}
+
+pub proof fn spans_join(
+  stream: Stream,
+  start: Int,
+  middle: Int,
+  end: Int,
+  first: [Field],
+  rest: [Field],
+) {
+  require stream.spans(start, middle, first), stream.spans(middle, end, rest)
+  claim stream.spans(start, end, first + rest)
+
+  encodings_join(first, rest)
+  holds_join(stream, start, encoded(first), encoded(rest))
+}

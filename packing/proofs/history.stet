@@ -27,12 +27,41 @@ proof fn best_is_kept(
   chains_are_kept(history.distances, added_distance)
 }
 
+proof fn soundness_is_kept(
+  history: History,
+  added: [Int],
+  added_distance: Int,
+  node: Int,
+  list: [Int],
+  distance: Int,
+) {
+  require history.distances.size == history.size(), node <= history.size()
+  require history.is_sound(node, list, distance)
+  claim history.after(added, added_distance).is_sound(node, list, distance)
+
+  chains_are_kept(history.distances, added_distance)
+}
+
 pub proof fn stays_valid(history: History, list: [Int], distance: Int) {
   spec later = history.after(list, distance)
 
-  require history.is_valid(), is_node_list(list), history.is_best(history.size(), list, distance)
+  require history.is_valid(), is_node_list(list), history.is_sound(history.size(), list, distance)
 
   claim later.is_valid()
+
+  prove every node in 0..later.size() {
+    later.is_sound(node, later.lists[node], later.distances[node])
+  } by {
+    soundness_is_kept(history, list, distance, node, later.lists[node], later.distances[node])
+  }
+}
+
+pub proof fn stays_optimal(history: History, list: [Int], distance: Int) {
+  spec later = history.after(list, distance)
+
+  require history.is_optimal(), history.is_best(history.size(), list, distance)
+
+  claim later.is_optimal()
 
   prove every node in 0..later.size() {
     later.is_best(node, later.lists[node], later.distances[node])

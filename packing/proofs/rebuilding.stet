@@ -1,0 +1,117 @@
+// Why any cuts and remainder that pass the checks are those of some list.
+
+part of contents
+
+proof fn picks_are_right(earlier: [Int], cuts: [Int], end: Int) {
+  spec picks = picked(earlier, cuts, end)
+
+  require is_rising(earlier), 0 <= end <= earlier.size
+  decreases end
+
+  claim every node in picks { earlier[..end].has(node) }
+  claim is_rising(picks)
+  claim every at in 0..end { picks.has(earlier[at]) == (below(cuts, at + 1) % 2 == 0) }
+
+  unfold picked(earlier, cuts, end)
+  if end > 0 { picks_are_right(earlier, cuts, end - 1) }
+}
+
+proof fn picks_are_counted(earlier: [Int], cuts: [Int], end: Int) {
+  require are_cuts(cuts, earlier.size), 0 <= end <= earlier.size
+  decreases end
+  claim picked(earlier, cuts, end).size == copied_size(cuts[..below(cuts, end)], end)
+
+  unfold picked(earlier, cuts, end)
+  rising.below_is_a_position(cuts, end)
+  if end > 0 {
+    picks_are_counted(earlier, cuts, end - 1)
+    rising.below_the_next(cuts, end - 1)
+  }
+}
+
+proof fn cuts_come_back(contents: Contents, cuts: [Int], end: Int) {
+  require are_cuts(cuts, contents.earlier.size), 0 <= end <= contents.earlier.size
+  require every at in 0..end { contents.copies(at) == (below(cuts, at + 1) % 2 == 0) }
+  decreases end
+  claim contents.cuts_before(end) == cuts[..below(cuts, end)]
+
+  unfold contents.cuts_before(end)
+  rising.below_is_a_position(cuts, 0)
+  if end > 0 {
+    cuts_come_back(contents, cuts, end - 1)
+    rising.below_the_next(cuts, end - 1)
+  }
+}
+
+pub proof fn is_rebuilt(contents: Contents, cuts: [Int], remainder: [Int]) {
+  spec earlier = contents.earlier
+  spec picks = picked(earlier, cuts, earlier.size)
+
+  require is_node_list(earlier), are_cuts(cuts, earlier.size), is_remainder(remainder, earlier)
+  require contents.list == rebuilt(earlier, cuts, remainder)
+
+  claim contents.list.size == copied_size(cuts, earlier.size) + remainder.size
+  claim contents.list.size > 1 << 48 or is_node_list(contents.list)
+  claim contents.cuts() == cuts, contents.remainder() == remainder
+
+  unfold is_remainder(remainder, earlier)
+  picks_are_right(earlier, cuts, earlier.size)
+  picks_are_counted(earlier, cuts, earlier.size)
+  rising.below_is_a_position(cuts, earlier.size)
+  prove below(cuts, earlier.size) == cuts.size
+  rising.merging_keeps_all(picks, remainder)
+  prove every at in 0..earlier.size { contents.copies(at) == picks.has(earlier[at]) }
+  cuts_come_back(contents, cuts, earlier.size)
+  unfold contents.remainder_before(contents.list.size)
+  same_members_sorted(contents.remainder(), remainder, (a, b) => a < b)
+}
+
+// Nodes that are added after a gap change none of the ranges before them.
+proof fn ranges_are_kept(node: Int, remainder: [Int], more: [Int], start: Int) {
+  spec whole = remainder + more
+
+  require 0 <= start <= remainder.size, more.size > 0
+  require remainder.size == 0 or more[0] != remainder[remainder.size - 1] + 1
+  decreases remainder.size - start
+
+  claim range_fields(node, whole, start)
+    == range_fields(node, remainder, start) + range_fields(node, whole, remainder.size)
+
+  unfold range_fields(node, remainder, start)
+  if start < remainder.size {
+    prove range_end(whole, start) == range_end(remainder, start)
+    unfold range_fields(node, whole, start)
+    ranges_are_kept(node, remainder, more, range_end(remainder, start))
+  }
+}
+
+pub proof fn run_is_added(
+  node: Size,
+  remainder: [Int],
+  earlier: [Int],
+  first_gap: Size,
+  first: Int,
+  length: Int,
+) {
+  spec whole = remainder + rising.run(first, length)
+
+  require is_remainder(remainder, earlier), 0 < length <= (1 << 48) - remainder.size
+  require first + length - 1 <= 1 << 56
+  require not any other in earlier { first <= other < first + length }
+  require if remainder.size == 0 {
+    first == codes.node_near(node, first_gap)
+  } else {
+    first_gap > 0 and first == remainder[remainder.size - 1] + 1 + first_gap
+  }
+
+  claim is_remainder(whole, earlier)
+  claim range_fields(node, whole, 0)
+    == range_fields(node, remainder, 0) + ([gap(first_gap)] + length_fields(length))
+
+  ranges_are_kept(node, remainder, rising.run(first, length), 0)
+  prove range_end(whole, remainder.size) == whole.size
+  prove start_gap(node, whole, remainder.size) == first_gap
+  unfold range_fields(node, whole, remainder.size) 2
+  unfold is_remainder(remainder, earlier)
+  unfold is_remainder(whole, earlier)
+}
