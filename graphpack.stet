@@ -234,6 +234,7 @@ pub type Graph {
   claim @history.is_valid() and @node_count == @history.size() and @node_count <= codes.max_origin
   claim @history.window == @options.window and @history.max_chain == @options.max_chain
   claim @records.holds(0, @history.records_before(@node_count))
+  claim @records.is_exactly(@history.records_before(@node_count))
   claim @starts.all.size == @node_count + 1 and @history.has_starts(@starts.all)
   claim every distance in @history.distances { distance <= @longest_distance }
   claim @edge_count == @history.lists.sum(list => list.size)
@@ -258,6 +259,7 @@ pub fn Graph.byte_size(self) -> Int {
 
 // Returns the graph as bytes, in the format that FORMAT.md describes.
 pub fn Graph.save(self) -> List<u8> {
+  claim saved.is_saved(result, @history)
   claim result.size <= @byte_size() + 100
   claim never panics
   claim terminates
@@ -277,7 +279,19 @@ pub fn Graph.save(self) -> List<u8> {
 // limit for bytes that you don't trust, since a few of them can stand for an enormous list, and
 // checking a list unpacks it.
 pub fn Graph.load(bytes: [u8], max_edges: Limit = Int.max_value()) -> Graph fails LoadError {
-  claim if succeeds { result.edge_count <= max_edges }
+  claim if succeeds {
+    saved.is_saved(bytes, result.history) and result.edge_count <= max_edges
+  }
+
+  claim (fails :not_a_graph) == not bytes.starts_with([0x89, 'G', 'P', 'A', 'C', 'K', '\r', '\n'])
+  claim if fails :unknown_version(named) {
+    bytes.size >= 12 and named == bytes.load_le32(8) and named != 1
+  }
+
+  claim if fails :too_large(edges) {
+    saved.is_sealed(bytes) and edges == bytes.load_le64(36) > max_edges
+  }
+
   claim never panics
   claim terminates
 

@@ -5,6 +5,7 @@
 import ./graphpack { Encoder, Graph, Options }
 import ./packing/contents { Contents, is_node_list }
 import ./packing/record
+import ./packing/saved
 
 pub fn packed(lists: [List<Int>], options: Options) -> Graph fails graphpack.BadList {
   // Any lists that rise, and have only nodes, are accepted.
@@ -123,4 +124,42 @@ pub proof fn references_are_cheapest(lists: [List<Int>], options: Options, node:
 
 pub proof fn defaults_are_as_documented() {
   claim Encoder.new().has_limits(Options { window: 7, max_chain: 3 })
+}
+
+// ## Saving and loading
+
+// Whether the bytes are refused for some reason other than their edges.
+fn is_refused_as_broken(bytes: [u8], max_edges: graphpack.Limit) -> Bool {
+  claim if not saved.is_sealed(bytes) { result }
+
+  _ = Graph.load(bytes, max_edges) catch e { return e is not :too_large(_) }
+  false
+}
+
+// Saved bytes that are cut short or added to are refused, and never as too large.
+pub proof fn other_lengths_are_refused(
+  graph: Graph,
+  bytes: [u8],
+  other: [u8],
+  max_edges: graphpack.Limit,
+) {
+  require bytes == graph.save(), other != bytes
+  require bytes.starts_with(other) or other.starts_with(bytes)
+  claim is_refused_as_broken(other, max_edges)
+
+  saved.length_is_sealed(bytes, other)
+}
+
+// So are those that have any one byte changed.
+pub proof fn a_changed_byte_is_refused(
+  graph: Graph,
+  bytes: [u8],
+  at: Size,
+  byte: u8,
+  max_edges: graphpack.Limit,
+) {
+  require bytes == graph.save(), at < bytes.size, byte != bytes[at]
+  claim is_refused_as_broken(bytes.with_item_at(at, byte), max_edges)
+
+  saved.bytes_are_sealed(bytes, at, byte)
 }

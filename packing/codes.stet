@@ -187,7 +187,7 @@ inline fn Writer.put_short(edit self, value: Int, width: Int) {
 }
 
 pub fn Writer.finish(take self) -> Stream {
-  claim result.holds(0, @bits())
+  claim result.holds(0, @bits()) and result.is_exactly(@bits())
 
   @stream.align()
   var bytes = (take @stream).finish()
@@ -201,7 +201,7 @@ pub fn Writer.finish(take self) -> Stream {
 pub type Stream { bytes: List<u8> }
 
 pub fn Stream.of(written: [u8]) -> Stream {
-  claim result.holds(0, [])
+  claim result.holds(0, []) and result.written() == written
 
   var bytes = List<u8>()
   bytes.reserve(written.size + 8)
@@ -217,6 +217,21 @@ pub fn Stream.written(self) -> [u8] {
   proved require @holds(0, [])
 
   @bytes[..@bytes.size - 8]
+}
+
+// Whether the bytes are these bits, and then the zeros that fill the last byte.
+pub spec fn spells(bytes: [u8], bits: [Bool]) -> Bool {
+  opaque
+
+  claim if result { bytes.size == (bits.size + 7) / 8 }
+
+  bytes.size == (bits.size + 7) / 8 and every at in 0..8 * bytes.size {
+    (low_bits.bit_at(bytes, at) == 1) == (at < bits.size and bits[at])
+  }
+}
+
+pub spec fn Stream.is_exactly(self, bits: [Bool]) -> Bool {
+  @bytes.size >= 8 and spells(@bytes[..@bytes.size - 8], bits)
 }
 
 // Whether all that follows this position is the zeros that fill its byte.

@@ -40,6 +40,10 @@ pub fn check_records(stream: Stream, summary: Summary) -> Loader fails Damaged {
     result.is_in(stream) and summary.is_of(result.window.history)
   }
 
+  claim if succeeds {
+    stream.is_exactly(result.window.history.records_before(summary.node_count))
+  }
+
   var loader = Loader { window: Window.new(summary.window, summary.max_chain) }
 
   // Each record takes a bit at least, so a false count fails at the end of the stream.
@@ -51,6 +55,7 @@ pub fn check_records(stream: Stream, summary: Summary) -> Loader fails Damaged {
     loader.check_next(stream, summary.edge_count)
   }
 
+  proof codes.end_is_exact(stream, loader.window.history.records_before(summary.node_count))
   if loader.edge_count != summary.edge_count
       or loader.position != summary.bit_count
       or not stream.ends_at(loader.position) {

@@ -1,8 +1,11 @@
 // What goes around a graph's records when it's saved: a header before them, and a checksum after.
 // FORMAT.md describes it. Later releases have to load these bytes, so a change needs a new version.
 
+part proofs/saved
+
 import crc
 
+import ./codes
 import ./history { History }
 import ./window { Limit }
 
@@ -50,8 +53,49 @@ pub spec fn Summary.is_of(self, history: History) -> Bool {
     and @bit_count == history.records_before(history.size()).size
 }
 
+// Whether the bytes have the mark, this version, the size that they state and the right checksum.
+pub spec fn is_sealed(bytes: [u8]) -> Bool {
+  opaque
+
+  claim if result { 56 <= bytes.size <= 1 << 48 }
+
+  56 <= bytes.size <= 1 << 48
+    and bytes[..8] == mark
+    and bytes.load_le32(8) == 1
+    and bytes.size == 56 + (bytes.load_le64(44) + 7) / 8
+    and bytes.load_le32(bytes.size - 4) == crc.crc32_of(0, bytes[..bytes.size - 4])
+}
+
+// Whether the bytes are sealed, and their header says this.
+pub spec fn Summary.heads(self, bytes: [u8]) -> Bool {
+  is_sealed(bytes)
+    and bytes.load_le64(12) == @window
+    and bytes.load_le64(20) == @max_chain
+    and bytes.load_le64(28) == @node_count
+    and bytes.load_le64(36) == @edge_count
+    and bytes.load_le64(44) == @bit_count
+}
+
+// Whether the bytes are what FORMAT.md gives for a graph that keeps the rules.
+pub spec fn is_saved(bytes: [u8], history: History) -> Bool {
+  opaque
+
+  claim if result { is_sealed(bytes) and history.is_valid() }
+
+  bits = history.records_before(history.size())
+  history.is_valid()
+    and is_sealed(bytes)
+    and bytes.load_le64(12) == history.window < 1 << 63
+    and bytes.load_le64(20) == history.max_chain < 1 << 63
+    and bytes.load_le64(28) == history.size() < 1 << 63
+    and bytes.load_le64(36) == history.lists.sum(list => list.size) < 1 << 63
+    and bytes.load_le64(44) == bits.size
+    and codes.spells(bytes[52..bytes.size - 4], bits)
+}
+
 pub fn seal(summary: Summary, records: [u8]) -> List<u8> {
-  claim result.size == records.size + 56
+  proved require records.size == (summary.bit_count + 7) / 8
+  claim summary.heads(result) and result[52..result.size - 4] == records
 
   var bytes = List<u8>()
   bytes.reserve(header_size + records.size + checksum_size)
@@ -69,6 +113,19 @@ pub fn seal(summary: Summary, records: [u8]) -> List<u8> {
 
 // Returns what was sealed, if the bytes are all there and unchanged. The records aren't looked at.
 pub fn unseal(bytes: [u8]) -> (Summary, [u8]) fails LoadError {
+  claim if succeeds {
+    result.0.heads(bytes) and result.1 == bytes[52..bytes.size - 4]
+  }
+
+  claim succeeds
+    == (is_sealed(bytes) and every at in [12, 20, 28, 36] { bytes.load_le64(at) < 1 << 63 })
+  claim (fails :not_a_graph) == not bytes.starts_with(mark)
+  claim if fails :unknown_version(named) {
+    bytes.size >= 12 and named == bytes.load_le32(8) and named != 1
+  }
+
+  claim never fails :too_large(_)
+
   if not bytes.starts_with(mark) { fail :not_a_graph }
 
   // This comes before the checksum, which a later version may do differently.

@@ -232,3 +232,49 @@ pub proof fn spans_join(
   encodings_join(first, rest)
   holds_join(stream, start, encoded(first), encoded(rest))
 }
+
+pub proof fn end_is_exact(stream: Stream, bits: [Bool]) {
+  require stream.holds(0, bits)
+  claim stream.ends_at(bits.size) == stream.is_exactly(bits)
+
+  unfold spells(stream.written(), bits)
+  if bits.size % 8 != 0 {
+    byte_has_bits(stream.bytes, bits.size / 8)
+    top_is_clear(stream.bytes[bits.size / 8], bits.size % 8)
+  }
+}
+
+proof fn top_is_clear(byte: u8, used: Int) {
+  require 0 < used < 8
+  claim (byte >> used == 0)
+    == every at in 0..8 { at < used or not has_bit(u64.wrap(Int(byte)), at) } by bits
+}
+
+pub proof fn exact_is_held(stream: Stream, bits: [Bool]) {
+  require stream.holds(0, []), stream.is_exactly(bits)
+  claim stream.holds(0, bits)
+
+  unfold spells(stream.written(), bits)
+}
+
+// There's only one way to spell some bits.
+pub proof fn spelling_is_unique(a: [u8], b: [u8], bits: [Bool]) {
+  require spells(a, bits), spells(b, bits)
+  claim a == b
+
+  unfold spells(a, bits)
+  unfold spells(b, bits)
+  prove every index in 0..a.size { a[index] == b[index] } by {
+    byte_has_bits(a, index)
+    byte_has_bits(b, index)
+    same_byte(a[index], b[index])
+  }
+}
+
+proof fn same_byte(a: u8, b: u8) {
+  require every at in 0..8 {
+    has_bit(u64.wrap(Int(a)), at) == has_bit(u64.wrap(Int(b)), at)
+  }
+
+  claim a == b by bits
+}
