@@ -273,6 +273,11 @@ pub inline fn Stream.bits_at(self, position: Int, width: Int) -> Int {
 pub inline fn Stream.number_at(self, position: Int, code: Code) -> Size? {
   proved require @holds(position, [])
   claim if result is some(number) { @holds(position, code.encoding(number)) }
+  claim every number: Size {
+    if @holds(position, code.encoding(number)) { result == number }
+  } by {
+    code_reads_back(@bytes, position, code, number)
+  }
 
   word = peek(@bytes, position)
   zeros = word.trailing_zeros()

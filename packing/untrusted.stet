@@ -23,6 +23,14 @@ pub fn check_header(stream: Stream, edit position: Int) -> (Size, Size) fails Da
       and stream.spans(old position, position, header_fields(degree, distance))
   }
 
+  claim every wanted: Contents {
+    if is_header_at(stream, old position, wanted) {
+      succeeds and result.0 == wanted.list.size and result.1 == wanted.distance
+    }
+  } by {
+    header_is_read(stream, old position, wanted)
+  }
+
   degree = next(stream, edit position, :count)
   if degree > max_degree { fail Damaged {} }
   if degree == 0 { return (0, 0) }
@@ -59,6 +67,18 @@ pub fn check_body(
       and result.body == old position
       and result.contents.earlier == earlier
       and stream.spans(old position, position, result.contents.body(node))
+  }
+
+  claim every wanted: Contents {
+    if is_body_at(stream, old position, node, wanted)
+        and wanted.list.size == degree
+        and wanted.distance == distance
+        and wanted.earlier == earlier {
+      succeeds and result.contents == wanted
+    }
+  } by {
+    body_has_both(stream, old position, node, wanted)
+    model.parts_give_the_list(wanted)
   }
 
   body = position
@@ -101,6 +121,20 @@ fn check_stretches(
       and stream.spans(old position, position, stretch_fields(cuts))
   }
 
+  claim every wanted: Contents {
+    if are_cuts_at(stream, old position, earlier_degree, wanted) {
+      succeeds and result.1 == wanted.cuts()
+    }
+  }
+
+  prove every wanted: Contents {
+    if are_cuts_at(stream, position, earlier_degree, wanted) {
+      stream.number_at(position, :count) == Size(wanted.cuts().size)
+    }
+  } by {
+    cut_count_is_read(stream, position, earlier_degree, wanted)
+  }
+
   cut_count = next(stream, edit position, :count)
   var start = 0, copied = 0
   spec var cuts = List<Int>()
@@ -109,6 +143,20 @@ fn check_stretches(
     invariant start == model.stretch_start(cuts, earlier_degree, done)
     invariant 0 <= copied <= start <= earlier_degree and copied == model.copied_size(cuts, start)
     invariant stream.spans(old position, position, [model.count(cut_count)] + cut_fields(cuts))
+    invariant every wanted: Contents {
+      if are_cuts_at(stream, old position, earlier_degree, wanted) {
+        cut_count == wanted.cuts().size and cuts == wanted.cuts()[..done]
+      }
+    }
+
+    prove every wanted: Contents {
+      if are_cuts_at(stream, old position, earlier_degree, wanted) {
+        stream.number_at(position, :count)
+          == Size(wanted.cuts()[done] - model.earliest_cut(cuts, done))
+      }
+    } by {
+      cut_is_read(stream, old position, position, earlier_degree, wanted, cuts)
+    }
 
     spec middle = position
     end = start + Int(done > 0) + next(stream, edit position, :count)
@@ -133,6 +181,8 @@ fn check_remainder(
   size: Size,
   earlier: [Int],
 ) -> ProofOnly<List<Int>> fails Damaged {
+  spec start = old position
+
   proved require stream.holds(position, []), node <= codes.max_origin
   proved require size <= max_degree, is_node_list(earlier)
   claim if succeeds {
@@ -141,13 +191,34 @@ fn check_remainder(
       and stream.spans(old position, position, range_fields(node, result, 0))
   }
 
+  claim every wanted: Contents {
+    if is_wanted(stream, start, node, size, earlier, wanted) {
+      succeeds and result == wanted.remainder()
+    }
+  }
+
   var done = 0, end = 0
   spec var remainder = List<Int>()
   while done < size {
     invariant done == remainder.size <= size and model.is_remainder(remainder, earlier)
     invariant end == model.earliest_cut(remainder, done) and 0 <= end <= (1 << 56) + 1
     invariant stream.spans(old position, position, range_fields(node, remainder, 0))
+    invariant every wanted: Contents {
+      if is_wanted(stream, start, node, size, earlier, wanted) {
+        remainder == wanted.remainder()[..done]
+          and are_ranges_at(stream, position, node, wanted, done)
+      }
+    }
+
     decreases size - done
+
+    prove every wanted: Contents {
+      if is_wanted(stream, start, node, size, earlier, wanted) {
+        range_comes_next(stream, position, node, wanted, done)
+      }
+    } by {
+      range_is_read(stream, position, node, wanted, done)
+    }
 
     spec middle = position
     (gap, length) = next_range(stream, edit position, size - done)

@@ -278,3 +278,23 @@ proof fn same_byte(a: u8, b: u8) {
 
   claim a == b by bits
 }
+
+pub proof fn fields_split(stream: Stream, start: Int, first: [Field], rest: [Field]) {
+  require stream.holds(start, encoded(first + rest))
+  claim stream.holds(start, encoded(first))
+  claim stream.holds(start + encoded(first).size, encoded(rest))
+  claim stream.spans(start, start + encoded(first).size, first)
+
+  encodings_join(first, rest)
+  bits_split(stream.bytes, start, encoded(first), encoded(rest))
+}
+
+pub proof fn first_is_read(stream: Stream, position: Int, fields: [Field]) {
+  require fields.size > 0, 0 <= fields[0].number <= 1 << 56
+  require stream.holds(position, encoded(fields))
+  claim stream.number_at(position, fields[0].code) == Size(fields[0].number)
+  claim stream.holds(position + fields[0].code.bits(Size(fields[0].number)), encoded(fields[1..]))
+
+  first_field_splits_off(stream.bytes, position, fields)
+  prove stream.holds(position, fields[0].code.encoding(Size(fields[0].number)))
+}

@@ -66,6 +66,43 @@ pub proof fn is_rebuilt(contents: Contents, cuts: [Int], remainder: [Int]) {
   same_members_sorted(contents.remainder(), remainder, (a, b) => a < b)
 }
 
+proof fn copies_follow_cuts(contents: Contents, end: Int) {
+  require 0 <= end
+  decreases end
+  claim every at in 0..end {
+    contents.copies(at) == (below(contents.cuts_before(end), at + 1) % 2 == 0)
+  }
+
+  unfold contents.cuts_before(end)
+  rising.below_is_a_position(contents.cuts_before(end), end)
+  if end > 0 { copies_follow_cuts(contents, end - 1) }
+}
+
+// No other list has the same cuts and remainder.
+pub proof fn parts_give_the_list(contents: Contents) {
+  spec earlier = contents.earlier
+  spec cuts = contents.cuts()
+  spec remainder = contents.remainder()
+  spec picks = picked(earlier, cuts, earlier.size)
+
+  require contents.is_valid()
+
+  claim are_cuts(cuts, earlier.size), is_remainder(remainder, earlier)
+  claim rebuilt(earlier, cuts, remainder) == contents.list
+  claim copied_size(cuts, earlier.size) + remainder.size == contents.list.size
+
+  remainder_rises(contents)
+  unfold contents.remainder_before(contents.list.size)
+  prove is_remainder(remainder, earlier)
+  copies_follow_cuts(contents, earlier.size)
+  picks_are_right(earlier, cuts, earlier.size)
+  prove every node in picks { contents.list.has(node) }
+  prove every node in contents.list { picks.has(node) or remainder.has(node) }
+  rising.merging_keeps_all(picks, remainder)
+  same_members_sorted(rebuilt(earlier, cuts, remainder), contents.list, (a, b) => a < b)
+  is_rebuilt(contents, cuts, remainder)
+}
+
 // Nodes that are added after a gap change none of the ranges before them.
 proof fn ranges_are_kept(node: Int, remainder: [Int], more: [Int], start: Int) {
   spec whole = remainder + more
