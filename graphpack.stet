@@ -283,6 +283,16 @@ pub fn Graph.load(bytes: [u8], max_edges: Limit = Int.max_value()) -> Graph fail
     saved.is_saved(bytes, result.history) and result.edge_count <= max_edges
   }
 
+  claim every history: History {
+    if saved.is_saved(bytes, history) {
+      if history.lists.sum(list => list.size) <= max_edges {
+        succeeds and result.history == history
+      } else {
+        fails :too_large(_)
+      }
+    }
+  }
+
   claim (fails :not_a_graph) == not bytes.starts_with([0x89, 'G', 'P', 'A', 'C', 'K', '\r', '\n'])
   claim if fails :unknown_version(named) {
     bytes.size >= 12 and named == bytes.load_le32(8) and named != 1
@@ -299,6 +309,10 @@ pub fn Graph.load(bytes: [u8], max_edges: Limit = Int.max_value()) -> Graph fail
   if summary.edge_count > max_edges { fail :too_large(summary.edge_count) }
 
   records = codes.Stream.of(written)
+  prove every history: History {
+    if saved.is_saved(bytes, history) { loader.is_wanted(records, summary, history) }
+  }
+
   checked = loader.check_records(records, summary) catch _ { fail :damaged }
   var starts = checked.starts
   starts.push(summary.bit_count)

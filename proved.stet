@@ -4,6 +4,7 @@
 
 import ./graphpack { Encoder, Graph, Options }
 import ./packing/contents { Contents, is_node_list }
+import ./packing/history as past
 import ./packing/record
 import ./packing/saved
 
@@ -127,6 +128,104 @@ pub proof fn defaults_are_as_documented() {
 }
 
 // ## Saving and loading
+
+// A saved graph loads with the same options, lists and references, which decide what each query
+// answers. It's only refused if it has too many edges.
+pub fn reloaded(graph: Graph, max_edges: graphpack.Limit) -> Graph fails graphpack.LoadError {
+  claim if graph.edge_count > max_edges { fails :too_large(_) } else { succeeds }
+  claim if succeeds {
+    result.packing() == graph.packing() and result.options == graph.options
+  }
+
+  claim if succeeds {
+    result.node_count == graph.node_count and result.edge_count == graph.edge_count
+  }
+
+  Graph.load(graph.save(), max_edges)
+}
+
+pub proof fn loading_changes_no_answer(graph: Graph, node: Int, target: Int) {
+  require 0 <= node < graph.node_count
+  claim if reloaded(graph, graph.edge_count) returns again {
+    again.neighbors(node) == graph.neighbors(node)
+      and again.degree(node) == graph.degree(node)
+      and again.has_edge(node, target) == graph.has_edge(node, target)
+      and again.layout(node) == graph.layout(node)
+  }
+}
+
+// Whatever loads, even if it was made by hand, saves to the bytes that it came from.
+pub fn saved_again(bytes: [u8], max_edges: graphpack.Limit) -> List<u8> fails graphpack.LoadError {
+  claim if succeeds { result == bytes }
+
+  graph = Graph.load(bytes, max_edges)
+  again = graph.save()
+  proof saved.saved_form_is_unique(again, bytes, graph.packing())
+  again
+}
+
+// Whatever loads has lists that rise and are in range, and references that keep its stated limits
+// and save bits.
+pub proof fn any_bytes_keep_the_rules(bytes: [u8], max_edges: graphpack.Limit, node: Int) {
+  claim if Graph.load(bytes, max_edges) returns graph and 0 <= node < graph.node_count {
+    list = graph.lists()[node]
+    layout = graph.layout(node)
+    is_node_list(list)
+      and graph.edge_count == graph.lists().sum(each => each.size)
+      and layout.chain <= graph.options.max_chain
+      and if layout.refers_to is some(earlier) {
+        0 <= earlier < node <= earlier + graph.options.window
+          and layout.bits < Contents.alone(list).bits(node)
+      } else {
+        layout.chain == 0
+      }
+  }
+}
+
+// Packs lists, and stops before any of them to finish and carry on. It may save and load there too.
+pub fn packed_with_stops(
+  lists: [List<Int>],
+  options: Options,
+  stops: Set<Int>,
+  reloads: Set<Int>,
+) -> Graph fails graphpack.BadList | graphpack.LoadError {
+  claim succeeds == every list in lists { is_node_list(list) }
+  claim if succeeds { result.lists() == lists and result.options == options }
+  claim if succeeds { result.packing().is_optimal() }
+
+  var encoder = Encoder.new(options)
+  for node, list in lists {
+    invariant encoder.lists() == lists[..node] and encoder.has_limits(options)
+    invariant encoder.packing().is_optimal()
+
+    if stops.has(node) { encoder = Encoder.resume(encoder.finish()) }
+    if reloads.has(node) {
+      encoder = Encoder.resume(reloaded(encoder.finish(), Int.max_value()))
+    }
+
+    encoder.add(list)
+  }
+
+  encoder.finish()
+}
+
+// However often it stopped, the result saves to the bytes of packing the lists in one go.
+pub fn stopping_changes_nothing(
+  lists: [List<Int>],
+  options: Options,
+  stops: Set<Int>,
+  reloads: Set<Int>,
+) -> Bool fails graphpack.BadList | graphpack.LoadError {
+  claim if every list in lists { is_node_list(list) } { succeeds and result }
+
+  whole = packed(lists, options)
+  in_parts = packed_with_stops(lists, options, stops, reloads)
+  whole_bytes = whole.save()
+  bytes = in_parts.save()
+  proof past.optimal_is_unique(whole.packing(), in_parts.packing())
+  proof saved.saved_form_is_unique(whole_bytes, bytes, whole.packing())
+  bytes == whole_bytes
+}
 
 // Whether the bytes are refused for some reason other than their edges.
 fn is_refused_as_broken(bytes: [u8], max_edges: graphpack.Limit) -> Bool {

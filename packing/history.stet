@@ -20,6 +20,13 @@ pub spec fn History.after(self, list: [Int], distance: Int) -> History {
   History { ..self, lists: @lists + [list], distances: @distances + [distance] }
 }
 
+// What had been packed when there were only this many nodes.
+pub spec fn History.first(self, count: Int) -> History {
+  require 0 <= count <= min(@size(), @distances.size)
+
+  History { ..self, lists: @lists[..count], distances: @distances[..count] }
+}
+
 pub spec fn History.is_valid(self) -> Bool {
   @distances.size == @size() and every node in 0..@size() {
     is_node_list(@lists[node]) and @is_sound(node, @lists[node], @distances[node])

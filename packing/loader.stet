@@ -1,13 +1,16 @@
 // Goes through the records of a saved graph, checks that they keep the rules, and finds where each
 // one starts. The work for a list is in proportion to its own degree and bits, whatever the window.
 
+part proofs/loader
+
 import ./codes { Stream }
-import ./history as past
+import ./contents { Contents }
+import ./history as past { History }
 import ./offsets
 import ./record { Plan }
 import ./saved { Summary }
 import ./untrusted { Damaged }
-import ./window { Limit, Window }
+import ./window { Window }
 
 // What's known of the records that have been checked.
 pub type Loader {
@@ -44,6 +47,10 @@ pub fn check_records(stream: Stream, summary: Summary) -> Loader fails Damaged {
     stream.is_exactly(result.window.history.records_before(summary.node_count))
   }
 
+  claim every wanted: History {
+    if is_wanted(stream, summary, wanted) { succeeds and result.window.history == wanted }
+  }
+
   var loader = Loader { window: Window.new(summary.window, summary.max_chain) }
 
   // Each record takes a bit at least, so a false count fails at the end of the stream.
@@ -51,8 +58,11 @@ pub fn check_records(stream: Stream, summary: Summary) -> Loader fails Damaged {
     invariant loader.is_in(stream) and loader.starts.size == node
     invariant loader.window.capacity == summary.window
     invariant loader.window.max_chain == summary.max_chain
+    invariant every wanted: History {
+      if is_wanted(stream, summary, wanted) { loader.window.history == wanted.first(node) }
+    }
 
-    loader.check_next(stream, summary.edge_count)
+    loader.check_next(stream, summary)
   }
 
   proof codes.end_is_exact(stream, loader.window.history.records_before(summary.node_count))
@@ -65,19 +75,27 @@ pub fn check_records(stream: Stream, summary: Summary) -> Loader fails Damaged {
   loader
 }
 
-fn Loader.check_next(edit self, stream: Stream, stated_edges: Limit) fails Damaged {
+fn Loader.check_next(edit self, stream: Stream, summary: Summary) fails Damaged {
   spec history = (old @window).history
 
   proved require @is_in(stream)
   claim if succeeds { @is_in(stream) and @starts.size == old @starts.size + 1 }
   claim @window.capacity == old @window.capacity and @window.max_chain == old @window.max_chain
 
+  claim every wanted: History {
+    if is_under_way(stream, summary, history, wanted) {
+      succeeds and @window.history == wanted.first(history.size() + 1)
+    }
+  } by {
+    next_record_passes(stream, summary, history, wanted)
+  }
+
   node = @starts.size
   var end = @position
   (degree, distance) = untrusted.check_header(stream, edit end)
 
   // The caller's limit was compared with the stated edges, so no more than those may be unpacked.
-  if degree > stated_edges - @edge_count or not @window.allows(distance) { fail Damaged {} }
+  if degree > summary.edge_count - @edge_count or not @window.allows(distance) { fail Damaged {} }
 
   earlier = @window.list_at(distance)
   header = untrusted.check_body(stream, edit end, node, degree, distance, earlier)

@@ -110,7 +110,7 @@ pub proof fn record_is_held(history: History, stream: codes.Stream, end: Int, no
 pub proof fn reference_is_sound(history: History, node: Int) {
   spec contents = history.contents(node)
 
-  require history.is_valid(), 0 <= node < history.size() <= 1 << 56
+  require history.is_valid(), 0 <= node < history.size(), node <= 1 << 56
 
   claim contents.is_valid()
   claim chain_length(history.distances, node) <= history.max_chain
@@ -128,5 +128,78 @@ pub proof fn chain_goes_on(history: History, node: Int, other: Int) {
 
   if node != other {
     chain_goes_on(history, node - history.distances[node], other)
+  }
+}
+
+// ## The start of a history
+
+proof fn first_has_same_chain(distances: [Int], count: Int, node: Int) {
+  require node < count, 0 <= count <= distances.size
+  decreases max(node + 1, 0)
+  claim chain_length(distances[..count], node) == chain_length(distances, node)
+
+  if node >= 0 and distances[node] > 0 {
+    first_has_same_chain(distances, count, node - distances[node])
+  }
+}
+
+// Later lists make no difference to what a node may do.
+pub proof fn first_has_same_rules(history: History, node: Int, distance: Int) {
+  spec first = history.first(node)
+  spec list = history.lists[node]
+
+  require history.distances.size == history.size(), 0 <= node < history.size(), distance >= 0
+
+  claim first.chain_with(node, distance) == history.chain_with(node, distance)
+  claim first.contents_with(node, list, distance) == history.contents_with(node, list, distance)
+  claim first.bits_with(node, list, distance) == history.bits_with(node, list, distance)
+
+  if distance > 0 {
+    first_has_same_chain(history.distances, node, node - distance)
+  }
+}
+
+pub proof fn first_has_same_records(history: History, count: Int, end: Int) {
+  require history.distances.size == history.size(), 0 <= end <= count <= history.size()
+  decreases end
+  claim history.first(count).records_before(end) == history.records_before(end)
+
+  if end > 0 {
+    first_has_same_records(history, count, end - 1)
+    prove history.first(count).contents(end - 1) == history.contents(end - 1)
+  }
+}
+
+// The lists and the limits decide every reference.
+pub proof fn optimal_is_unique(a: History, b: History) {
+  require a.is_optimal(), b.is_optimal()
+  require a.lists == b.lists, a.window == b.window, a.max_chain == b.max_chain
+  claim a == b
+
+  unfold a.is_optimal()
+  unfold b.is_optimal()
+  optimal_starts_agree(a, b, a.size())
+}
+
+proof fn optimal_starts_agree(a: History, b: History, count: Int) {
+  require a.is_optimal(), b.is_optimal(), 0 <= count <= a.size()
+  require a.distances.size == a.size(), b.distances.size == b.size()
+  require a.lists == b.lists, a.window == b.window, a.max_chain == b.max_chain
+  decreases count
+  claim a.distances[..count] == b.distances[..count]
+
+  if count > 0 {
+    node = count - 1
+    optimal_starts_agree(a, b, node)
+    prove a.first(node) == b.first(node)
+    prove a.is_best(node, a.lists[node], a.distances[node])
+    prove b.is_best(node, b.lists[node], b.distances[node])
+    first_has_same_rules(a, node, a.distances[node])
+    first_has_same_rules(a, node, b.distances[node])
+    first_has_same_rules(b, node, a.distances[node])
+    first_has_same_rules(b, node, b.distances[node])
+    prove a.beats(node, a.lists[node], a.distances[node], b.distances[node])
+    prove b.beats(node, b.lists[node], b.distances[node], a.distances[node])
+    prove a.distances[node] == b.distances[node]
   }
 }
