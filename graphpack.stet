@@ -99,6 +99,13 @@ pub fn Encoder.resume(graph: Graph) -> Encoder {
   claim never panics
   claim terminates
 
+  // It packs nothing, and only unpacks the lists in the last window and on their chains.
+  claim Window.choose never called and Plan.write never called
+  claim record.read_list.calls.size <= graph.node_count
+  claim before record.read_list(_, header, _, _, _) {
+    graph.history.leads_to_last_window(header.node)
+  }
+
   var starts = offsets.Builder.new()
   for node in 0..graph.node_count {
     invariant starts.all == graph.starts.all[..node]
@@ -279,6 +286,7 @@ pub fn Graph.save(self) -> List<u8> {
 // limit for bytes that you don't trust, since a few of them can stand for an enormous list, and
 // checking a list unpacks it.
 pub fn Graph.load(bytes: [u8], max_edges: Limit = Int.max_value()) -> Graph fails LoadError {
+  // It accepts just the bytes of a graph that keeps the rules and the limit, and gives that graph.
   claim if succeeds {
     saved.is_saved(bytes, result.history) and result.edge_count <= max_edges
   }
@@ -304,6 +312,13 @@ pub fn Graph.load(bytes: [u8], max_edges: Limit = Int.max_value()) -> Graph fail
 
   claim never panics
   claim terminates
+
+  // It compares no list with another. It unpacks no more edges than the limit, and none of a graph
+  // that's too large.
+  claim Window.choose never called and Plan.copy_from never called
+  claim before loader.check_records(_, stated) { stated.edge_count <= max_edges }
+  claim before record.read_list(_, header, _, _, _) { header.degree <= max_edges }
+  claim if fails :too_large(_) { record.read_list never called }
 
   (summary, written) = saved.unseal(bytes)
   if summary.edge_count > max_edges { fail :too_large(summary.edge_count) }
@@ -469,10 +484,12 @@ fn Scan.decode(edit self, graph: Graph, node: Size) {
 // common, so this goes through them in node order, and decodes no list twice.
 fn Graph.last_window(self) -> Window {
   claim result.history == @history
+  claim record.read_list.calls.size <= @node_count
 
   needed = @needed_for_last_window()
   var recent = Deque<Earlier>(), copied = List<Int>()
   for back, is_needed in reverse needed {
+    invariant record.read_list.calls.size <= needed.size - back
     invariant recent.size == min(@options.window, needed.size - back)
     invariant every at in 0..recent.size {
       if needed[back + at] { recent[at].is_of(@history, @node_count - 1 - back - at) }
@@ -503,16 +520,23 @@ fn Graph.needed_for_last_window(self) -> List<Bool> {
   claim window_size <= result.size <= @node_count
   claim every back in 0..window_size { result[back] }
   claim every back in 0..result.size { @is_followed(result, back) }
+  claim @needs_all(result)
 
   var needed = List.filled(min(@options.window, @node_count), true), back = 0
+  prove every at in 0..window_size { @history.leads_to_last_window(@node_count - 1 - at) } by {
+    past.last_window_is_needed(@history, @node_count - 1 - at)
+  }
+
   while back < needed.size {
     invariant window_size <= needed.size <= @node_count and 0 <= back <= needed.size
     invariant every at in 0..window_size { needed[at] }
     invariant every at in 0..back { @is_followed(needed, at) }
+    invariant @needs_all(needed)
     decreases @node_count - back
 
     if needed[back] {
       referred = back + @header(@node_count - 1 - back).distance
+      proof past.reference_is_needed(@history, @node_count - 1 - back)
       needed.grow_to(referred + 1, false)
       needed[referred] = true
     }
@@ -521,6 +545,12 @@ fn Graph.needed_for_last_window(self) -> List<Bool> {
   }
 
   needed
+}
+
+spec fn Graph.needs_all(self, needed: [Bool]) -> Bool {
+  every back in 0..needed.size {
+    if needed[back] { @history.leads_to_last_window(@node_count - 1 - back) }
+  }
 }
 
 // If this list is needed, so is the one that it refers to.

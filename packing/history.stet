@@ -58,6 +58,12 @@ pub spec fn History.is_on_chain(self, node: Int, other: Int) -> Bool {
   @is_on_chain(node - @distances[node], other)
 }
 
+// Whether a node is in the last window, or on the chain of one that is.
+pub spec fn History.leads_to_last_window(self, other: Int) -> Bool {
+  opaque
+  any node in max(@size() - @window, 0)..@size() { @is_on_chain(node, other) }
+}
+
 // The chain that a node would have with a reference at this distance, or 0 for none.
 pub spec fn History.chain_with(self, node: Int, distance: Int) -> Int {
   if distance == 0 { 0 } else { 1 + chain_length(@distances, node - distance) }

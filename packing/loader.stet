@@ -90,6 +90,12 @@ fn Loader.check_next(edit self, stream: Stream, summary: Summary) fails Damaged 
     next_record_passes(stream, summary, history, wanted)
   }
 
+  // It unpacks one list at most, and only if that and all those before it fit the stated edges.
+  claim record.read_list.calls.size <= 1
+  claim before record.read_list(_, header, _, _, _) {
+    history.lists.sum(list => list.size) + header.degree <= summary.edge_count
+  }
+
   node = @starts.size
   var end = @position
   (degree, distance) = untrusted.check_header(stream, edit end)

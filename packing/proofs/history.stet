@@ -131,6 +131,28 @@ pub proof fn chain_goes_on(history: History, node: Int, other: Int) {
   }
 }
 
+pub proof fn last_window_is_needed(history: History, node: Int) {
+  require max(history.size() - history.window, 0) <= node < history.size()
+  claim history.leads_to_last_window(node)
+
+  prove history.is_on_chain(node, node)
+}
+
+pub proof fn reference_is_needed(history: History, other: Int) {
+  spec earlier = other - history.distances[other]
+
+  require history.leads_to_last_window(other), 0 <= other < history.distances.size
+  require history.distances[other] >= 0
+
+  claim history.leads_to_last_window(earlier)
+
+  prove every node in 0..history.size() {
+    if history.is_on_chain(node, other) and earlier < other { history.is_on_chain(node, earlier) }
+  } by {
+    chain_goes_on(history, node, other)
+  }
+}
+
 // ## The start of a history
 
 proof fn first_has_same_chain(distances: [Int], count: Int, node: Int) {
