@@ -522,26 +522,24 @@ fn Graph.needed_for_last_window(self) -> List<Bool> {
   claim every back in 0..result.size { @is_followed(result, back) }
   claim @needs_all(result)
 
-  var needed = List.filled(min(@options.window, @node_count), true), back = 0
+  var needed = List.filled(min(@options.window, @node_count), true)
   prove every at in 0..window_size { @history.leads_to_last_window(@node_count - 1 - at) } by {
     past.last_window_is_needed(@history, @node_count - 1 - at)
   }
 
-  while back < needed.size {
+  for back in 0..@node_count {
     invariant window_size <= needed.size <= @node_count and 0 <= back <= needed.size
     invariant every at in 0..window_size { needed[at] }
     invariant every at in 0..back { @is_followed(needed, at) }
     invariant @needs_all(needed)
-    decreases @node_count - back
 
+    if back == needed.size { break }
     if needed[back] {
       referred = back + @header(@node_count - 1 - back).distance
       proof past.reference_is_needed(@history, @node_count - 1 - back)
       needed.grow_to(referred + 1, false)
       needed[referred] = true
     }
-
-    back += 1
   }
 
   needed

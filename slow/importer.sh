@@ -16,7 +16,7 @@ cat added.txt
 if grep -q "may not terminate" added.txt; then exit 1; fi
 
 cat > src/main.stet <<'END'
-import graphs/graphpack { Encoder }
+import graphs/graphpack { Encoder, Graph }
 
 data DeadEnd { node: Int }
 
@@ -33,11 +33,22 @@ fn main() {
   graph.each_list((node, list) => if list.is_empty() { fail DeadEnd { node } }) catch e {
     Console.print("{e.node}")
   }
+
+  bytes = graph.save()
+  var more = Encoder.resume(Graph.load(bytes, max_edges: 10))
+  more.add([2, 3, 40, 95])
+  grown = more.finish()
+  Console.print("{grown.neighbors(3)} {grown.options.window}")
+  _ = Graph.load(bytes, max_edges: 9) catch e {
+    if e is :too_large(_) { Console.print("{e}") }
+  }
 }
 END
 
 stet release --fresh
 test "$(out/main)" = "5 [0, 2, 3, 40, 95] false
 [1, 2, 3, 40, 95] 1
-2"
+2
+[2, 3, 40, 95] 7
+the graph is too large: its edge count, 10, is over max_edges"
 echo "An importer can release."
