@@ -428,6 +428,9 @@ fn Reader.decode(edit self, node: Size) {
   for at, header in reverse @chain {
     invariant @list == @graph.lists()[node_at(@chain, root, at)]
 
+    // Without this, the count of decoded records takes a long search to prove.
+    invariant record.read_list.calls.size == 1 + @chain.size - at
+
     swap(edit @earlier, edit @list)
     record.read_list(@graph.records, header, @earlier, edit @copied, edit @list)
   }
@@ -529,7 +532,6 @@ fn Graph.needed_for_last_window(self) -> List<Bool> {
 
   for back in 0..@node_count {
     invariant window_size <= needed.size <= @node_count and 0 <= back <= needed.size
-    invariant every at in 0..window_size { needed[at] }
     invariant every at in 0..back { @is_followed(needed, at) }
     invariant @needs_all(needed)
 

@@ -246,6 +246,7 @@ pub proof fn other_lengths_are_refused(
   require bytes.starts_with(other) or other.starts_with(bytes)
   claim is_refused_as_broken(other, max_edges)
 
+  // The header states the length, so this doesn't rest on the checksum.
   saved.length_is_sealed(bytes, other)
 }
 

@@ -135,8 +135,6 @@ pub fn Writer.after(stream: Stream, bit_count: Int, bits: ProofOnly<List<Bool>>)
   claim result.bits() == bits
 
   var writer = Writer { stream: low_bits.Writer.append_to(stream.bytes[..bit_count / 8]) }
-  prove writer.bits() == bits[..8 * (bit_count / 8)]
-  proof byte_has_bits(stream.bytes, bit_count / 8)
   writer.put_bits(stream.bytes[bit_count / 8], bit_count % 8)
   writer
 }

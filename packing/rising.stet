@@ -47,7 +47,6 @@ pub proof fn merging_keeps_all(a: [Int], b: [Int]) {
   claim (every number in a { both.has(number) }) and every number in b { both.has(number) }
   claim is_rising(both)
 
-  unfold merged(a, b)
   if a.size > 0 and b.size > 0 {
     if a[a.size - 1] > b[b.size - 1] {
       merging_keeps_all(a[..a.size - 1], b)

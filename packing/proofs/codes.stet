@@ -152,12 +152,6 @@ proof fn peek_is_true(bytes: [u8], position: Int, word: u64, width: Int) {
   claim has_bits(bytes, position, lowest_bits(word, width))
 
   low_bits.shifted_load_matches(bytes, position)
-  lowest_bits_agree(peek(bytes, position), word, width)
-}
-
-proof fn lowest_bits_agree(a: u64, b: u64, width: Int) {
-  require 0 <= width <= 57, a & low_mask(width) == b & low_mask(width)
-  claim every at in 0..57 { at >= width or has_bit(a, at) == has_bit(b, at) } by bits
 }
 
 proof fn head_is_written(code: Code, word: u64, zeros: Int, width: Int) {
@@ -174,11 +168,6 @@ proof fn tail_is_written(number: Size, word: u64, width: Int) {
 
   claim tail_width(number) == width by bits
   claim word & low_mask(width) == u64(number + 1) & low_mask(width) by bits
-}
-
-proof fn bits_join(bytes: [u8], position: Int, first: [Bool], rest: [Bool]) {
-  require has_bits(bytes, position, first), has_bits(bytes, position + first.size, rest)
-  claim has_bits(bytes, position, first + rest)
 }
 
 // This follows the steps of Stream.number_at.
@@ -198,12 +187,6 @@ proof fn number_is_written(bytes: [u8], position: Int, code: Code, number: Size)
   tail_is_written(number, peek(bytes, tail_at), width)
   peek_is_true(bytes, position, code.head(width), code.head_bits(zeros))
   peek_is_true(bytes, tail_at, u64(number + 1), width)
-  bits_join(
-    bytes,
-    position,
-    lowest_bits(code.head(width), code.head_bits(zeros)),
-    lowest_bits(u64(number + 1), width),
-  )
 }
 
 pub proof fn holds_join(stream: Stream, position: Int, first: [Bool], rest: [Bool]) {
@@ -214,8 +197,6 @@ pub proof fn holds_join(stream: Stream, position: Int, first: [Bool], rest: [Boo
 pub proof fn spans_one(stream: Stream, start: Int, code: Code, number: Size) {
   require stream.holds(start, code.encoding(number))
   claim stream.spans(start, start + code.bits(number), [Field { code, number }])
-
-  encodings_join([Field { code, number }], [])
 }
 
 pub proof fn spans_join(
@@ -230,7 +211,6 @@ pub proof fn spans_join(
   claim stream.spans(start, end, first + rest)
 
   encodings_join(first, rest)
-  holds_join(stream, start, encoded(first), encoded(rest))
 }
 
 pub proof fn end_is_exact(stream: Stream, bits: [Bool]) {
@@ -253,8 +233,6 @@ proof fn top_is_clear(byte: u8, used: Int) {
 pub proof fn exact_is_held(stream: Stream, bits: [Bool]) {
   require stream.holds(0, []), stream.is_exactly(bits)
   claim stream.holds(0, bits)
-
-  unfold spells(stream.written(), bits)
 }
 
 // There's only one way to spell some bits.
@@ -262,11 +240,8 @@ pub proof fn spelling_is_unique(a: [u8], b: [u8], bits: [Bool]) {
   require spells(a, bits), spells(b, bits)
   claim a == b
 
-  unfold spells(a, bits)
-  unfold spells(b, bits)
   prove every index in 0..a.size { a[index] == b[index] } by {
     byte_has_bits(a, index)
-    byte_has_bits(b, index)
     same_byte(a[index], b[index])
   }
 }
@@ -286,7 +261,6 @@ pub proof fn fields_split(stream: Stream, start: Int, first: [Field], rest: [Fie
   claim stream.spans(start, start + encoded(first).size, first)
 
   encodings_join(first, rest)
-  bits_split(stream.bytes, start, encoded(first), encoded(rest))
 }
 
 pub proof fn first_is_read(stream: Stream, position: Int, fields: [Field]) {
@@ -296,5 +270,4 @@ pub proof fn first_is_read(stream: Stream, position: Int, fields: [Field]) {
   claim stream.holds(position + fields[0].code.bits(Size(fields[0].number)), encoded(fields[1..]))
 
   first_field_splits_off(stream.bytes, position, fields)
-  prove stream.holds(position, fields[0].code.encoding(Size(fields[0].number)))
 }

@@ -134,8 +134,6 @@ pub proof fn chain_goes_on(history: History, node: Int, other: Int) {
 pub proof fn last_window_is_needed(history: History, node: Int) {
   require max(history.size() - history.window, 0) <= node < history.size()
   claim history.leads_to_last_window(node)
-
-  prove history.is_on_chain(node, node)
 }
 
 pub proof fn reference_is_needed(history: History, other: Int) {
@@ -148,8 +146,6 @@ pub proof fn reference_is_needed(history: History, other: Int) {
 
   prove every node in 0..history.size() {
     if history.is_on_chain(node, other) and earlier < other { history.is_on_chain(node, earlier) }
-  } by {
-    chain_goes_on(history, node, other)
   }
 }
 
@@ -186,10 +182,7 @@ pub proof fn first_has_same_records(history: History, count: Int, end: Int) {
   decreases end
   claim history.first(count).records_before(end) == history.records_before(end)
 
-  if end > 0 {
-    first_has_same_records(history, count, end - 1)
-    prove history.first(count).contents(end - 1) == history.contents(end - 1)
-  }
+  if end > 0 { first_has_same_records(history, count, end - 1) }
 }
 
 // The lists and the limits decide every reference.
@@ -198,8 +191,6 @@ pub proof fn optimal_is_unique(a: History, b: History) {
   require a.lists == b.lists, a.window == b.window, a.max_chain == b.max_chain
   claim a == b
 
-  unfold a.is_optimal()
-  unfold b.is_optimal()
   optimal_starts_agree(a, b, a.size())
 }
 
@@ -213,15 +204,12 @@ proof fn optimal_starts_agree(a: History, b: History, count: Int) {
   if count > 0 {
     node = count - 1
     optimal_starts_agree(a, b, node)
-    prove a.first(node) == b.first(node)
-    prove a.is_best(node, a.lists[node], a.distances[node])
-    prove b.is_best(node, b.lists[node], b.distances[node])
     first_has_same_rules(a, node, a.distances[node])
     first_has_same_rules(a, node, b.distances[node])
     first_has_same_rules(b, node, a.distances[node])
     first_has_same_rules(b, node, b.distances[node])
-    prove a.beats(node, a.lists[node], a.distances[node], b.distances[node])
-    prove b.beats(node, b.lists[node], b.distances[node], a.distances[node])
+
+    // Each of the two references beats the other, which only a reference and itself can do.
     prove a.distances[node] == b.distances[node]
   }
 }

@@ -34,6 +34,7 @@ proof fn next_record_passes(stream: Stream, summary: Summary, checked: History, 
   claim distance == 0 or next.bits(node) < Contents.alone(list).bits(node)
   claim checked.after(list, distance) == wanted.first(node + 1)
 
+  // The stream has all the records, and so has this node's where the checked ones end.
   codes.exact_is_held(stream, wanted.records_before(wanted.size()))
   past.reference_is_sound(wanted, node)
   past.record_is_held(wanted, stream, wanted.size(), node)

@@ -12,7 +12,6 @@ proof fn picks_are_right(earlier: [Int], cuts: [Int], end: Int) {
   claim is_rising(picks)
   claim every at in 0..end { picks.has(earlier[at]) == (below(cuts, at + 1) % 2 == 0) }
 
-  unfold picked(earlier, cuts, end)
   if end > 0 { picks_are_right(earlier, cuts, end - 1) }
 }
 
@@ -21,12 +20,8 @@ proof fn picks_are_counted(earlier: [Int], cuts: [Int], end: Int) {
   decreases end
   claim picked(earlier, cuts, end).size == copied_size(cuts[..below(cuts, end)], end)
 
-  unfold picked(earlier, cuts, end)
   rising.below_is_a_position(cuts, end)
-  if end > 0 {
-    picks_are_counted(earlier, cuts, end - 1)
-    rising.below_the_next(cuts, end - 1)
-  }
+  if end > 0 { picks_are_counted(earlier, cuts, end - 1) }
 }
 
 proof fn cuts_come_back(contents: Contents, cuts: [Int], end: Int) {
@@ -35,8 +30,6 @@ proof fn cuts_come_back(contents: Contents, cuts: [Int], end: Int) {
   decreases end
   claim contents.cuts_before(end) == cuts[..below(cuts, end)]
 
-  unfold contents.cuts_before(end)
-  rising.below_is_a_position(cuts, 0)
   if end > 0 {
     cuts_come_back(contents, cuts, end - 1)
     rising.below_the_next(cuts, end - 1)
@@ -57,12 +50,8 @@ pub proof fn is_rebuilt(contents: Contents, cuts: [Int], remainder: [Int]) {
   unfold is_remainder(remainder, earlier)
   picks_are_right(earlier, cuts, earlier.size)
   picks_are_counted(earlier, cuts, earlier.size)
-  rising.below_is_a_position(cuts, earlier.size)
-  prove below(cuts, earlier.size) == cuts.size
   rising.merging_keeps_all(picks, remainder)
-  prove every at in 0..earlier.size { contents.copies(at) == picks.has(earlier[at]) }
   cuts_come_back(contents, cuts, earlier.size)
-  unfold contents.remainder_before(contents.list.size)
   same_members_sorted(contents.remainder(), remainder, (a, b) => a < b)
 }
 
@@ -73,8 +62,6 @@ proof fn copies_follow_cuts(contents: Contents, end: Int) {
     contents.copies(at) == (below(contents.cuts_before(end), at + 1) % 2 == 0)
   }
 
-  unfold contents.cuts_before(end)
-  rising.below_is_a_position(contents.cuts_before(end), end)
   if end > 0 { copies_follow_cuts(contents, end - 1) }
 }
 
@@ -91,12 +78,8 @@ pub proof fn parts_give_the_list(contents: Contents) {
   claim rebuilt(earlier, cuts, remainder) == contents.list
   claim copied_size(cuts, earlier.size) + remainder.size == contents.list.size
 
-  remainder_rises(contents)
-  unfold contents.remainder_before(contents.list.size)
-  prove is_remainder(remainder, earlier)
   copies_follow_cuts(contents, earlier.size)
   picks_are_right(earlier, cuts, earlier.size)
-  prove every node in picks { contents.list.has(node) }
   prove every node in contents.list { picks.has(node) or remainder.has(node) }
   rising.merging_keeps_all(picks, remainder)
   same_members_sorted(rebuilt(earlier, cuts, remainder), contents.list, (a, b) => a < b)
@@ -114,10 +97,7 @@ proof fn ranges_are_kept(node: Int, remainder: [Int], more: [Int], start: Int) {
   claim range_fields(node, whole, start)
     == range_fields(node, remainder, start) + range_fields(node, whole, remainder.size)
 
-  unfold range_fields(node, remainder, start)
   if start < remainder.size {
-    prove range_end(whole, start) == range_end(remainder, start)
-    unfold range_fields(node, whole, start)
     ranges_are_kept(node, remainder, more, range_end(remainder, start))
   }
 }
@@ -146,9 +126,4 @@ pub proof fn run_is_added(
     == range_fields(node, remainder, 0) + ([gap(first_gap)] + length_fields(length))
 
   ranges_are_kept(node, remainder, rising.run(first, length), 0)
-  prove range_end(whole, remainder.size) == whole.size
-  prove start_gap(node, whole, remainder.size) == first_gap
-  unfold range_fields(node, whole, remainder.size) 2
-  unfold is_remainder(remainder, earlier)
-  unfold is_remainder(whole, earlier)
 }

@@ -7,8 +7,6 @@ pub proof fn length_is_sealed(bytes: [u8], other: [u8]) {
   claim if is_sealed(other) and (bytes.starts_with(other) or other.starts_with(bytes)) {
     other == bytes
   }
-
-  if is_sealed(other) { loads_same(bytes, 44, other, 44) }
 }
 
 pub proof fn bytes_are_sealed(bytes: [u8], at: Int, byte: u8) {
@@ -19,14 +17,7 @@ pub proof fn bytes_are_sealed(bytes: [u8], at: Int, byte: u8) {
 
   claim byte == bytes[at] or not is_sealed(changed)
 
-  unfold is_sealed(bytes)
-  unfold is_sealed(changed)
-  if at < end {
-    prove changed[..end] == bytes[..end].with_item_at(at, byte)
-    crc.crc32_shows_change(0, bytes[..end], at, byte)
-  } else {
-    prove changed[..end] == bytes[..end]
-  }
+  if at < end { crc.crc32_shows_change(0, bytes[..end], at, byte) }
 }
 
 pub proof fn saved_form_is_unique(a: [u8], b: [u8], history: History) {
@@ -36,16 +27,10 @@ pub proof fn saved_form_is_unique(a: [u8], b: [u8], history: History) {
 
   claim a == b
 
-  unfold is_saved(a, history)
-  unfold is_saved(b, history)
-  unfold is_sealed(a)
-  unfold is_sealed(b)
   codes.spelling_is_unique(a[52..end], b[52..end], history.records_before(history.size()))
   loads_same(a, 12, b, 12)
   loads_same(a, 20, b, 20)
   loads_same(a, 28, b, 28)
   loads_same(a, 36, b, 36)
   loads_same(a, 44, b, 44)
-  prove a[..12] == b[..12]
-  prove a[..end] == b[..end]
 }

@@ -24,7 +24,6 @@ proof fn cut_is_added(
 
   claim stream.spans(start, end, [model.count(cut_count)] + cut_fields(cuts + [cut]))
 
-  prove cut_fields(cuts + [cut]) == cut_fields(cuts) + [field]
   codes.spans_join(stream, start, middle, end, before, [field])
 }
 
@@ -38,9 +37,7 @@ pub proof fn record_is_whole(stream: Stream, start: Int, end: Int, header: Heade
 
   claim stream.holds(start, codes.encoded(fields)), end == start + codes.encoded(fields).size
 
-  prove fields == first + body
   codes.spans_join(stream, start, header.body, end, first, body)
-  unfold stream.spans(start, end, fields)
 }
 
 // ## Why a record that a Plan wrote is accepted
@@ -65,7 +62,6 @@ proof fn header_is_read(stream: Stream, position: Int, wanted: Contents) {
     stream.number_at(position + Code.count.bits(Size(degree)), :count) == Size(wanted.distance)
   }
 
-  unfold is_header_at(stream, position, wanted)
   codes.first_is_read(stream, position, fields)
   if degree > 0 {
     codes.first_is_read(stream, position + Code.count.bits(Size(degree)), fields[1..])
@@ -85,7 +81,6 @@ pub proof fn record_has_both(stream: Stream, position: Int, node: Int, wanted: C
   claim is_header_at(stream, position, wanted)
   claim is_body_at(stream, position + codes.encoded(first).size, node, wanted)
 
-  prove wanted.fields(node) == first + wanted.body(node)
   codes.fields_split(stream, position, first, wanted.body(node))
 }
 
@@ -129,8 +124,6 @@ proof fn body_has_both(stream: Stream, position: Int, node: Int, wanted: Content
       and are_ranges_at(stream, position + codes.encoded(stretches).size, node, wanted, 0)
   }
 
-  unfold is_body_at(stream, position, node, wanted)
-  model.parts_give_the_list(wanted)
   if wanted.distance > 0 {
     codes.fields_split(stream, position, stretches, range_fields(node, wanted.remainder(), 0))
   }
@@ -140,7 +133,6 @@ proof fn cut_count_is_read(stream: Stream, position: Int, earlier_degree: Int, w
   require are_cuts_at(stream, position, earlier_degree, wanted)
   claim stream.number_at(position, :count) == Size(wanted.cuts().size)
 
-  unfold are_cuts_at(stream, position, earlier_degree, wanted)
   codes.first_is_read(stream, position, stretch_fields(wanted.cuts()))
 }
 
@@ -162,10 +154,7 @@ proof fn cut_is_read(
   claim stream.number_at(position, :count)
     == Size(cuts[done.size] - model.earliest_cut(done, done.size))
 
-  unfold are_cuts_at(stream, start, earlier_degree, wanted)
-  unfold stream.spans(start, position, first)
   prove cut_fields(done) == cut_fields(cuts)[..done.size]
-  prove stretch_fields(cuts) == first + rest
   codes.fields_split(stream, start, first, rest)
   codes.first_is_read(stream, position, rest)
 }
@@ -252,10 +241,8 @@ proof fn range_is_read(stream: Stream, position: Int, node: Size, wanted: Conten
 
   claim range_comes_next(stream, position, node, wanted, done)
 
-  unfold are_ranges_at(stream, position, node, wanted, done)
   unfold model.is_remainder(remainder, wanted.earlier)
   unfold range_fields(node, remainder, done)
-  prove 0 <= gap <= 1 << 56
   prove every other in wanted.earlier {
     if remainder[done] <= other < remainder[done] + end - done {
       remainder[done + other - remainder[done]] == other
@@ -267,11 +254,8 @@ proof fn range_is_read(stream: Stream, position: Int, node: Size, wanted: Conten
   if end - done > 1 {
     codes.first_is_read(stream, after_gap, fields[1..])
     codes.first_is_read(stream, after_gap + 3, fields[2..])
-    prove fields[3..] == range_fields(node, remainder, end)
   } else {
-    prove fields[1..] == range_fields(node, remainder, end)
     if end < remainder.size {
-      unfold range_fields(node, remainder, end)
       codes.first_is_read(stream, after_gap, range_fields(node, remainder, end))
     }
   }
