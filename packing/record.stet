@@ -104,8 +104,9 @@ pub fn Plan.copies_nothing(self) -> Bool {
   @remainder.size == @degree
 }
 
-// Returns how many bits `write` would write.
-pub fn Plan.bits(self, node: Size) -> Int {
+// Returns how many bits `write` would write. Unless it's inline, packing is slower in a program
+// that also loads, since it then has a second caller.
+pub inline fn Plan.bits(self, node: Size) -> Int {
   proved require node <= codes.max_origin
   claim result == @contents.bits(node)
 
