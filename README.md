@@ -21,6 +21,42 @@ fn main() {
 
 demo/main.stet is a longer example.
 
+## Saving, loading and carrying on
+A graph saves to bytes, and you keep them where you like. An encoder can carry on from any graph, and the result is the same as packing all the lists in one go.
+
+```stet
+import graphs/graphpack { Encoder, Graph }
+
+fn main() {
+  var encoder = Encoder.new()
+  encoder.add([1, 2, 3, 40, 95])  // node 0
+  encoder.add([0, 2, 3, 40, 95])  // node 1
+  bytes = encoder.finish().save()
+
+  // Later, perhaps in another program:
+  graph = Graph.load(bytes, max_edges: 1_000_000)
+  var more = Encoder.resume(graph)
+  more.add([2, 3, 40, 95])  // node 2, which may copy from those two
+  grown = more.finish()
+
+  Console.print("{grown.node_count}")    // 3
+  Console.print("{grown.neighbors(1)}")  // [0, 2, 3, 40, 95]
+}
+```
+
+**Give `max_edges` for any bytes that you don't trust.** A few bytes can stand for an enormous list, and loading unpacks each list once to check it. With a limit, it takes memory in proportion to that limit and the bytes' length, at most. With none, a small file can use up your memory, or take hours.
+
+`Graph.load` fails with a `LoadError`, which prints as a plain message:
+
+| Case | Why |
+|-|-|
+| `:not_a_graph` | The bytes don't begin with the mark. |
+| `:unknown_version(version)` | This release doesn't know that version of the format. |
+| `:damaged` | Their length or checksum is wrong, or the graph would break a rule. |
+| `:too_large(edge_count)` | They state more edges than `max_edges`. |
+
+[FORMAT.md](FORMAT.md) describes the bytes, for other programs to read and write. They're the same on any machine, and later releases will load them.
+
 ## Calls
 | Call | What it does |
 |-|-|
@@ -35,24 +71,32 @@ demo/main.stet is a longer example.
 | `graph.layout(node)` | Says which list this one copies from, how long its chain is, and how many bits it takes. |
 | `graph.node_count`, `graph.edge_count`, `graph.byte_size()` | The graph's totals. The size includes its index. |
 | `graph.options` | The `window` and `max_chain` that it was packed with. |
+| `graph.save()` | Returns the graph as bytes. |
+| `Graph.load(bytes, max_edges)` | Returns the graph that was saved, or fails with `LoadError`. By default there's no limit on its edges. |
+| `Encoder.resume(graph)` | Returns an encoder with the graph's lists and options, which numbers new nodes from its `node_count`. The graph stays as it is. |
 
-A query about a node whose list was never added fails with `UnknownNode`. A graph lives in memory, and can't be saved.
+A query about a node whose list was never added fails with `UnknownNode`.
 
 ## Size and speed
-test/crawl.stet makes up a crawl of a million pages and 19.6 million links, and gave these figures on one core of a shared server. Queries are for random nodes.
+test/crawl.stet makes up a crawl of a million pages and 19.6 million links, and gave these figures on one core of a shared server, with the arguments `1000000 1000`. Queries are for random nodes.
 
-| | Copying off | Default options |
-|-|-:|-:|
-| Bits for each edge, with the index | 8.7 | 3.5 |
-| `add`, for each edge | 20 ns | 65 ns |
-| `degree` | 0.1 µs | 0.1 µs |
-| `has_edge` | 0.4 µs | 0.8 µs |
-| `neighbors` | 0.5 µs | 1.1 µs |
-| `each_list`, for each edge | 13 ns | 10 ns |
+| | Copying off | Default options | A window of 1,000 |
+|-|-:|-:|-:|
+| Bits for each edge, with the index | 8.7 | 3.5 | 2.7 |
+| `add`, for each edge | 13 ns | 47 ns | 900 ns |
+| `degree` | 0.1 µs | 0.1 µs | 0.1 µs |
+| `has_edge` | 0.3 µs | 0.4 µs | 0.5 µs |
+| `neighbors` | 0.4 µs | 0.7 µs | 0.8 µs |
+| `each_list`, for each edge | 8 ns | 8 ns | 7 ns |
+| Packing the whole crawl | 0.25 s | 0.9 s | 18 s |
+| `save` | 6 ms | 1 ms | 1 ms |
+| The saved bytes | 19.9 MB | 7.5 MB | 5.6 MB |
+| `Graph.load` | 0.34 s | 0.29 s | 0.26 s |
+| `Encoder.resume` | 34 ms | 19 ms | 22 ms |
 
-The time to pack grows with `window`, and the time of a query with the sizes of the lists on its chain. packing/record.stet describes how a list is stored.
+The time to pack grows with `window`, and the time of a query with the sizes of the lists on its chain. Loading takes time for each node and edge, whatever the window. `Encoder.resume` copies the packed bits and their index, and unpacks only the last window and its chains. packing/record.stet describes how a list is stored.
 
-An encoder holds its last `window` lists unpacked, even if `max_chain` is 0, and `each_list` may hold as many. A `Reader` keeps the room that its longest list took.
+An encoder holds its last `window` lists unpacked, even if `max_chain` is 0, and `each_list` and `Graph.load` may hold as many. A `Reader` keeps the room that its longest list took.
 
 ## What's proved
 These hold for any lists and any options, unless memory runs out. proved.stet states the main ones, from the lists that go in to the answers that come out, and so through the bits that are really written and read.
@@ -60,25 +104,37 @@ These hold for any lists and any options, unless memory runs out. proved.stet st
 - Every list comes back exactly and in order, from `neighbors`, a `Reader` and `each_list`. `degree`, `has_edge`, `node_count` and `edge_count` agree with the lists. A query fails just when its node has no list, and names that node. `each_list` stops at its closure's first failure.
 - A list refers to another only if it then takes fewer bits than it would with copying off.
 - Every reference is to a list in the window, and no chain is longer than `max_chain`. The defaults are 7 and 3.
-- No other reference that those limits allow would take fewer bits. Ties go to the shorter chain, and then to the nearer list.
+- For each list that this package packs, no other reference that those limits allow would take fewer bits. Ties go to the shorter chain, and then to the nearer list. Lists in bytes made by hand may have other references.
 - `layout` gives the reference, the chain and the bits that the list really has.
 - `neighbors` and `has_edge` decode only lists on the node's chain, and no more than the chain has. `has_edge` unpacks none. `degree` reads at most two numbers, from the start of the node's own list. `each_list` decodes as many lists as there are nodes.
 - The walk through the index to where a list starts covers at most 65 words, however large the lists around it are.
 - No index, shift or sum can fail, and every loop ends. The only panic is in `add`, if a graph would reach 2^63 edges.
 
+These hold for any graph and any bytes, with the same exception:
+- A saved graph loads, unless it has more than `max_edges`, and is then too large. It has the same options, node and edge counts, lists and layouts as before.
+- `Graph.load` accepts just the bytes of a graph that keeps the rules: its lists rise and are in range, its totals and queries agree with them, and its references keep its stated limits and save bits. Whatever loads saves to the bytes that it came from.
+- Saved bytes that are cut short, are added to or have one byte changed are refused, and never as too large. Bytes aren't a packed graph just when they lack the mark, and an unknown version is the one that they state.
+- Saved bytes are at most 100 more than `byte_size`.
+- However often you stop, save, load and carry on, the result saves to the bytes of packing the lists in one go.
+- Loading never runs the encoder's search of the window. It unpacks no list of a graph that's too large, and none that's longer than `max_edges`.
+- Carrying on packs no list again. It unpacks only lists in the last window and on their chains, and no more lists than there are nodes.
+- Saving, loading and carrying on always end, and never panic.
+
 Where the proofs stop:
 - "Fewer bits" compares the ways that this format has to write one list, given the references of those before it. A reference always copies all that the two lists share. It doesn't say that the graph is the smallest possible.
 - Before the walk through the index there may be a binary search, whose steps no claim counts.
 - The claims about `each_list` are proved for a closure that collects the lists, and one that fails at a chosen node.
+- Wider damage gets through about once in 4 billion times. That's what's known of CRC-32, and isn't proved here.
 - They take the claims of Stet's own libraries as given.
 
 ## What's only tested
 - That the format in packing/contents.stet, which the claims use, is the one that packing/record.stet describes in words. Some records are worked by hand, and each list's reference and size are compared with a separate slow model, on windows of up to 80.
+- That the saved bytes are those that FORMAT.md describes. They're compared with fixed samples, and with a separate writer that follows its words.
 - That decoding one list needs none of the bits around it.
 - The failures' messages.
-- That the memory of an encoder, of `each_list` and of what `neighbors` returns is in proportion to the lists in use.
-- `byte_size`, and that the index takes about a byte for each node.
-- That lists and chains of millions work. The speeds above are only measured.
+- That the memory of an encoder, of loading, of carrying on, of `each_list` and of what `neighbors` returns is in proportion to the lists in use.
+- `byte_size`, that it's the same after loading, and that the index takes about a byte for each node.
+- That lists and chains of millions work, and load and carry on in windows as wide. The speeds above are only measured.
 
 ## Proofs in your own build
 `stet add` and `stet release` prove the package's indexes and sums again, from its claims, which can take a minute the first time. `stet add` still lists the one panic, and guards on two counters, which the claims of `add`, `finish` and `layout` show can't fail. After changing a claim or a proof here, run slow/importer.sh, which checks that a new program can add the package and release.

@@ -1,6 +1,7 @@
 // Compresses a directed graph's neighbor lists, while any node's list stays readable on demand.
 //
-// Add each node's sorted list to an Encoder, finish it, and query the Graph that it returns.
+// Add each node's sorted list to an Encoder, finish it, and query the Graph that it returns. A
+// Graph can be saved and loaded, and another Encoder can carry on from it.
 
 pub module
 
