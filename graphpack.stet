@@ -8,7 +8,7 @@ pub module
 must only panic explicitly
 
 import ./packing/codes
-import ./packing/contents { Contents }
+import ./packing/contents { Contents, is_node_list }
 import ./packing/history as past { History, chain_length }
 import ./packing/loader
 import ./packing/offsets { Offsets }
@@ -158,14 +158,25 @@ pub fn Encoder.add(edit self, neighbors: [Int]) fails BadList {
 
   check_list(neighbors)
   node = @starts.size
-  @starts.push(@records.position())
   @window.choose(node, neighbors, edit @plan, edit @trial)
-  proof past.record_is_appended(@window.history, neighbors, @plan.distance, @starts.all)
   prove @window.history.beats(node, neighbors, @plan.distance, 0)
   proof if @window.history.is_optimal() {
     past.stays_optimal(@window.history, neighbors, @plan.distance)
   }
 
+  @append_planned(neighbors)
+}
+
+// Adds the next node's neighbors, with the reference that `plan` has chosen for them.
+inline fn Encoder.append_planned(edit self, neighbors: [Int]) {
+  proved require is_node_list(neighbors),
+    @packing().is_sound(@starts.size, neighbors, @plan.distance)
+  proved require @plan.contents == @packing().contents_with(@starts.size, neighbors, @plan.distance)
+  claim @packing() == (old self).packing().after(neighbors, old @plan.distance)
+
+  node = @starts.size
+  @starts.push(@records.position())
+  proof past.record_is_appended(@window.history, neighbors, @plan.distance, @starts.all)
   @plan.write(node, edit @records)
   @window.push(neighbors, @plan.distance)
   @edge_count = @edge_count.checked_add(neighbors.size) else too_many_edges()
