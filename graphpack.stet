@@ -33,6 +33,18 @@ BadList is Shown {
   }
 }
 
+// Why a list can't name this node to copy from.
+pub type BadSource = no_list(Int) | outside_window(Int)
+
+BadSource is Shown {
+  fn text(self) -> Text {
+    match self {
+      :no_list(node) => "can't copy from node {node}, which has no list"
+      :outside_window(node) => "can't copy from node {node}, which is outside the window"
+    }
+  }
+}
+
 // A query named a node whose list was never added.
 pub data UnknownNode { node: Int }
 
@@ -164,6 +176,19 @@ pub fn Encoder.add(edit self, neighbors: [Int]) fails BadList {
     past.stays_optimal(@window.history, neighbors, @plan.distance)
   }
 
+  @append_planned(neighbors)
+}
+
+// Adds the next node's neighbors as `add` does, but copies from the list of node `source` and
+// doesn't search the window. That node has to be in the window. If copying from it would save no
+// bits, or make a chain longer than `max_chain`, the new list stands alone.
+pub fn Encoder.add_copying(edit self, neighbors: [Int], source: Int) fails BadList | BadSource {
+  check_list(neighbors)
+  node = @starts.size
+  if not 0 <= source < node { fail BadSource.no_list(source) }
+  if node - source > @window.capacity { fail BadSource.outside_window(source) }
+
+  @window.choose_named(node, neighbors, node - source, edit @plan, edit @trial)
   @append_planned(neighbors)
 }
 

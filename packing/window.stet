@@ -112,6 +112,26 @@ pub fn Window.choose(self, node: Size, list: [Int], edit best: Plan, edit trial:
   }
 }
 
+// Makes `plan` copy from the list at this distance, or stand alone if that reference would make too
+// long a chain or save no bits. `trial` is only working space.
+pub fn Window.choose_named(
+  self,
+  node: Size,
+  list: [Int],
+  distance: Size,
+  edit plan: Plan,
+  edit trial: Plan,
+) {
+  proved require node == @history.size(), node <= codes.max_origin, is_node_list(list)
+  proved require 0 < distance <= min(node, @capacity)
+
+  plan.stand_alone(list)
+  if not @allows(distance) { return }
+
+  trial.copy_from(list, @list_at(distance), distance)
+  if trial.bits(node) < plan.bits(node) { swap(edit plan, edit trial) }
+}
+
 // Remembers a list that was written with a reference at this distance, or 0 if it stands alone.
 pub fn Window.push(edit self, list: [Int], distance: Size) {
   proved require is_node_list(list), @history.is_sound(@history.size(), list, distance)
