@@ -1,5 +1,5 @@
 import ./tests/model
-import ./tests/samples { Small, expect_same_answers, packed, similar_lists }
+import ./tests/samples { Small, expect_same_answers, packed, similar_lists, some_sources }
 
 test "any lists come back exactly" (sets: List<Set<Size>>, options: Options) {
   lists = sets.map(set => set.map(node => Int(node)).sorted())
@@ -11,9 +11,9 @@ test "similar lists come back exactly" (seed: u64, width: Small, max_chain: Smal
   expect_same_answers(packed(lists, Options { window: width, max_chain }), lists)
 }
 
-fn expect_same_choices(lists: [List<Int>], options: Options) {
-  graph = packed(lists, options)
-  for node, expected in model.choices(lists, options.window, options.max_chain) {
+fn expect_same_choices(lists: [List<Int>], options: Options, sources: Map<Int, Int> = Map()) {
+  graph = packed(lists, options, sources)
+  for node, expected in model.choices(lists, options.window, options.max_chain, sources) {
     layout = graph.layout(node)
     expect layout
       == Layout { refers_to: expected.refers_to, chain: expected.chain, bits: expected.bits }
@@ -32,6 +32,18 @@ type Wide = Int where 13 <= it <= 80
 
 test "the model agrees on wide windows too" (seed: u64, width: Wide, max_chain: Small) {
   expect_same_choices(similar_lists(seed, 80), Options { window: width, max_chain })
+}
+
+test "the model agrees when some lists name a node, and they all come back" (
+  seed: u64,
+  width: Small,
+  max_chain: Small,
+) {
+  lists = similar_lists(seed)
+  options = Options { window: each(width, Int.max_value()), max_chain }
+  sources = some_sources(seed, options.window)
+  expect_same_choices(lists, options, sources)
+  expect_same_answers(packed(lists, options, sources), lists)
 }
 
 test "a reference saves bits, and keeps within both limits" (

@@ -3,11 +3,18 @@
 
 pub data Choice { refers_to: Int?, chain: Int, bits: Int }
 
-pub fn choices(lists: [List<Int>], window: Int, max_chain: Int) -> List<Choice> {
+// `sources` has the node that each list names, if it names one.
+pub fn choices(
+  lists: [List<Int>],
+  window: Int,
+  max_chain: Int,
+  sources: Map<Int, Int> = Map(),
+) -> List<Choice> {
   var chosen = List<Choice>()
   for node, list in lists {
     var allowed: List<Choice> = [Choice { refers_to: none, chain: 0, bits: bits_alone(node, list) }]
     for earlier in reverse max(node - window, 0)..node {
+      if sources.get(node) is some(source) and earlier != source { continue }
       chain = chosen[earlier].chain + 1
       if chain > max_chain or list.is_empty() { continue }
       bits = bits_copying(node, list, node - earlier, lists[earlier])

@@ -1,7 +1,7 @@
 import graphpack { Encoder, Graph, Options }
 
 import ./by_hand { Handmade, graph_of }
-import ./samples { Small, expect_same_answers, packed, similar_lists }
+import ./samples { Small, add_to, expect_same_answers, packed, similar_lists, some_sources }
 
 const a: List<Int> = [100, 200, 300, 400, 500]
 
@@ -43,7 +43,12 @@ test "carrying on has the whole window, though no old list used it" {
 
 type Stop = no | finish | save_and_load
 
-fn expect_stops_change_nothing(lists: [List<Int>], options: Options, stops: [Stop]) {
+fn expect_stops_change_nothing(
+  lists: [List<Int>],
+  options: Options,
+  stops: [Stop],
+  sources: Map<Int, Int> = Map(),
+) {
   var encoder = Encoder.new(options)
   for node, list in lists {
     match stops[node] {
@@ -52,11 +57,11 @@ fn expect_stops_change_nothing(lists: [List<Int>], options: Options, stops: [Sto
       :save_and_load => encoder = Encoder.resume(reloaded(encoder.finish()))
     }
 
-    encoder.add(list)
+    add_to(edit encoder, list, sources.get(node))
   }
 
   graph = encoder.finish()
-  whole = packed(lists, options)
+  whole = packed(lists, options, sources)
   expect graph.save() == whole.save() and graph.byte_size() == whole.byte_size()
   expect_same_answers(graph, lists)
 }
@@ -72,6 +77,16 @@ test "stopping anywhere never changes the result" (
 
 test "nor does stopping after every list, with any options" (seed: u64, options: Options) {
   expect_stops_change_nothing(similar_lists(seed), options, [Stop.save_and_load; 24])
+}
+
+test "nor does stopping when some lists name a node" (
+  seed: u64,
+  window: Small,
+  max_chain: Small,
+  stops: [Stop; 24],
+) {
+  sources = some_sources(seed, window)
+  expect_stops_change_nothing(similar_lists(seed), Options { window, max_chain }, stops, sources)
 }
 
 test "carrying on keeps the references of bytes made by hand" {

@@ -2,10 +2,19 @@
 import graphpack { Encoder, Graph, Options }
 import random
 
-pub fn packed(lists: [List<Int>], options: Options = Options {}) -> Graph {
+// `sources` has the node that each list names, if it names one.
+pub fn packed(
+  lists: [List<Int>],
+  options: Options = Options {},
+  sources: Map<Int, Int> = Map(),
+) -> Graph {
   var encoder = Encoder.new(options)
-  for list in lists { encoder.add(list) }
+  for node, list in lists { add_to(edit encoder, list, sources.get(node)) }
   encoder.finish()
+}
+
+pub fn add_to(edit encoder: Encoder, list: [Int], source: Int?) {
+  if source is some(named) { encoder.add_copying(list, named) } else { encoder.add(list) }
 }
 
 pub fn expect_same_answers(graph: Graph, lists: [List<Int>]) {
@@ -58,6 +67,16 @@ pub fn similar_lists(seed: u64, count: Int = 24) -> List<List<Int>> {
   }
 
   lists
+}
+
+// Names a node in the window for about half of the lists.
+pub fn some_sources(seed: u64, window: Int, count: Int = 24) -> Map<Int, Int> {
+  var rng = random.new(~seed), sources = Map<Int, Int>()
+  for node in 1..count {
+    if window > 0 and rng.chance(0.5) { sources[node] = node - 1 - rng.below(min(node, window)) }
+  }
+
+  sources
 }
 
 pub type Small = Int where 0 <= it <= 12
