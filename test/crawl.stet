@@ -5,8 +5,9 @@ import random
 
 const query_count = 500_000
 
-// All the lists end to end. A page's list runs from its start to the next page's.
-type Crawl { links: List<Int>, starts: List<Int> }
+// All the lists end to end. A page's list runs from its start to the next page's. Its template is
+// the first page that had the same menu, unless that's the page itself.
+type Crawl { links: List<Int>, starts: List<Int>, templates: List<Int?> }
 
 fn Crawl.pages(self) -> Int { @starts.size - 1 }
 fn Crawl.list(self, page: Int) -> [Int] { @links[@starts[page]..@starts[page + 1]] }
@@ -14,7 +15,7 @@ fn Crawl.list(self, page: Int) -> [Int] { @links[@starts[page]..@starts[page + 1
 // Pages are grouped in sites. Most pages have nearly all of one of their site's two menus, and add
 // a run of nearby pages and a few links of their own.
 fn make_crawl(pages: Int) -> Crawl {
-  var rng = random.new(1), crawl = Crawl { links: [], starts: [0] }
+  var rng = random.new(1), crawl = Crawl { links: [], starts: [0], templates: [] }
   while crawl.pages() < pages {
     first = crawl.pages()
     end = min(first + 1 + rng.below(400), pages)
@@ -22,10 +23,14 @@ fn make_crawl(pages: Int) -> Crawl {
       List.filled_by(rng.below(40), _ => pick_link(edit rng, first, end, pages))
     })
 
+    var first_users: [Int?; 2] = [none, none]
     for page in first..end {
-      var list = List<Int>()
+      var list = List<Int>(), template: Int? = none
       if rng.chance(0.9) {
-        list = menus[Int(rng.chance(0.2))].filter(_ => rng.chance(0.97))
+        menu = Int(rng.chance(0.2))
+        template = first_users[menu]
+        first_users[menu] = template else page
+        list = menus[menu].filter(_ => rng.chance(0.97))
         if rng.chance(0.3) {
           for next in page + 1..min(page + 1 + rng.below(16), end) { list.push(next) }
         }
@@ -37,6 +42,7 @@ fn make_crawl(pages: Int) -> Crawl {
       list.dedup()
       crawl.links.extend(list)
       crawl.starts.push(crawl.links.size)
+      crawl.templates.push(template)
     }
   }
 
@@ -58,6 +64,22 @@ fn pack(crawl: Crawl, options: Options) -> Graph {
   var encoder = Encoder.new(options)
   timed("add", crawl.links.size, "edge", () => {
     for page in 0..crawl.pages() { encoder.add(crawl.list(page)) }
+  })
+
+  encoder.finish()
+}
+
+// A page that has no template names the page before it, unless `searches` lets it use the window.
+fn pack_naming(crawl: Crawl, options: Options, searches: Bool) -> Graph {
+  var encoder = Encoder.new(options)
+  timed("add_copying", crawl.links.size, "edge", () => {
+    for page, template in crawl.templates {
+      if page == 0 or (searches and template is none) {
+        encoder.add(crawl.list(page))
+      } else {
+        encoder.add_copying(crawl.list(page), template else (page - 1))
+      }
+    }
   })
 
   encoder.finish()
@@ -130,6 +152,11 @@ fn check_stopping(graph: Graph, crawl: Crawl) {
   if encoder.finish().save() != graph.save() { panic("packing with stops") }
 }
 
+fn print_size(graph: Graph) {
+  bits = 8.0 * F64(graph.byte_size()) / F64(graph.edge_count)
+  Console.print("  {"size".pad_end(18)}{bits.to_fixed(2).pad_start(8)} bits for each edge")
+}
+
 fn main() {
   numbers = Env.args().map(arg => arg.to_int() else panic("the arguments are numbers"))
   pages = numbers.first() else 1_000_000
@@ -145,7 +172,15 @@ fn main() {
     time_queries(graph)
     check_answers(time_saving(graph), crawl, options)
     check_stopping(graph, crawl)
-    bits = 8.0 * F64(graph.byte_size()) / F64(graph.edge_count)
-    Console.print("  {"size".pad_end(18)}{bits.to_fixed(2).pad_start(8)} bits for each edge")
+    print_size(graph)
+  }
+
+  for (window, searches) in [(1000, true), (1000, false), (pages, false)] {
+    Console.print(
+      "window {window}, naming {if searches { "only templates" } else { "a node for every page" }}"
+    )
+    graph = pack_naming(crawl, Options { window }, searches)
+    check_answers(Graph.load(graph.save()), crawl, graph.options)
+    print_size(graph)
   }
 }

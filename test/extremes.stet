@@ -70,6 +70,28 @@ fn one_chain() {
   }
 }
 
+// Millions of lists that all name node 0, in a window that has every list and a hub. Searching it
+// would take hours, and so would comparing each list with the hub.
+fn one_template() {
+  list = [1 << 40, 1 << 50]
+  var encoder = Encoder.new(Options { window: Int.max_value() })
+  encoder.add(list)
+  encoder.add_copying(List.filled_by(5_000_000, at => 2 * at), 0)
+  for node in 2..3_000_000 {
+    if node == 2_000_000 {
+      encoder = Encoder.resume(Graph.load(encoder.finish().save()))
+    }
+
+    encoder.add_copying(list, 0)
+  }
+
+  graph = encoder.finish()
+  confirm(graph.layout(1).refers_to is none, "the reference of a hub that shares nothing")
+  confirm(graph.layout(2_999_999).refers_to == 0, "the last reference to the template")
+  graph.each_list((node, neighbors) => confirm(node == 1 or neighbors == list, "a copy of it"))
+  confirm_round_trip(graph, "one template")
+}
+
 // A million short lists that all copy the last two neighbors of one hub, and add a node that it
 // doesn't have. Packing them would go through the hub each time, so the bytes are made by hand, and
 // loading mustn't do the same.
@@ -117,5 +139,6 @@ fn main() {
   hubs()
   no_edges()
   one_chain()
+  one_template()
   many_copies_of_a_hub()
 }
