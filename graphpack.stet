@@ -183,6 +183,32 @@ pub fn Encoder.add(edit self, neighbors: [Int]) fails BadList {
 // doesn't search the window. That node has to be in the window. If copying from it would save no
 // bits, or make a chain longer than `max_chain`, the new list stands alone.
 pub fn Encoder.add_copying(edit self, neighbors: [Int], source: Int) fails BadList | BadSource {
+  spec history = (old self).packing()
+  spec next = history.size()
+
+  claim succeeds == (is_neighbor_list(neighbors) and 0 <= source < next <= source + history.window)
+  claim (fails BadList(_)) == not is_neighbor_list(neighbors)
+  claim if fails BadList(fault) { fault.is_first_in(neighbors) }
+  claim if fails BadSource(fault) {
+    fault == if 0 <= source < next { :outside_window(source) } else { :no_list(source) }
+  }
+
+  claim if fails { identical(self, old self) }
+  claim if succeeds {
+    @packing() == history.after(neighbors, history.distance_naming(next, neighbors, source))
+  }
+
+  claim if succeeds { @lists() == (old self).lists() + [neighbors] }
+  claim never panics except [too_many_edges]
+  claim before too_many_edges() { old @edge_count + neighbors.size >= 1 << 63 }
+  claim terminates
+
+  // It compares the list with the named node's, once at most, and with no other.
+  claim Window.choose never called and Plan.copy_from.calls.size <= 1
+  claim before Plan.copy_from(_, _, earlier, distance) {
+    0 <= source < next and distance == next - source and earlier == history.lists[source]
+  }
+
   check_list(neighbors)
   node = @starts.size
   if not 0 <= source < node { fail BadSource.no_list(source) }

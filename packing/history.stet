@@ -110,6 +110,12 @@ pub spec fn History.is_best(self, node: Int, list: [Int], distance: Int) -> Bool
   }
 }
 
+// The distance for a list that names a node to copy from. It's 0 if that reference would break a
+// rule.
+pub spec fn History.distance_naming(self, node: Int, list: [Int], source: Int) -> Int {
+  if @is_sound(node, list, node - source) { node - source } else { 0 }
+}
+
 // ## The records
 
 pub spec fn History.contents(self, node: Int) -> Contents {

@@ -124,6 +124,8 @@ pub fn Window.choose_named(
 ) {
   proved require node == @history.size(), node <= codes.max_origin, is_node_list(list)
   proved require 0 < distance <= min(node, @capacity)
+  claim plan.distance == @history.distance_naming(node, list, node - distance)
+  claim plan.contents == @history.contents_with(node, list, plan.distance)
 
   plan.stand_alone(list)
   if not @allows(distance) { return }
