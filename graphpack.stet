@@ -9,7 +9,7 @@ must only panic explicitly
 
 import ./packing/codes
 import ./packing/contents { Contents, is_node_list }
-import ./packing/history as past { History, chain_length }
+import ./packing/history as past { History, Sources, chain_length }
 import ./packing/loader
 import ./packing/offsets { Offsets }
 import ./packing/record { Header, Place, Plan }
@@ -98,7 +98,7 @@ internal spec fn Encoder.packing(self) -> History { @window.history }
 
 pub fn Encoder.new(options: Options = Options {}) -> Encoder {
   claim result.window.capacity == options.window and result.window.max_chain == options.max_chain
-  claim result.lists().size == 0 and result.packing().is_optimal()
+  claim result.lists().size == 0 and every sources: Sources { result.packing().follows(sources) }
   claim never panics
   claim terminates
 
@@ -158,7 +158,11 @@ pub fn Encoder.add(edit self, neighbors: [Int]) fails BadList {
     (old self).packing().is_best(node, neighbors, plan.distance)
   }
 
-  claim if (old self).packing().is_optimal() { @packing().is_optimal() }
+  claim every sources: Sources {
+    if (old self).packing().follows(sources) and not sources.has(old @starts.size) {
+      @packing().follows(sources)
+    }
+  }
 
   // The reference that's written is the one that the window remembers.
   claim Plan.write.calls.size == if succeeds { 1 } else { 0 }
@@ -172,8 +176,12 @@ pub fn Encoder.add(edit self, neighbors: [Int]) fails BadList {
   node = @starts.size
   @window.choose(node, neighbors, edit @plan, edit @trial)
   prove @window.history.beats(node, neighbors, @plan.distance, 0)
-  proof if @window.history.is_optimal() {
-    past.stays_optimal(@window.history, neighbors, @plan.distance)
+  prove every sources: Sources {
+    if @packing().follows(sources) and not sources.has(node) {
+      @packing().after(neighbors, @plan.distance).follows(sources)
+    }
+  } by {
+    past.keeps_following(@packing(), neighbors, @plan.distance, sources)
   }
 
   @append_planned(neighbors)

@@ -4,28 +4,61 @@
 
 import ./graphpack { Encoder, Graph, Options }
 import ./packing/contents { Contents, is_node_list }
-import ./packing/history as past
+import ./packing/history as past { Sources }
 import ./packing/record
 import ./packing/saved
 
-pub fn packed(lists: [List<Int>], options: Options) -> Graph fails graphpack.BadList {
-  // Any lists that rise, and have only nodes, are accepted.
-  claim succeeds == every list in lists { is_node_list(list) }
+// Any lists that rise, have only nodes, and name only earlier nodes in their windows are accepted.
+spec fn can_pack(lists: [List<Int>], options: Options, sources: Sources) -> Bool {
+  every node, list in lists {
+    is_node_list(list)
+      and if sources.get(node) is some(source) { 0 <= source < node <= source + options.window }
+  }
+}
+
+pub fn packed(lists: [List<Int>], options: Options, sources: Sources) -> Graph
+    fails graphpack.BadList | graphpack.BadSource {
+  claim succeeds == can_pack(lists, options, sources)
   claim if succeeds { result.lists() == lists and result.node_count == lists.size }
   claim if succeeds { result.edge_count == lists.sum(list => list.size) }
   claim if succeeds { result.has_limits(options) and result.options == options }
-  claim if succeeds { result.packing().is_optimal() }
+  claim if succeeds { result.packing().follows(sources) }
 
   var encoder = Encoder.new(options)
-  for list in lists { encoder.add(list) }
+  for node, list in lists {
+    invariant encoder.lists() == lists[..node] and encoder.has_limits(options)
+    invariant encoder.packing().follows(sources) and can_pack(lists[..node], options, sources)
+
+    add_next(edit encoder, node, list, sources)
+  }
 
   encoder.finish()
 }
 
+fn add_next(edit encoder: Encoder, node: Int, list: [Int], sources: Sources) {
+  spec history = (old encoder).packing()
+
+  proved require node == encoder.lists().size, encoder.packing().follows(sources)
+  claim encoder.packing().follows(sources)
+
+  if sources.get(node) is some(source) {
+    proof past.keeps_following(history, list, history.distance_naming(node, list, source), sources)
+    encoder.add_copying(list, source)
+  } else {
+    encoder.add(list)
+  }
+}
+
 // Every list comes back exactly and in order, and the other queries agree with it.
-pub proof fn lists_come_back(lists: [List<Int>], options: Options, node: Int, target: Int) {
+pub proof fn lists_come_back(
+  lists: [List<Int>],
+  options: Options,
+  sources: Sources,
+  node: Int,
+  target: Int,
+) {
   require 0 <= node < lists.size
-  claim if packed(lists, options) returns graph {
+  claim if packed(lists, options, sources) returns graph {
     graph.neighbors(node) == lists[node]
       and graph.degree(node) == lists[node].size
       and graph.has_edge(node, target) == lists[node].has(target)
@@ -84,9 +117,9 @@ pub fn visits_until(graph: Graph, last: Size) -> Int? {
 }
 
 // References lead back to a list in the window, and no chain of them is longer than the limit.
-pub proof fn limits_are_kept(lists: [List<Int>], options: Options, node: Int) {
+pub proof fn limits_are_kept(lists: [List<Int>], options: Options, sources: Sources, node: Int) {
   require 0 <= node < lists.size
-  claim if packed(lists, options) returns graph {
+  claim if packed(lists, options, sources) returns graph {
     layout = graph.layout(node)
     layout.chain <= options.max_chain
       and if layout.refers_to is some(earlier) {
@@ -99,10 +132,15 @@ pub proof fn limits_are_kept(lists: [List<Int>], options: Options, node: Int) {
 }
 
 // A list refers to another only if it takes fewer bits than it would with copying turned off.
-pub proof fn references_save_bits(lists: [List<Int>], options: Options, node: Int) {
+pub proof fn references_save_bits(
+  lists: [List<Int>],
+  options: Options,
+  sources: Sources,
+  node: Int,
+) {
   require 0 <= node < lists.size
-  claim if packed(lists, options) returns graph
-      and packed(lists, Options { window: 0 }) returns plain {
+  claim if packed(lists, options, sources) returns graph
+      and packed(lists, Options { window: 0 }, Map()) returns plain {
     layout = graph.layout(node)
     if layout.refers_to is none {
       layout.bits == plain.layout(node).bits
@@ -112,14 +150,38 @@ pub proof fn references_save_bits(lists: [List<Int>], options: Options, node: In
   }
 }
 
-// No reference that the limits allow would take fewer bits.
-pub proof fn references_are_cheapest(lists: [List<Int>], options: Options, node: Int, other: Int) {
-  require 0 <= other < node < lists.size, node - other <= options.window
-  claim if packed(lists, options) returns graph {
+// If a list names no node, no reference that the limits allow would take fewer bits.
+pub proof fn references_are_cheapest(
+  lists: [List<Int>],
+  options: Options,
+  sources: Sources,
+  node: Int,
+  other: Int,
+) {
+  require 0 <= other < node < lists.size, node - other <= options.window, not sources.has(node)
+  claim if packed(lists, options, sources) returns graph {
     if graph.layout(other).chain < options.max_chain {
       graph.layout(node).bits
         <= Contents { list: lists[node], distance: node - other, earlier: lists[other] }.bits(node)
     }
+  }
+}
+
+// A list refers to the node that it names if that keeps the chain in its limit and saves bits.
+// Otherwise it stands alone.
+pub proof fn named_nodes_are_copied(
+  lists: [List<Int>],
+  options: Options,
+  sources: Sources,
+  node: Int,
+  source: Int,
+) {
+  require 0 <= source < node < lists.size, sources.get(node) == source
+  claim if packed(lists, options, sources) returns graph {
+    copying = Contents { list: lists[node], distance: node - source, earlier: lists[source] }
+    can_copy = graph.layout(source).chain < options.max_chain
+      and copying.bits(node) < Contents.alone(lists[node]).bits(node)
+    graph.layout(node).refers_to == if can_copy { some(source) } else { none }
   }
 }
 
@@ -186,24 +248,25 @@ pub proof fn any_bytes_keep_the_rules(bytes: [u8], max_edges: graphpack.Limit, n
 pub fn packed_with_stops(
   lists: [List<Int>],
   options: Options,
+  sources: Sources,
   stops: Set<Int>,
   reloads: Set<Int>,
-) -> Graph fails graphpack.BadList | graphpack.LoadError {
-  claim succeeds == every list in lists { is_node_list(list) }
+) -> Graph fails graphpack.BadList | graphpack.BadSource | graphpack.LoadError {
+  claim succeeds == can_pack(lists, options, sources)
   claim if succeeds { result.lists() == lists and result.options == options }
-  claim if succeeds { result.packing().is_optimal() }
+  claim if succeeds { result.packing().follows(sources) }
 
   var encoder = Encoder.new(options)
   for node, list in lists {
     invariant encoder.lists() == lists[..node] and encoder.has_limits(options)
-    invariant encoder.packing().is_optimal()
+    invariant encoder.packing().follows(sources) and can_pack(lists[..node], options, sources)
 
     if stops.has(node) { encoder = Encoder.resume(encoder.finish()) }
     if reloads.has(node) {
       encoder = Encoder.resume(reloaded(encoder.finish(), Int.max_value()))
     }
 
-    encoder.add(list)
+    add_next(edit encoder, node, list, sources)
   }
 
   encoder.finish()
@@ -213,16 +276,17 @@ pub fn packed_with_stops(
 pub fn stopping_changes_nothing(
   lists: [List<Int>],
   options: Options,
+  sources: Sources,
   stops: Set<Int>,
   reloads: Set<Int>,
-) -> Bool fails graphpack.BadList | graphpack.LoadError {
-  claim if every list in lists { is_node_list(list) } { succeeds and result }
+) -> Bool fails graphpack.BadList | graphpack.BadSource | graphpack.LoadError {
+  claim if can_pack(lists, options, sources) { succeeds and result }
 
-  whole = packed(lists, options)
-  in_parts = packed_with_stops(lists, options, stops, reloads)
+  whole = packed(lists, options, sources)
+  in_parts = packed_with_stops(lists, options, sources, stops, reloads)
   whole_bytes = whole.save()
   bytes = in_parts.save()
-  proof past.optimal_is_unique(whole.packing(), in_parts.packing())
+  proof past.choices_are_unique(whole.packing(), in_parts.packing(), sources)
   proof saved.saved_form_is_unique(whole_bytes, bytes, whole.packing())
   bytes == whole_bytes
 }

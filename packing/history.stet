@@ -33,11 +33,16 @@ pub spec fn History.is_valid(self) -> Bool {
   }
 }
 
-// Whether every list has the best reference. That isn't asked of bytes that were made by hand.
-pub spec fn History.is_optimal(self) -> Bool {
+// The node that each list names to copy from, if it names one.
+pub type Sources = Map<Int, Int>
+
+// Whether every list has the reference that packing chooses. That isn't asked of bytes that were
+// made by hand.
+pub spec fn History.follows(self, sources: Sources) -> Bool {
   opaque
-  @distances.size == @size()
-    and every node in 0..@size() { @is_best(node, @lists[node], @distances[node]) }
+  @distances.size == @size() and every node in 0..@size() {
+    @is_chosen(node, @lists[node], @distances[node], sources.get(node))
+  }
 }
 
 // How many references lead from a node's list to one that stands alone.
@@ -114,6 +119,12 @@ pub spec fn History.is_best(self, node: Int, list: [Int], distance: Int) -> Bool
 // rule.
 pub spec fn History.distance_naming(self, node: Int, list: [Int], source: Int) -> Int {
   if @is_sound(node, list, node - source) { node - source } else { 0 }
+}
+
+// A list that names no node gets the best reference.
+pub spec fn History.is_chosen(self, node: Int, list: [Int], distance: Int, source: Int?) -> Bool {
+  named = source else return @is_best(node, list, distance)
+  distance == @distance_naming(node, list, named)
 }
 
 // ## The records

@@ -9,20 +9,21 @@ pub proof fn chains_are_kept(distances: [Int], distance: Int) {
   }
 }
 
-proof fn best_is_kept(
+proof fn choice_is_kept(
   history: History,
   added: [Int],
   added_distance: Int,
   node: Int,
   list: [Int],
   distance: Int,
+  source: Int?,
 ) {
   spec later = history.after(added, added_distance)
 
   require history.distances.size == history.size(), node <= history.size()
-  require history.is_best(node, list, distance)
+  require history.is_chosen(node, list, distance, source)
 
-  claim later.is_best(node, list, distance)
+  claim later.is_chosen(node, list, distance, source)
 
   chains_are_kept(history.distances, added_distance)
 }
@@ -56,17 +57,19 @@ pub proof fn stays_valid(history: History, list: [Int], distance: Int) {
   }
 }
 
-pub proof fn stays_optimal(history: History, list: [Int], distance: Int) {
+pub proof fn keeps_following(history: History, list: [Int], distance: Int, sources: Sources) {
   spec later = history.after(list, distance)
 
-  require history.is_optimal(), history.is_best(history.size(), list, distance)
+  require history.follows(sources)
+  require history.is_chosen(history.size(), list, distance, sources.get(history.size()))
 
-  claim later.is_optimal()
+  claim later.follows(sources)
 
   prove every node in 0..later.size() {
-    later.is_best(node, later.lists[node], later.distances[node])
+    later.is_chosen(node, later.lists[node], later.distances[node], sources.get(node))
   } by {
-    best_is_kept(history, list, distance, node, later.lists[node], later.distances[node])
+    source = sources.get(node)
+    choice_is_kept(history, list, distance, node, later.lists[node], later.distances[node], source)
   }
 }
 
@@ -185,17 +188,17 @@ pub proof fn first_has_same_records(history: History, count: Int, end: Int) {
   if end > 0 { first_has_same_records(history, count, end - 1) }
 }
 
-// The lists and the limits decide every reference.
-pub proof fn optimal_is_unique(a: History, b: History) {
-  require a.is_optimal(), b.is_optimal()
+// The lists, the limits and the named nodes decide every reference.
+pub proof fn choices_are_unique(a: History, b: History, sources: Sources) {
+  require a.follows(sources), b.follows(sources)
   require a.lists == b.lists, a.window == b.window, a.max_chain == b.max_chain
   claim a == b
 
-  optimal_starts_agree(a, b, a.size())
+  first_choices_agree(a, b, sources, a.size())
 }
 
-proof fn optimal_starts_agree(a: History, b: History, count: Int) {
-  require a.is_optimal(), b.is_optimal(), 0 <= count <= a.size()
+proof fn first_choices_agree(a: History, b: History, sources: Sources, count: Int) {
+  require a.follows(sources), b.follows(sources), 0 <= count <= a.size()
   require a.distances.size == a.size(), b.distances.size == b.size()
   require a.lists == b.lists, a.window == b.window, a.max_chain == b.max_chain
   decreases count
@@ -203,13 +206,16 @@ proof fn optimal_starts_agree(a: History, b: History, count: Int) {
 
   if count > 0 {
     node = count - 1
-    optimal_starts_agree(a, b, node)
+    first_choices_agree(a, b, sources, node)
     first_has_same_rules(a, node, a.distances[node])
     first_has_same_rules(a, node, b.distances[node])
     first_has_same_rules(b, node, a.distances[node])
     first_has_same_rules(b, node, b.distances[node])
+    first_has_same_rules(a, node, 0)
+    first_has_same_rules(b, node, 0)
 
-    // Each of the two references beats the other, which only a reference and itself can do.
+    // A named node is as sound in one as in the other. With none, each of the two references beats
+    // the other, which only a reference and itself can do.
     prove a.distances[node] == b.distances[node]
   }
 }
