@@ -37,8 +37,10 @@ fn main() {
   bytes = graph.save()
   var more = Encoder.resume(Graph.load(bytes, max_edges: 10))
   more.add([2, 3, 40, 95])
+  more.add_copying([2, 3, 40, 95], source: 0)
+  more.add_copying([7], source: 5) catch e { Console.print("{e}") }
   grown = more.finish()
-  Console.print("{grown.neighbors(3)} {grown.options.window}")
+  Console.print("{grown.neighbors(3)} {grown.options.window} {grown.layout(4).refers_to == 0}")
   _ = Graph.load(bytes, max_edges: 9) catch e {
     if e is :too_large(_) { Console.print("{e}") }
   }
@@ -49,6 +51,7 @@ stet release --fresh
 test "$(out/main)" = "5 [0, 2, 3, 40, 95] false
 [1, 2, 3, 40, 95] 1
 2
-[2, 3, 40, 95] 7
+can't copy from node 5, which has no list
+[2, 3, 40, 95] 7 true
 the graph is too large: its edge count, 10, is over max_edges"
 echo "An importer can release."
