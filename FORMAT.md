@@ -56,7 +56,7 @@ Bytes with the mark and this version are damaged unless all of these hold:
 - A record that refers to a list takes fewer bits than it would standing alone.
 
 ## Which reference to write
-Any references that pass those checks will load. To write the same bytes as this package, go through the nodes in order, and give each the record with the fewest bits, of standing alone and all the references that both limits allow. A tie goes to the shorter chain, and then to the smaller distance.
+Any references that pass those checks will load. To write the same bytes as this package, go through the nodes in order, and give each the record with the fewest bits, of standing alone and all the references that both limits allow. A tie goes to the shorter chain, and then to the smaller distance. If the user named a node for a list, consider no reference but the one to that node. The bytes don't say which lists named one.
 
 ## An example
 These are the lists [1, 2, 3, 40, 95], [0, 2, 3, 40, 95] and [], with a window of 7 and a chain limit of 3.

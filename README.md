@@ -21,6 +21,34 @@ fn main() {
 
 demo/main.stet is a longer example.
 
+## Naming the list to copy from
+If you know which earlier node a list was made from, such as a page's template, name it. The window isn't searched, so a wide one is cheap.
+
+```stet
+import graphs/graphpack { Encoder, Options }
+
+fn main() {
+  var encoder = Encoder.new(Options { window: 1000 })
+  encoder.add([100, 200, 300, 400, 500])                     // node 0, the template
+  for _ in 1..1000 { encoder.add([]) }                       // nodes 1 to 999
+  encoder.add_copying([100, 200, 300, 400, 600], source: 0)  // node 1,000
+  graph = encoder.finish()
+
+  Console.print("{graph.layout(1000).refers_to == 0}")  // true
+}
+```
+
+With a window of 1,000, a crawl of a million pages packs in 0.35 s if each names a node, and in 18 s if none does. You can mix the two calls, and `add` still searches the whole window. After carrying on, you can name a node of the old graph.
+
+**The list stands alone if copying from that node would save no bits, or make a chain longer than `max_chain`.** No other node is tried, and `graph.layout` shows what happened. So a template whose own chain is at the limit can't be copied from.
+
+`add_copying` fails with `BadList` first, as `add` does, and then with a `BadSource`, which prints as a plain message. A refusal changes nothing.
+
+| Case | Why |
+|-|-|
+| `:no_list(node)` | No list has been added for that node. |
+| `:outside_window(node)` | It's more than `window` nodes before the new one. |
+
 ## Saving, loading and carrying on
 A graph saves to bytes, and you keep them where you like. An encoder can carry on from any graph, and the result is the same as packing all the lists in one go.
 
@@ -62,6 +90,7 @@ fn main() {
 |-|-|
 | `Encoder.new(Options { window: 7, max_chain: 3 })` | Starts a graph. A list may copy from the `window` lists before it, and no query has to follow more than `max_chain` references. These are the defaults, and 0 for either turns copying off. |
 | `encoder.add(list)` | Adds the next node's neighbors. Nodes are numbered from 0. It fails with `BadList`, and changes nothing, unless the neighbors rise with no repeats and are from 0 to 2^56. |
+| `encoder.add_copying(list, source)` | Does the same, but compares the list only with that of node `source`. It also fails with `BadSource`, unless that node has a list and is in the window. |
 | `encoder.finish()` | Returns the `Graph`. |
 | `graph.degree(node)` | Returns how many neighbors a node has. It reads only the start of one list. |
 | `graph.neighbors(node)` | Returns them, in order. It decodes the node's list and those on its chain. |
@@ -94,17 +123,27 @@ test/crawl.stet makes up a crawl of a million pages and 19.6 million links, and 
 | `Graph.load` | 0.34 s | 0.29 s | 0.26 s |
 | `Encoder.resume` | 34 ms | 19 ms | 22 ms |
 
-The time to pack grows with `window`, and the time of a query with the sizes of the lists on its chain. Loading takes time for each node and edge, whatever the window. `Encoder.resume` copies the packed bits and their index, and unpacks only the last window and its chains. packing/record.stet describes how a list is stored.
+Nearly 9 in 10 of those pages have a template, which is the first page of their site that had the same menu. Naming it gives 3.4 bits for each edge, and these times:
 
-An encoder holds its last `window` lists unpacked, even if `max_chain` is 0, and `each_list` and `Graph.load` may hold as many. A `Reader` keeps the room that its longest list took.
+| A page with no template | Window | For each edge | The whole crawl |
+|-|-:|-:|-:|
+| searches the window, with `add` | 1,000 | 99 ns | 1.9 s |
+| names the page before it | 1,000 | 18 ns | 0.35 s |
+| names the page before it | 1,000,000 | 27 ns | 0.54 s |
+
+The time of `add` grows with `window`, and the time of a query with the sizes of the lists on its chain. Loading takes time for each node and edge, whatever the window. `Encoder.resume` copies the packed bits and their index, and unpacks only the last window and its chains. packing/record.stet describes how a list is stored.
+
+An encoder holds its last `window` lists unpacked, even if `max_chain` is 0 or every list names a node, and `each_list` and `Graph.load` may hold as many. A `Reader` keeps the room that its longest list took.
 
 ## What's proved
-These hold for any lists and any options, unless memory runs out. proved.stet states the main ones, from the lists that go in to the answers that come out, and so through the bits that are really written and read.
+These hold for any lists, options and named nodes, unless memory runs out. proved.stet states the main ones, from the lists that go in to the answers that come out, and so through the bits that are really written and read.
 - `add` accepts exactly the lists described above, and a refusal changes nothing. It names the first neighbor at fault, and a fault that it has.
+- `add_copying` does the same, and refuses a good list just when the named node has no list or is outside the window. It gives the right reason, and that node.
 - Every list comes back exactly and in order, from `neighbors`, a `Reader` and `each_list`. `degree`, `has_edge`, `node_count` and `edge_count` agree with the lists. A query fails just when its node has no list, and names that node. `each_list` stops at its closure's first failure.
 - A list refers to another only if it then takes fewer bits than it would with copying off.
 - Every reference is to a list in the window, and no chain is longer than `max_chain`. The defaults are 7 and 3.
-- For each list that this package packs, no other reference that those limits allow would take fewer bits. Ties go to the shorter chain, and then to the nearer list. Lists in bytes made by hand may have other references.
+- For each list that `add` packs, no other reference that those limits allow would take fewer bits. Ties go to the shorter chain, and then to the nearer list. Lists in bytes made by hand may have other references.
+- A list that names a node refers to it if that saves bits and keeps the chain in its limit, and otherwise stands alone. `add_copying` never searches the window. It compares the list with the named node's once at most, and with no other.
 - `layout` gives the reference, the chain and the bits that the list really has.
 - `neighbors` and `has_edge` decode only lists on the node's chain, and no more than the chain has. `has_edge` unpacks none. `degree` reads at most two numbers, from the start of the node's own list. `each_list` decodes as many lists as there are nodes.
 - The walk through the index to where a list starts covers at most 65 words, however large the lists around it are.
@@ -115,7 +154,7 @@ These hold for any graph and any bytes, with the same exception:
 - `Graph.load` accepts just the bytes of a graph that keeps the rules: its lists rise and are in range, its totals and queries agree with them, and its references keep its stated limits and save bits. Whatever loads saves to the bytes that it came from.
 - Saved bytes that are cut short, are added to or have one byte changed are refused, and never as too large. Bytes aren't a packed graph just when they lack the mark, and an unknown version is the one that they state.
 - Saved bytes are at most 100 more than `byte_size`.
-- However often you stop, save, load and carry on, the result saves to the bytes of packing the lists in one go.
+- However often you stop, save, load and carry on, the result saves to the bytes of packing the lists in one go, with the same named nodes.
 - Loading never runs the encoder's search of the window. It unpacks no list of a graph that's too large, and none that's longer than `max_edges`.
 - Carrying on packs no list again. It unpacks only lists in the last window and on their chains, and no more lists than there are nodes.
 - Saving, loading and carrying on always end, and never panic.
@@ -128,13 +167,13 @@ Where the proofs stop:
 - They take the claims of Stet's own libraries as given.
 
 ## What's only tested
-- That the format in packing/contents.stet, which the claims use, is the one that packing/record.stet describes in words. Some records are worked by hand, and each list's reference and size are compared with a separate slow model, on windows of up to 80.
+- That the format in packing/contents.stet, which the claims use, is the one that packing/record.stet describes in words. Some records are worked by hand, and each list's reference and size are compared with a separate slow model, on windows of up to 80, and with named nodes.
 - That the saved bytes are those that FORMAT.md describes. They're compared with fixed samples, and with a separate writer that follows its words.
 - That decoding one list needs none of the bits around it.
 - The failures' messages.
 - That the memory of an encoder, of loading, of carrying on, of `each_list` and of what `neighbors` returns is in proportion to the lists in use.
 - `byte_size`, that it's the same after loading, and that the index takes about a byte for each node.
-- That lists and chains of millions work, and load and carry on in windows as wide. The speeds above are only measured.
+- That lists and chains of millions work, and that loading, carrying on and naming a node do in windows as wide. The speeds above are only measured.
 
 ## Proofs in your own build
 `stet add` and `stet release` prove the package's indexes and sums again, from its claims, which can take a minute the first time. `stet add` still lists the one panic, and guards on two counters, which the claims of `add`, `finish` and `layout` show can't fail. After changing a claim or a proof here, run slow/importer.sh, which checks that a new program can add the package and release.
