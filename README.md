@@ -136,8 +136,8 @@ The time of `add` grows with `window`, and the time of a query with the sizes of
 An encoder holds its last `window` lists unpacked, even if `max_chain` is 0 or every list names a node, and `each_list` and `Graph.load` may hold as many. A `Reader` keeps the room that its longest list took.
 
 ## What's proved
-These hold for any lists, options and named nodes, unless memory runs out. proved.stet states the main ones, from the lists that go in to the answers that come out, and so through the bits that are really written and read.
-- `add` accepts exactly the lists described above, and a refusal changes nothing. It names the first neighbor at fault, and a fault that it has.
+These hold for any lists, options and named nodes, unless memory runs out. They cover the bits that are really written and read, and proved.stet states the main ones.
+- `add` accepts a list just when its neighbors rise with no repeats and are from 0 to 2^56. A refusal changes nothing, and says which neighbor is the first at fault, and why.
 - `add_copying` does the same, and refuses a good list just when the named node has no list or is outside the window. It gives the right reason, and that node.
 - Every list comes back exactly and in order, from `neighbors`, a `Reader` and `each_list`. `degree`, `has_edge`, `node_count` and `edge_count` agree with the lists. A query fails just when its node has no list, and names that node. `each_list` stops at its closure's first failure.
 - A list refers to another only if it then takes fewer bits than it would with copying off.
@@ -146,24 +146,26 @@ These hold for any lists, options and named nodes, unless memory runs out. prove
 - A list that names a node refers to it if that saves bits and keeps the chain in its limit, and otherwise stands alone. `add_copying` never searches the window. It compares the list with the named node's once at most, and with no other.
 - `layout` gives the reference, the chain and the bits that the list really has.
 - `neighbors` and `has_edge` decode only lists on the node's chain, and no more than the chain has. `has_edge` unpacks none. `degree` reads at most two numbers, from the start of the node's own list. `each_list` decodes as many lists as there are nodes.
-- The walk through the index to where a list starts covers at most 65 words, however large the lists around it are.
-- No index, shift or sum can fail, and every loop ends. The only panic is in `add`, if a graph would reach 2^63 edges.
+- Finding where a list starts scans at most 520 bytes of the graph's index, however large the lists around it are. A binary search may come first, and its steps aren't counted.
+- No index, shift or sum can fail, and every loop ends. The package's only panic is in `add` or `add_copying`, if a graph would reach 2^63 edges.
 
 These hold for any graph and any bytes, with the same exception:
-- A saved graph loads, unless it has more than `max_edges`, and is then too large. It has the same options, node and edge counts, lists and layouts as before.
+- A saved graph loads with the same options, node and edge counts, lists and layouts as before. If it has more edges than `max_edges`, it's refused as too large.
 - `Graph.load` accepts just the bytes of a graph that keeps the rules: its lists rise and are in range, its totals and queries agree with them, and its references keep its stated limits and save bits. Whatever loads saves to the bytes that it came from.
-- Saved bytes that are cut short, are added to or have one byte changed are refused, and never as too large. Bytes aren't a packed graph just when they lack the mark, and an unknown version is the one that they state.
+- Saved bytes that are cut short, are added to or have one byte changed are refused, and never as too large.
+- Loading fails with `:not_a_graph` just when the bytes lack the mark, and `:unknown_version` gives the version that they state.
 - Saved bytes are at most 100 more than `byte_size`.
 - However often you stop, save, load and carry on, the result saves to the bytes of packing the lists in one go, with the same named nodes.
-- Loading never runs the encoder's search of the window. It unpacks no list of a graph that's too large, and none that's longer than `max_edges`.
+- Loading never runs the encoder's search of the window. It unpacks nothing from bytes that it refuses as too large, and never a list that's longer than `max_edges`.
 - Carrying on packs no list again. It unpacks only lists in the last window and on their chains, and no more lists than there are nodes.
 - Saving, loading and carrying on always end, and never panic.
 
 Where the proofs stop:
 - "Fewer bits" compares the ways that this format has to write one list, given the references of those before it. A reference always copies all that the two lists share. It doesn't say that the graph is the smallest possible.
-- Before the walk through the index there may be a binary search, whose steps no claim counts.
+- No time is proved, and no bound on the memory of packing or loading. The rules about what's searched, compared or unpacked only count calls of the package's routines for those jobs. One comparison may go through the whole of the earlier list, so `add_copying` can be slow for a short list that names a long one.
 - The claims about `each_list` are proved for a closure that collects the lists, and one that fails at a chosen node.
-- Wider damage gets through about once in 4 billion times. That's what's known of CRC-32, and isn't proved here.
+- A negative `window`, `max_chain` or `max_edges` panics in your own code, before the package sees it. So check any that comes from input.
+- Accidental damage to more than one byte passes the checksum about once in 4 billion times. That's what's known of CRC-32, and isn't proved here. Bytes that were changed on purpose, with a new checksum, may load as a different graph.
 - They take the claims of Stet's own libraries as given.
 
 ## What's only tested
