@@ -33,3 +33,23 @@ README.md or NOTES.md names each of these, so I don't count them as bugs.
 - 100,000 altered files with a right checksum. The 9,947 that loaded kept all the rules and saved to the same bytes, and the rest were refused as damaged.
 - Times for hubs, wide windows and millions of empty lists, changing one argument at a time.
 - The README's three examples, its times for the crawl, and slow/importer.sh. All are as it says.
+
+## 2027-01-08, at b4f9825
+I looked where the review above didn't, and found no new bug. The code hasn't changed since, so its bug is still open.
+
+### For the owner to decide
+README.md or NOTES.md names each of these, so I don't count them as bugs. The worst is first.
+- **A wide window can take gigabytes to pack or load, though README.md calls it "cheap" when naming.** A million pages each have the same 500 links, and name a template at most 500 back. With a window of 1,000,000, packing peaks at 4.3 GB, and so does a separate program that only loads the 5 MB file. With a window of 1,000 the file is the same size, and they take 18 MB and 20 MB.
+- **Short lists that name a long one are slow to read, too.** An index has 100,000 links, `1000 * i`, and 100,000 pages name it and keep its *first* 10. They pack in 0.03 s, but a `Reader` takes 59 s to read each once, and I stopped it after 200 s at twice the size. Packed by `add` with the defaults, the same lists read in 0.02 s, and save to 445 KB against 767 KB. `each_list` is fast either way.
+- **`max_edges` doesn't keep queries on untrusted bytes quick, since the bytes state their own chain limit.** 100,000 lists of [2^40], with a window of 1 and a `max_chain` of 100,000, save to 88 KB, and load in 6 ms under a limit of a million edges. Reading each once with a `Reader` takes 185 s, and the time grows with the square of the nodes. A caller can check `graph.options` first, but README.md's advice on such bytes doesn't say to.
+- **A wider window can make the graph over three times as large.** 20,000 pages each link to the latest 100 posts, so page p has `1000 * (p + i)` for i from 0 to 99. They save to 555 KB with the default window, 1,034 KB with one of 50, and 1,834 KB with one of 100 or 1,000.
+- **`has_edge` on a hub takes milliseconds.** 10,000 random targets in one list of a million neighbors, `3 * i`, take 32 s. README.md's table gives 0.4 µs a query, for lists of about 20.
+
+### What I tried
+- The ticket's promise to programs that name no node. One program, built at 679fa88 and at this commit, saved bytes of the same size and checksum, and was no slower, with windows of 0, 7 and 300.
+- JavaScript and Wasm. The package's tests pass on both, apart from 8 of memory that Wasm can't run. Saved bytes have the same size and checksum as a native build's, with neighbors up to 2^56, and for a graph of more than 2^32 bits.
+- A graph of 720 million edges, which saves to 4.7 GB. It loaded, carried on with a named node and gave back every list, and zlib agrees with its checksum.
+- Eight jobs on four cores, each reading one graph and carrying on from it. All were right, and the graph was unchanged.
+- A released importer that transposes and repacks a graph, nests `each_list`, writes files and fails from its closure, edits a `Reader`'s answer, and adds after `finish`. All its answers were right, and `stet prove deps` passes there. Holding a `Reader`'s answer across its next call doesn't compile.
+- Tiny files that stand for one list of 2^24, 2^30 or 2^48 neighbors. `max_edges` refuses each at once. Without it, a memory limit in `tasks.isolated` stops the load, and the program goes on.
+- 3,000 lists that grow steadily to 150,000 neighbors. Packing, loading, carrying on and reading them peaked at 55 MB.
