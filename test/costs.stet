@@ -1,0 +1,59 @@
+// Small graphs whose shapes could make a call take minutes or gigabytes. Each piece of work is
+// stopped, and the script fails, if it goes over its limit.
+import graphpack { Encoder, Graph, Options }
+import tasks
+
+// The work takes a tenth of this or less, so a slow machine has room.
+const quick = tasks.Limits { cpu: :total(5s) }
+
+const pages = 200_000
+
+fn confirm(holds: Bool, what: Str) {
+  if not holds { panic("wrong: {what}") }
+}
+
+fn thousands(count: Int) -> List<Int> { List.filled_by(count, at => 1000 * at) }
+
+// An index, and then pages that all name it. They take these lists in turn.
+fn pages_of_an_index(lists: [List<Int>]) -> Graph {
+  tasks.isolated(limits: quick, () => {
+    var encoder = Encoder.new(Options { window: pages })
+    encoder.add(thousands(pages))
+    for page in 0..pages { encoder.add_copying(lists[page % lists.size], 0) }
+    encoder.finish()
+  })
+}
+
+fn pages_keep_the_last_links() {
+  links = copy thousands(pages).last_items(10)
+  graph = pages_of_an_index([links])
+  for page in 1..=pages {
+    confirm(graph.layout(page).refers_to == 0, "the reference of {page}")
+  }
+
+  confirm(graph.layout(1).bits == 49 and graph.layout(pages).bits == 81, "the bits of a page")
+  confirm(graph.save().size == 2_309_533, "the size with the last links")
+}
+
+fn pages_keep_scattered_links() {
+  links = List.filled_by(10, at => 10_000_000 + 20_000_000 * at)
+  graph = pages_of_an_index([links])
+  for page in 1..=pages {
+    expected = if page <= 1022 { some(0) } else { none }
+    confirm(graph.layout(page).refers_to == expected, "the reference of {page}")
+  }
+
+  confirm(graph.save().size == 8_749_553, "the size with scattered links")
+}
+
+fn pages_keep_the_first_links() {
+  links = thousands(10)
+  graph = pages_of_an_index([links])
+  confirm(graph.save().size == 1_584_533, "the size with the first links")
+}
+
+fn main() {
+  pages_keep_the_last_links()
+  pages_keep_scattered_links()
+  pages_keep_the_first_links()
+}
