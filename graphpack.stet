@@ -7,6 +7,8 @@ pub module
 
 must only panic explicitly
 
+import cost
+
 import ./packing/codes
 import ./packing/contents { Contents, is_node_list }
 import ./packing/history as past { History, Sources, chain_length }
@@ -216,6 +218,9 @@ pub fn Encoder.add_copying(edit self, neighbors: [Int], source: Int) fails BadLi
   claim before Plan.copy_from(_, _, earlier, distance) {
     0 <= source < next and distance == next - source and earlier == history.lists[source]
   }
+
+  // Its work goes by the list's own length, whatever the named list, the window or the graph.
+  claim cost.steps() <= 200 * (neighbors.size + 1)
 
   check_list(neighbors)
   node = @starts.size

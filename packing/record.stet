@@ -16,6 +16,8 @@
 // Records are saved as they are, so they're also part of the format in FORMAT.md, and can't change
 // without a new version of that.
 
+import cost
+
 import ./codes { Cursor, Meter, Sink, Stream, Writer, encoded }
 import ./contents as model { Contents, cut_fields, is_node_list, range_fields }
 import ./rising
@@ -55,6 +57,9 @@ pub fn Plan.copy_from(edit self, list: [Int], earlier: [Int], distance: Size) {
   require distance > 0
   proved require is_node_list(list), is_node_list(earlier)
   claim @contents == wanted
+
+  // That's enough for a binary search for each neighbor, however long the earlier list is.
+  claim cost.steps() <= 100 * (list.size + 1)
 
   @contents = proof_only(wanted)
   @distance = distance
