@@ -1,6 +1,6 @@
 # Notes
 ## Open questions
-- **What should happen if copying from the node that I name would save no bits, or make a chain longer than my limit?** The ticket says that the list copies from that node, but rules 2 and 3 forbid it, and they outrank it. Neither is one of its reasons to refuse a list, and rule 14 forbids trying another node. So the list is added and stands alone, which `layout` shows.
+None.
 
 ## Rules that must always hold
 1. Every neighbor list comes back exactly and in order.
@@ -16,7 +16,7 @@
 11. A graph with more edges than my limit is refused before any list is unpacked. Loading takes memory in proportion to that limit and the bytes' length, at most.
 12. The same lists, options and named nodes save to the same bytes, on any machine, however often I stopped, saved, loaded and carried on. They're at most 100 more than the graph's size.
 13. Loading doesn't search the window. Carrying on packs no old list again, and unpacks only those in the last window and on their chains.
-14. When I name a node, my list is compared with no other node's. It copies from that node whenever rules 2 and 3 allow.
+14. When I name a node, my list is compared with no other node's. It copies from that node whenever rules 2 and 3 allow, and otherwise stands alone. Adding it takes time for its own length, but only for the logarithm of the named list's.
 15. A node that I name must already have a list, and be in the window. Otherwise my list is refused, and nothing changes.
 
 ## Other rules

@@ -144,6 +144,7 @@ These hold for any lists, options and named nodes, unless memory runs out. They 
 - Every reference is to a list in the window, and no chain is longer than `max_chain`. The defaults are 7 and 3.
 - For each list that `add` packs, no other reference that those limits allow would take fewer bits. Ties go to the shorter chain, and then to the nearer list. Lists in bytes made by hand may have other references.
 - A list that names a node refers to it if that saves bits and keeps the chain in its limit, and otherwise stands alone. `add_copying` never searches the window. It compares the list with the named node's once at most, and with no other.
+- `add_copying` takes at most 200 steps for each neighbor of the new list, and 200 more, however long the named list is.
 - `layout` gives the reference, the chain and the bits that the list really has.
 - `neighbors` and `has_edge` decode only lists on the node's chain, and no more than the chain has. `has_edge` unpacks none. `degree` reads at most two numbers, from the start of the node's own list. `each_list` decodes as many lists as there are nodes.
 - Finding where a list starts scans at most 520 bytes of the graph's index, however large the lists around it are. A binary search may come first, and its steps aren't counted.
@@ -162,7 +163,7 @@ These hold for any graph and any bytes, with the same exception:
 
 Where the proofs stop:
 - "Fewer bits" compares the ways that this format has to write one list, given the references of those before it. A reference always copies all that the two lists share. It doesn't say that the graph is the smallest possible.
-- No time is proved, and no bound on the memory of packing or loading. The rules about what's searched, compared or unpacked only count calls of the package's routines for those jobs. One comparison may go through the whole of the earlier list, so `add_copying` can be slow for a short list that names a long one.
+- No time is proved, and no bound on the memory of packing or loading. A step is Stet's measure of work, which is roughly one pass of a loop, and it averages out the cost of a list that grows. The rules about what's searched, compared or unpacked only count calls of the package's routines for those jobs.
 - The claims about `each_list` are proved for a closure that collects the lists, and one that fails at a chosen node.
 - A negative `window`, `max_chain` or `max_edges` panics in your own code, before the package sees it. So check any that comes from input.
 - Accidental damage to more than one byte passes the checksum about once in 4 billion times. That's what's known of CRC-32, and isn't proved here. Bytes that were changed on purpose, with a new checksum, may load as a different graph.

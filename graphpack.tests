@@ -46,6 +46,19 @@ test "the model agrees when some lists name a node, and they all come back" (
   expect_same_answers(packed(lists, options, sources), lists)
 }
 
+// Some of these are in the long list below, and some are between its neighbors or past its ends.
+type NearLongList = Int where 998 <= it <= 1601
+
+test "the model agrees on a short list after a much longer one" (picks: [NearLongList; 4]) {
+  long = List.filled_by(300, at => 1000 + 2 * at)
+  step = each(0, 1, 2)
+  short = Set.of(picks.flat_map(pick => [Int(pick), pick + step])).keys().sorted()
+  lists: List<List<Int>> = [long, short, short]
+  sources = Map.of_pairs([(2, 0)])
+  expect_same_choices(lists, Options {}, sources)
+  expect_same_answers(packed(lists, Options {}, sources), lists)
+}
+
 test "a reference saves bits, and keeps within both limits" (
   seed: u64,
   width: Small,

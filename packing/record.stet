@@ -35,6 +35,7 @@ pub type Plan {
   // A plan describes the list that it was made from.
   claim @contents.is_valid() and @degree == @contents.list.size and @distance == @contents.distance
   claim @cuts == @contents.cuts() and @remainder == @contents.remainder()
+  claim @cuts.size <= 2 * @degree + 1
 
 pub fn Plan.new() -> Plan { Plan {} }
 
@@ -67,13 +68,29 @@ pub fn Plan.copy_from(edit self, list: [Int], earlier: [Int], distance: Size) {
   @cuts.clear()
   @remainder.clear()
 
-  var at = 0
-  for earlier_at, candidate in earlier {
+  // Between lists of like size, a binary search would be slower than taking each neighbor in turn.
+  searches = earlier.size > 16 * list.size
+  var at = 0, earlier_at = 0
+  while earlier_at < earlier.size {
     invariant 0 <= at <= list.size and @remainder == wanted.remainder_before(at)
     invariant @cuts == wanted.cuts_before(earlier_at)
     invariant every passed in 0..earlier_at { at == list.size or earlier[passed] < list[at] }
     invariant earlier_at == earlier.size or at == 0 or list[at - 1] < earlier[earlier_at]
+    invariant @cuts.size <= 2 * at + @cuts.size % 2
 
+    // A search leads to a candidate that isn't below `list[at]`, so the next pass moves `at` on.
+    invariant cost.steps()
+      <= if searches {
+        80 * (
+          at + Int(earlier_at == earlier.size or at == list.size or list[at] <= earlier[earlier_at])
+        )
+      } else {
+        at + earlier_at
+      }
+
+    decreases earlier.size - earlier_at
+
+    candidate = earlier[earlier_at]
     while at < list.size and list[at] < candidate {
       invariant 0 <= at <= list.size and @remainder == wanted.remainder_before(at)
       invariant every passed in 0..earlier_at { at == list.size or earlier[passed] < list[at] }
@@ -94,6 +111,12 @@ pub fn Plan.copy_from(edit self, list: [Int], earlier: [Int], distance: Size) {
     }
 
     at += Int(is_shared)
+    earlier_at += 1
+    if searches and not is_shared {
+      skipped_end = earlier.partition_point(node => node < list[at])
+      proof model.no_more_cuts(wanted, earlier_at, skipped_end)
+      earlier_at = skipped_end
+    }
   }
 
   proof model.rest_is_remainder(wanted, at)
@@ -114,6 +137,7 @@ pub fn Plan.copies_nothing(self) -> Bool {
 pub inline fn Plan.bits(self, node: Size) -> Int {
   proved require node <= codes.max_origin
   claim result == @contents.bits(node)
+  claim cost.steps() <= 5 * (@contents.list.size + 1)
 
   proof model.record_is_short(@contents, node)
   var meter = Meter.new()
@@ -125,6 +149,7 @@ pub fn Plan.write(self, node: Size, edit writer: Writer) {
   proved require node <= codes.max_origin
   claim writer.position() == (old writer).position() + @contents.bits(node)
   claim writer.bits() == (old writer).bits() + encoded(@contents.fields(node))
+  claim cost.steps() <= 50 * (@contents.list.size + 1)
 
   proof model.record_is_short(@contents, node)
   @put_record(node, edit writer)
@@ -173,6 +198,7 @@ inline fn put_remainder<S: Sink>(node: Size, remainder: [Int], edit sink: S) {
   proved require node <= codes.max_origin, is_node_list(remainder)
   proved require has_room(sink.bits(), range_fields(node, remainder, 0))
   claim sink.bits() == (old sink).bits() + encoded(range_fields(node, remainder, 0))
+  claim cost.steps() <= 2 * remainder.size
 
   var start = 0
   while start < remainder.size {

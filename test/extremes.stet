@@ -93,8 +93,7 @@ fn one_template() {
 }
 
 // A million short lists that all copy the last two neighbors of one hub, and add a node that it
-// doesn't have. Packing them would go through the hub each time, so the bytes are made by hand, and
-// loading mustn't do the same.
+// doesn't have. Loading or packing them would take hours if it went through the hub each time.
 fn many_copies_of_a_hub() {
   size = 1_000_000
   far = 1 << 55
@@ -121,6 +120,11 @@ fn many_copies_of_a_hub() {
   graph = Graph.load(bytes, max_edges: 4 * size + 2)
   confirm(graph.neighbors(size / 2) == [size + 1, far, 2 * far], "a list that copies from the hub")
   confirm_round_trip(graph, "many copies of a hub")
+
+  var encoder = Encoder.new(graph.options)
+  encoder.add(graph.neighbors(0))
+  for node in 1..=size { encoder.add_copying([2 * node + 1, far, 2 * far], 0) }
+  confirm(encoder.finish().save() == bytes, "the bytes of lists that name the hub")
 }
 
 fn put_counts(numbers: [Int], edit bits: low_bits.Writer) {
