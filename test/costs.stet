@@ -1,6 +1,7 @@
 // Small graphs whose shapes could make a call take minutes or gigabytes. Each piece of work is
 // stopped, and the script fails, if it goes over its limit.
 import graphpack { Encoder, Graph, Options }
+import random
 import tasks
 
 // The work takes a tenth of this or less, so a slow machine has room.
@@ -24,6 +25,19 @@ fn pages_of_an_index(lists: [List<Int>]) -> Graph {
   })
 }
 
+// One reader reads the pages in rising order, in falling order and then shuffled.
+fn confirm_reading(graph: Graph, lists: [List<Int>]) {
+  rising = List.filled_by(pages, at => at + 1)
+  var rng = random.new(1), shuffled = copy rising
+  rng.shuffle(edit shuffled)
+  tasks.isolated(limits: quick, () => {
+    var reader = graph.reader()
+    for page in rising + rising.reversed() + shuffled {
+      confirm(reader.neighbors(page) == lists[(page - 1) % lists.size], "a page's links")
+    }
+  })
+}
+
 fn pages_keep_the_last_links() {
   links = copy thousands(pages).last_items(10)
   graph = pages_of_an_index([links])
@@ -33,6 +47,7 @@ fn pages_keep_the_last_links() {
 
   confirm(graph.layout(1).bits == 49 and graph.layout(pages).bits == 81, "the bits of a page")
   confirm(graph.save().size == 2_309_533, "the size with the last links")
+  confirm_reading(graph, [links])
 }
 
 fn pages_keep_scattered_links() {
@@ -44,16 +59,24 @@ fn pages_keep_scattered_links() {
   }
 
   confirm(graph.save().size == 8_749_553, "the size with scattered links")
+  confirm_reading(graph, [links])
 }
 
 fn pages_keep_the_first_links() {
   links = thousands(10)
   graph = pages_of_an_index([links])
   confirm(graph.save().size == 1_584_533, "the size with the first links")
+  confirm_reading(graph, [links])
+}
+
+fn every_second_page_is_empty() {
+  lists: List<List<Int>> = [thousands(10), []]
+  confirm_reading(pages_of_an_index(lists), lists)
 }
 
 fn main() {
   pages_keep_the_last_links()
   pages_keep_scattered_links()
   pages_keep_the_first_links()
+  every_second_page_is_empty()
 }

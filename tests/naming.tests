@@ -110,3 +110,16 @@ test "a list stands alone if the named node would only tie" {
   encoder.add_copying([neighbor], 0)
   expect encoder.finish().layout(1).refers_to == refers_to
 }
+
+test "overwriting a reader's answers changes none of its later ones" {
+  var encoder = encoder_with([a])
+  encoder.add_copying(b, 0)
+  encoder.add_copying(b, 0)
+  graph = encoder.finish()
+  var reader = graph.reader()
+  for node in [0, 1, 2, 0, 2, 1] {
+    edit answer = reader.neighbors(node)
+    expect answer == if node == 0 { a } else { b }
+    answer.fill(5)
+  }
+}
