@@ -473,6 +473,8 @@ pub type Reader {
 
 pub spec fn Reader.lists(self) -> [List<Int>] { @graph.lists() }
 
+internal spec fn Reader.packing(self) -> History { @graph.history }
+
 pub fn Graph.reader(self) -> Reader {
   claim identical(result.graph, self)
   claim never panics

@@ -185,6 +185,26 @@ test "a reader carries on after an unknown node" {
   expect reader.neighbors(1) == [100, 200, 300]
 }
 
+type Node = Int where -1 <= it <= 24
+
+test "a reader is right in any order, whatever is done to its answers" (
+  seed: u64,
+  nodes: [Node; 100],
+) {
+  lists = similar_lists(seed)
+  graph = packed(lists, Options { window: 24 })
+  var reader = graph.reader()
+  for node in nodes {
+    if lists.get(node) is some(list) {
+      edit answer = reader.neighbors(node)
+      expect answer == list
+      answer.fill(5)
+    } else {
+      expect reader.neighbors(node) fails UnknownNode { .. }
+    }
+  }
+}
+
 data DeadEnd { node: Int }
 
 test "each_list stops at its closure's first failure" {

@@ -2,6 +2,8 @@
 // The claims of `packed` tie `Graph.lists`, which is proof-only, to the lists that really went in.
 // This file is only here for its proofs, and users can't import it.
 
+import cost
+
 import ./graphpack { Encoder, Graph, Options }
 import ./packing/contents { Contents, is_node_list }
 import ./packing/history as past { Sources }
@@ -75,6 +77,31 @@ pub fn read_with(edit reader: graphpack.Reader, node: Int) -> List<Int> {
   claim terminates
 
   reader.neighbors(node)
+}
+
+// Once a reader has read a list that copies from some node, each list that copies directly from the
+// same node or stands alone takes one record, and work only for its own length.
+pub fn read_copies(edit reader: graphpack.Reader, first: Size, later: [Size]) {
+  spec history = (old reader).packing()
+  spec distances = history.distances
+
+  proved require first < history.size(), distances[first] > 0
+  proved require every node in later {
+    node < history.size()
+      and (distances[node] == 0 or node - distances[node] == first - distances[first])
+  }
+
+  claim succeeds
+  claim record.read_list.calls.size <= past.chain_length(distances, first) + 1 + later.size
+
+  _ = reader.neighbors(first)
+  for node in later {
+    spec steps_before = cost.steps()
+    _ = reader.neighbors(node)
+
+    // README.md states this limit. It's a step because it's about only a part of this call.
+    prove cost.steps() - steps_before <= 200 * (history.lists[node].size + 1)
+  }
 }
 
 // A scan visits each node in order with its list, and decodes each record once.
