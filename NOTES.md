@@ -18,11 +18,13 @@ None.
 13. Loading doesn't search the window. Carrying on packs no old list again, and unpacks only those in the last window and on their chains.
 14. When I name a node, my list is compared with no other node's. It copies from that node whenever rules 2 and 3 allow, and otherwise stands alone. Adding it takes time for its own length, but only for the logarithm of the named list's.
 15. A node that I name must already have a list, and be in the window. Otherwise my list is refused, and nothing changes.
+16. A reader gives the right list, whatever it read before and whatever I did to its earlier answers.
+17. When a reader reads several lists in a row that copy directly from one node, each after the first takes time only for its own length. Reading lists that stand alone in between doesn't spoil that.
 
 ## Other rules
 - Between references that take the same bits, the shorter chain wins, and then the nearer list.
 - Each list's reference is chosen without looking ahead, so a higher limit can give a larger graph.
-- A short list may copy from a huge one to save a few bits, and `neighbors` then has to unpack the huge one.
+- A short list may copy from a huge one to save a few bits, and `graph.neighbors` then has to unpack the huge one.
 - An empty list takes up a place in the window, like any other.
 - A list that names its own node is refused, since that node has no list yet.
 - With a window of 0, every node that has a list is outside the window. With a chain limit of 0, I can still name a node in the window, and my list stands alone.

@@ -42,6 +42,8 @@ With a window of 1,000, a crawl of a million pages packs in 0.35 s if each names
 
 **The list stands alone if copying from that node would save no bits, or make a chain longer than `max_chain`.** No other node is tried, and `graph.layout` shows what happened. So a template whose own chain is at the limit can't be copied from.
 
+A short list that names a long one is quick to add, but **reading it may go through the whole of the long one**, and so may `has_edge`. To read many such lists, use `each_list` or one `Reader`. When a reader reads several lists in a row that copy directly from the same node, each after the first takes time only for its own length, even if it reads lists that stand alone in between. Any other read may go through the long list again.
+
 `add_copying` fails with `BadList` first, as `add` does, and then with a `BadSource`, which prints as a plain message. A refusal changes nothing.
 
 | Case | Why |
@@ -95,7 +97,7 @@ fn main() {
 | `graph.degree(node)` | Returns how many neighbors a node has. It reads only the start of one list. |
 | `graph.neighbors(node)` | Returns them, in order. It decodes the node's list and those on its chain. |
 | `graph.has_edge(node, target)` | Says whether `target` is one of them. It reads the same lists, but unpacks none. |
-| `graph.reader()` | Returns a `Reader`, whose `neighbors(node)` reuses its memory from call to call. |
+| `graph.reader()` | Returns a `Reader`, whose `neighbors(node)` reuses its memory from call to call. It keeps the last list that was copied from. |
 | `graph.each_list((node, list) => …)` | Visits every list in order, and decodes each only once. |
 | `graph.layout(node)` | Says which list this one copies from, how long its chain is, and how many bits it takes. |
 | `graph.node_count`, `graph.edge_count`, `graph.byte_size()` | The graph's totals. The size includes its index. |
@@ -147,6 +149,7 @@ These hold for any lists, options and named nodes, unless memory runs out. They 
 - `add_copying` takes at most 200 steps for each neighbor of the new list, and 200 more, however long the named list is.
 - `layout` gives the reference, the chain and the bits that the list really has.
 - `neighbors` and `has_edge` decode only lists on the node's chain, and no more than the chain has. `has_edge` unpacks none. `degree` reads at most two numbers, from the start of the node's own list. `each_list` decodes as many lists as there are nodes.
+- Once a `Reader` has read a list that copies from some node, it decodes one record for each that follows, so long as they copy directly from that node or stand alone. Each takes at most 200 steps for each of its own neighbors, and 200 more.
 - Finding where a list starts scans at most 520 bytes of the graph's index, however large the lists around it are. A binary search may come first, and its steps aren't counted.
 - No index, shift or sum can fail, and every loop ends. The package's only panic is in `add` or `add_copying`, if a graph would reach 2^63 edges.
 

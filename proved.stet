@@ -95,7 +95,10 @@ pub fn read_copies(edit reader: graphpack.Reader, first: Size, later: [Size]) {
   claim record.read_list.calls.size <= past.chain_length(distances, first) + 1 + later.size
 
   _ = reader.neighbors(first)
-  for node in later {
+  for at, node in later {
+    invariant reader.packing() == history and reader.is_keeping(first - distances[first])
+    invariant record.read_list.calls.size <= past.chain_length(distances, first) + 1 + at
+
     spec steps_before = cost.steps()
     _ = reader.neighbors(node)
 

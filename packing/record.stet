@@ -291,6 +291,9 @@ pub fn read_list(
   proved require header.is_in(stream), header.distance == 0 or earlier == contents.earlier
   claim list == contents.list
 
+  // What it skips of the earlier list costs nothing.
+  claim cost.steps() <= 20 * (header.degree + 1)
+
   proof model.parts_add_up(contents, 0)
   var cursor = body_cursor(stream, header)
   copied.clear()
@@ -300,6 +303,7 @@ pub fn read_list(
     while stretches.are_left() {
       invariant stretches.are_next(cursor, header)
       invariant copied == contents.copied_before(stretches.start)
+      invariant cost.steps() <= 4 * (copied.size + Int(stretches.done > 0))
       decreases stretches.cuts + 2 - stretches.done
 
       (start, end) = stretches.next_copied(edit cursor, header)
@@ -308,6 +312,25 @@ pub fn read_list(
   }
 
   prove copied == contents.copied_before(contents.earlier.size)
+  merge_remainder(edit cursor, header, copied, edit list)
+}
+
+// Makes `list` the copied nodes and those of the remainder, in order.
+inline fn merge_remainder(
+  edit cursor: Cursor,
+  header: Header,
+  copied: [Int],
+  edit list: List<Int>,
+) {
+  spec contents = header.contents
+
+  proved require contents.is_valid(), header.node <= codes.max_origin
+  proved require header.degree == contents.list.size, copied == contents.copied()
+  proved require cursor.ahead == range_fields(header.node, contents.remainder(), 0)
+  claim list == contents.list
+  claim cost.steps() <= 8 * (list.size + 1)
+
+  proof model.parts_add_up(contents, 0)
   list.clear()
   list.reserve(header.degree)
   var merged = 0
@@ -337,6 +360,7 @@ inline fn merge_piece(
   proved require model.is_piece(contents.remainder(), done, first, length)
   proved require model.is_merged(contents, list, merged, done)
   claim model.is_merged(contents, list, merged, done + length)
+  claim cost.steps() + 1 <= list.size - (old list).size
 
   while merged < copied.size and copied[merged] < first {
     // The list so far is the start of the real one.
@@ -466,6 +490,7 @@ inline fn Stretches.next_copied(edit self, edit cursor: Cursor, header: Header) 
   proved require contents.is_valid(), @are_next(cursor, header), @are_left()
   claim @are_next(cursor, header) and @done == old @done + 2
   claim result.0 == old @start and result.0 <= result.1 <= @start
+  claim old @done == 0 or result.0 < result.1
   claim contents.copied_before(@start)
     == contents.copied_before(old @start) + contents.earlier[result.0..result.1]
 
