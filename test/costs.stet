@@ -74,9 +74,42 @@ fn every_second_page_is_empty() {
   confirm_reading(pages_of_an_index(lists), lists)
 }
 
+fn loaded_in(megabytes: Int, bytes: [u8], max_edges: Int = Int.max_value()) -> Graph {
+  limits = tasks.Limits { ..quick, memory: megabytes * 1_000_000 }
+  tasks.isolated(limits: limits, () => Graph.load(bytes, max_edges))
+}
+
+fn near_references_in_a_wide_window() {
+  menu = thousands(500)
+  var encoder = Encoder.new(Options { window: 100_000 })
+  encoder.add(menu)
+  for node in 1..100_000 {
+    encoder.add_copying(menu, if node % 500 == 0 { node - 1 } else { node - node % 500 })
+  }
+
+  bytes = encoder.finish().save()
+  confirm(bytes.size == 500_071, "the size with near references")
+
+  var more = Encoder.resume(loaded_in(40, bytes))
+  more.add_copying(menu, 0)
+  layout = more.finish().layout(100_000)
+  confirm(layout.refers_to == 0 and layout.bits == 51, "a far reference after carrying on")
+}
+
+fn no_references_in_the_widest_window() {
+  var encoder = Encoder.new(Options { window: Int.max_value() })
+  encoder.add([])
+  for _ in 1..8_000_000 { encoder.add_copying([], 0) }
+  bytes = encoder.finish().save()
+  confirm(bytes.size == 1_000_056, "the size of the empty lists")
+  confirm(loaded_in(100, bytes, max_edges: 100).options.window == Int.max_value(), "their window")
+}
+
 fn main() {
   pages_keep_the_last_links()
   pages_keep_scattered_links()
   pages_keep_the_first_links()
   every_second_page_is_empty()
+  near_references_in_a_wide_window()
+  no_references_in_the_widest_window()
 }
