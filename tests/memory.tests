@@ -4,6 +4,9 @@ import graphpack { Encoder, Graph, Options }
 import random
 import tasks
 
+import ./by_hand { with_window }
+import ./samples { add_to }
+
 // Lists of these sizes all start alike, so each can copy from any other.
 fn packed(sizes: [Int], options: Options) -> Graph {
   var encoder = Encoder.new(options)
@@ -84,4 +87,36 @@ test "memory is in proportion to the lists that are in use" (
   answers =
     tasks.isolated(limits: their_lists, () => short_nodes.map(node => graph.neighbors(node)))
   expect answers.map(list => list.size) == short_nodes.map(node => sizes[node])
+}
+
+// Lists of about this size, which each name one that's at most `reach` back.
+fn bytes_reaching(reach: Int, nodes: Int, size: Int, seed: u64) -> List<u8> {
+  var rng = random.new(seed), encoder = Encoder.new(Options { window: reach })
+  longest = List.filled_by(size, at => 100_000 + at)
+  for node in 0..nodes {
+    choices = min(node, reach)
+    source = if choices == 0 { none } else { some(node - 1 - rng.below(choices)) }
+    add_to(edit encoder, longest[rng.below(10)..], source)
+  }
+
+  encoder.finish().save()
+}
+
+type VeryWide = Int where it > 1000
+
+test "loading's memory goes by how far the references reach, in any very wide window" (
+  seed: u64,
+  reach: Width,
+  window: VeryWide,
+) {
+  bytes = with_window(bytes_reaching(reach, 300, 1000, seed), window)
+  in_reach = room_for(300, (reach + 5) * 1000)
+  expect tasks.isolated(limits: in_reach, () => Graph.load(bytes)).save() == bytes
+}
+
+test "in a narrower window, the lists that are out of reach take a fixed 9 MB at most" {
+  reach = each(0, 1, 12)
+  bytes = with_window(bytes_reaching(reach, 200, hub, 1), each(150, 1000))
+  limits = tasks.Limits { memory: room_for(200, (reach + 5) * hub).memory + 9_000_000 }
+  expect tasks.isolated(limits: limits, () => Graph.load(bytes)).save() == bytes
 }
