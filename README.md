@@ -22,7 +22,7 @@ fn main() {
 demo/main.stet is a longer example.
 
 ## Naming the list to copy from
-If you know which earlier node a list was made from, such as a page's template, name it. The window isn't searched, so a wide one is cheap.
+If you know which earlier node a list was made from, such as a page's template, name it. The window isn't searched, so a wide one is cheap in time. **It isn't cheap in memory:** an encoder, new or carried on, holds its whole window unpacked, at 8 bytes for each link and some 40 for each list. A window of a million lists of 500 links takes 4 GB.
 
 ```stet
 import graphs/graphpack { Encoder, Options }
@@ -133,9 +133,11 @@ Nearly 9 in 10 of those pages have a template, which is the first page of their 
 | names the page before it | 1,000 | 18 ns | 0.35 s |
 | names the page before it | 1,000,000 | 27 ns | 0.54 s |
 
-The time of `add` grows with `window`, and the time of a query with the sizes of the lists on its chain. Loading takes time for each node and edge, whatever the window. `Encoder.resume` copies the packed bits and their index, and unpacks only the last window and its chains. packing/record.stet describes how a list is stored.
+The time of `add` grows with `window`, and the time of a query with the sizes of the lists on its chain. Loading takes time for each node and edge, and never searches the window. `Encoder.resume` copies the packed bits and their index, and unpacks only the last window and its chains. packing/record.stet describes how a list is stored.
 
-An encoder holds its last `window` lists unpacked, even if `max_chain` is 0 or every list names a node, and `each_list` and `Graph.load` may hold as many. A `Reader` keeps the room that its longest list took.
+An encoder holds its last `window` lists unpacked, even if `max_chain` is 0 or every list names a node. A `Reader` keeps the room that its longest list took.
+
+`each_list` and `Graph.load` hold as many lists as the farthest reference reaches back, whatever the window. To find that distance, loading makes one more pass over the records, which takes 8 bytes for each node in the window. It skips that pass, and holds the stated window, if that's at most 7, or while it's at most 1,000 and has no more than a million links in it.
 
 ## What's proved
 These hold for any lists, options and named nodes, unless memory runs out. They cover the bits that are really written and read, and proved.stet states the main ones.
@@ -161,12 +163,13 @@ These hold for any graph and any bytes, with the same exception:
 - Saved bytes are at most 100 more than `byte_size`.
 - However often you stop, save, load and carry on, the result saves to the bytes of packing the lists in one go, with the same named nodes.
 - Loading never runs the encoder's search of the window. It unpacks nothing from bytes that it refuses as too large, and never a list that's longer than `max_edges`.
+- Between one record of a sound graph and the next, loading keeps no more earlier lists than the farthest reference reaches back, or else at most 7, or at most 1,000 that have a million neighbors or fewer in all.
 - Carrying on packs no list again. It unpacks only lists in the last window and on their chains, and no more lists than there are nodes.
 - Saving, loading and carrying on always end, and never panic.
 
 Where the proofs stop:
 - "Fewer bits" compares the ways that this format has to write one list, given the references of those before it. A reference always copies all that the two lists share. It doesn't say that the graph is the smallest possible.
-- No time is proved, and no bound on the memory of packing or loading. A step is Stet's measure of work, which is roughly one pass of a loop, and it averages out the cost of a list that grows. The rules about what's searched, compared or unpacked only count calls of the package's routines for those jobs.
+- No time is proved, and no bound in bytes on the memory of packing or loading. A step is Stet's measure of work, which is roughly one pass of a loop, and it averages out the cost of a list that grows. The rules about what's searched, compared or unpacked only count calls of the package's routines for those jobs.
 - The claims about `each_list` are proved for a closure that collects the lists, and one that fails at a chosen node.
 - A negative `window`, `max_chain` or `max_edges` panics in your own code, before the package sees it. So check any that comes from input.
 - Accidental damage to more than one byte passes the checksum about once in 4 billion times. That's what's known of CRC-32, and isn't proved here. Bytes that were changed on purpose, with a new checksum, may load as a different graph.

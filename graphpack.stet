@@ -84,7 +84,7 @@ pub type Encoder {
   // The bits that have been written are the records of the window's history, and nothing else.
   claim @records.bits() == @window.history.records_before(@starts.size)
   claim @starts.size == @window.history.size() and @window.history.has_starts(@starts.all)
-  claim @starts.last <= @records.position()
+  claim @starts.last <= @records.position() and @window.capacity == @window.history.window
   claim every distance in @window.history.distances { distance <= @longest_distance }
   claim @edge_count == @window.history.lists.sum(list => list.size)
 

@@ -27,6 +27,15 @@ pub spec fn History.first(self, count: Int) -> History {
   History { ..self, lists: @lists[..count], distances: @distances[..count] }
 }
 
+// How many edges the latest lists have.
+pub spec fn History.last_edges(self, count: Int) -> Int {
+  opaque
+
+  require count >= 0
+
+  @lists[max(@size() - count, 0)..].sum(list => list.size)
+}
+
 pub spec fn History.is_valid(self) -> Bool {
   @distances.size == @size() and every node in 0..@size() {
     is_node_list(@lists[node]) and @is_sound(node, @lists[node], @distances[node])
@@ -52,6 +61,11 @@ pub spec fn chain_length(distances: [Int], node: Int) -> Int {
 
   if not 0 <= node < distances.size or distances[node] <= 0 { return 0 }
   1 + chain_length(distances, node - distances[node])
+}
+
+// Whether no distance is more than this one, which is among them unless it's 0.
+pub spec fn is_longest(longest: Int, distances: [Int]) -> Bool {
+  (longest == 0 or distances.has(longest)) and every distance in distances { distance <= longest }
 }
 
 // Whether `other` is the node itself, or one that its references lead to.

@@ -12,6 +12,12 @@ import ./saved { Summary }
 import ./untrusted { Damaged }
 import ./window { Window }
 
+// Finding how far the references reach takes another pass over the records. That isn't worth it for
+// a window as narrow as the default, or for one that isn't wide while it holds few edges.
+const narrow_window = 7
+const wide_window = 1000
+const few_edges = 1_000_000
+
 // What's known of the records that have been checked.
 pub type Loader {
   // Where the next record starts.
@@ -51,18 +57,53 @@ pub fn check_records(stream: Stream, summary: Summary) -> Loader fails Damaged {
     if is_wanted(stream, summary, wanted) { succeeds and result.window.history == wanted }
   }
 
+  // Whatever window is stated, it holds only as many lists as the references reach, or very little.
+  claim before Loader.check_next(checked, _, _) {
+    every wanted: History {
+      if is_wanted(stream, summary, wanted) {
+        count = checked.window.capacity
+        past.is_longest(count, wanted.distances)
+          or count <= 7
+          or (count <= 1000 and checked.window.history.last_edges(count) <= 1_000_000)
+      }
+    }
+  }
+
   var loader = Loader { window: Window.new(summary.window, summary.max_chain) }
+  var may_narrow = summary.window > narrow_window, held_edges = 0
 
   // Each record takes a bit at least, so a false count fails at the end of the stream.
   for node in 0..summary.node_count {
     invariant loader.is_in(stream) and loader.starts.size == node
-    invariant loader.window.capacity == summary.window
-    invariant loader.window.max_chain == summary.max_chain
-    invariant every wanted: History {
-      if is_wanted(stream, summary, wanted) { loader.window.history == wanted.first(node) }
+    invariant loader.window.history.window == summary.window
+    invariant if may_narrow {
+      loader.window.capacity == summary.window > 0
+        and held_edges == loader.window.history.last_edges(summary.window)
+        and 0 <= held_edges <= loader.edge_count
     }
 
+    invariant loader.window.max_chain == summary.max_chain
+    invariant every wanted: History {
+      if is_wanted(stream, summary, wanted) {
+        loader.window.history == wanted.first(node)
+          and (may_narrow
+            or loader.window.capacity == summary.window <= 7
+            or past.is_longest(loader.window.capacity, wanted.distances))
+      }
+    }
+
+    if may_narrow and (summary.window > wide_window or held_edges > few_edges) {
+      loader.window.narrow(find_reach(stream, summary))
+      may_narrow = false
+    }
+
+    spec checked = loader.window.history
+    leaving = loader.window.leaving_degree()
     loader.check_next(stream, summary)
+    if may_narrow {
+      proof past.last_edges_move_on(checked, loader.window.history, loader.list, summary.window)
+      held_edges += loader.list.size - leaving
+    }
   }
 
   proof codes.end_is_exact(stream, loader.window.history.records_before(summary.node_count))
@@ -80,10 +121,13 @@ fn Loader.check_next(edit self, stream: Stream, summary: Summary) fails Damaged 
 
   proved require @is_in(stream)
   claim if succeeds { @is_in(stream) and @starts.size == old @starts.size + 1 }
+  claim if succeeds { @window.history.lists == history.lists + [@list] }
+  claim @window.history.window == history.window
   claim @window.capacity == old @window.capacity and @window.max_chain == old @window.max_chain
 
   claim every wanted: History {
-    if is_under_way(stream, summary, history, wanted) {
+    if is_under_way(stream, summary, history, wanted)
+        and wanted.distances[history.size()] <= old @window.capacity {
       succeeds and @window.history == wanted.first(history.size() + 1)
     }
   } by {
@@ -130,4 +174,49 @@ fn Loader.check_next(edit self, stream: Stream, summary: Summary) fails Damaged 
   @position = end
   @edge_count += degree
   @longest_distance = max(@longest_distance, distance)
+}
+
+// Returns how far back the references reach, without unpacking any list. It only fails if the
+// records are damaged, but it doesn't find all damage.
+fn find_reach(stream: Stream, summary: Summary) -> Size fails Damaged {
+  proved require stream.holds(0, []), summary.window > 0
+  claim if succeeds { result <= summary.window }
+  claim every wanted: History {
+    if is_wanted(stream, summary, wanted) { succeeds and past.is_longest(result, wanted.distances) }
+  }
+
+  // Where a record ends depends on the degree of the list that it refers to. The newest is first.
+  var degrees = Deque<Size>(), position = 0, longest: Size = 0
+
+  // The count of nodes may be false, but each takes a bit at least.
+  degrees.reserve(min(summary.window, min(summary.node_count, summary.bit_count)))
+  for node in 0..summary.node_count {
+    invariant stream.holds(position, []) and node <= position
+    invariant degrees.size == min(node, summary.window) and longest <= summary.window
+    invariant every wanted: History {
+      if is_wanted(stream, summary, wanted) {
+        position == wanted.records_before(node).size
+          and past.is_longest(longest, wanted.distances[..node])
+          and every back in 0..degrees.size { degrees[back] == wanted.lists[node - 1 - back].size }
+      }
+    }
+
+    prove every wanted: History {
+      if is_wanted(stream, summary, wanted) {
+        untrusted.is_record_at(stream, position, node, degrees, wanted.contents(node))
+          and wanted.records_before(node + 1).size == position + wanted.contents(node).bits(node)
+      }
+    } by {
+      codes.exact_is_held(stream, wanted.records_before(wanted.size()))
+      past.reference_is_sound(wanted, node)
+      past.record_is_held(wanted, stream, wanted.size(), node)
+    }
+
+    (degree, distance) = untrusted.skip_record(stream, edit position, node, degrees)
+    if degrees.size == summary.window { _ = degrees.pop_back() }
+    degrees.push_front(degree)
+    longest = max(longest, distance)
+  }
+
+  longest
 }

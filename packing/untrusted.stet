@@ -20,6 +20,7 @@ pub fn check_header(stream: Stream, edit position: Int) -> (Size, Size) fails Da
     (degree, distance) = result
     degree <= max_degree
       and (degree > 0 or distance == 0)
+      and position > old position
       and stream.spans(old position, position, header_fields(degree, distance))
   }
 
@@ -105,6 +106,44 @@ pub fn check_body(
   }
 
   Header { node, degree, distance, body, contents: proof_only(contents) }
+}
+
+// Moves past a record, and returns its degree and distance. `degrees` has those of the lists that
+// it may refer to, newest first. Without the lists themselves, this can't check it in full.
+pub inline fn skip_record(
+  stream: Stream,
+  edit position: Int,
+  node: Size,
+  degrees: Deque<Size>,
+) -> (Size, Size) fails Damaged {
+  proved require stream.holds(position, []), node <= codes.max_origin
+  claim if succeeds {
+    stream.holds(position, []) and position > old position and result.1 <= degrees.size
+  }
+
+  claim every wanted: Contents {
+    if is_record_at(stream, old position, node, degrees, wanted) {
+      succeeds
+        and result.0 == wanted.list.size
+        and result.1 == wanted.distance
+        and position == old position + wanted.bits(node)
+    }
+  } by {
+    record_is_skipped(stream, old position, node, wanted)
+  }
+
+  (degree, distance) = check_header(stream, edit position)
+  if distance > degrees.size { fail Damaged {} }
+
+  copied = if distance == 0 {
+    0
+  } else {
+    check_stretches(stream, edit position, degrees[distance - 1]).0
+  }
+
+  if copied > degree { fail Damaged {} }
+  _ = check_remainder(stream, edit position, node, degree - copied, [])
+  (degree, distance)
 }
 
 // Returns how many neighbors are copied, and the cuts between the stretches.
@@ -293,6 +332,7 @@ inline fn next(stream: Stream, edit position: Int, code: Code) -> Size fails Dam
   proved require stream.holds(position, [])
   claim if succeeds {
     stream.spans(old position, position, [Field { code, number: result }])
+      and position > old position
   }
 
   number = stream.number_at(position, code) else fail Damaged {}

@@ -17,6 +17,7 @@ pub spec fn Earlier.is_of(self, history: History, node: Int) -> Bool {
 }
 
 pub type Window {
+  // How many lists it may hold. That's the user's window, unless it has been narrowed.
   pub readonly capacity: Limit,
   pub readonly max_chain: Limit,
   // The newest list is first.
@@ -25,14 +26,14 @@ pub type Window {
   pub readonly history: ProofOnly<History>,
 }
   // Every reference keeps the limits, and saves bits.
-  claim @history.is_valid() and @history.window == @capacity and @history.max_chain == @max_chain
+  claim @history.is_valid() and @capacity <= @history.window and @history.max_chain == @max_chain
 
   // The window has the latest lists, and knows the true chain of each.
   claim @recent.size == min(@capacity, @history.size())
   claim every back in 0..@recent.size { @recent[back].is_of(@history, @history.size() - 1 - back) }
 
 pub fn Window.new(capacity: Limit, max_chain: Limit) -> Window {
-  claim result.history == History { window: capacity, max_chain }
+  claim result.history == History { window: capacity, max_chain } and result.capacity == capacity
 
   Window { capacity, max_chain, history: proof_only(History { window: capacity, max_chain }) }
 }
@@ -50,21 +51,47 @@ pub fn Window.after(
     recent[back].is_of(history, history.size() - 1 - back)
   }
 
-  claim result.history == history
+  claim result.history == history and result.capacity == capacity
 
   Window { capacity, max_chain, recent, history }
 }
 
+// Lets go of all but this many of the latest lists, and holds no more than that from now on.
+pub fn Window.narrow(edit self, capacity: Limit) {
+  proved require capacity <= @capacity
+  claim @capacity == capacity and @history == old @history and @max_chain == old @max_chain
+
+  while @recent.size > capacity {
+    decreases @recent.size
+
+    _ = @recent.pop_back()
+  }
+
+  @capacity = capacity
+}
+
+// Returns the degree of the list that it will let go of next, or 0 if it has room for another.
+pub fn Window.leaving_degree(self) -> Size {
+  claim result
+    == if 0 < @capacity <= @history.size() {
+      @history.lists[@history.size() - @capacity].size
+    } else {
+      0
+    }
+
+  if 0 < @capacity == @recent.size { @recent[@capacity - 1].list.size } else { 0 }
+}
+
 // Whether the limits let the next list have a reference at this distance, or 0 for none.
 pub fn Window.allows(self, distance: Size) -> Bool {
-  claim result == @history.allows(@history.size(), distance)
+  claim result == (distance <= @capacity and @history.allows(@history.size(), distance))
 
   distance == 0 or (distance <= @recent.size and @recent[distance - 1].chain < @max_chain)
 }
 
 // Returns the list that such a reference leads to, which is empty for none.
 pub fn Window.list_at(self, distance: Size) -> [Int] {
-  proved require @history.allows(@history.size(), distance)
+  proved require distance <= @capacity, @history.allows(@history.size(), distance)
   claim result == @history.contents_with(@history.size(), [], distance).earlier
   claim is_node_list(result)
 
@@ -74,6 +101,7 @@ pub fn Window.list_at(self, distance: Size) -> [Int] {
 // Makes `best` the plan that takes fewest bits. `trial` is only working space.
 pub fn Window.choose(self, node: Size, list: [Int], edit best: Plan, edit trial: Plan) {
   proved require node == @history.size(), node <= codes.max_origin, is_node_list(list)
+  proved require @capacity == @history.window
   claim @history.is_best(node, list, best.distance)
   claim best.contents == @history.contents_with(node, list, best.distance)
 
@@ -137,6 +165,7 @@ pub fn Window.choose_named(
 // Remembers a list that was written with a reference at this distance, or 0 if it stands alone.
 pub fn Window.push(edit self, list: [Int], distance: Size) {
   proved require is_node_list(list), @history.is_sound(@history.size(), list, distance)
+  proved require distance <= @capacity
   claim @history == (old @history).after(list, distance)
   claim @capacity == old @capacity and @max_chain == old @max_chain
 

@@ -1,5 +1,6 @@
 // Small graphs whose shapes could make a call take minutes or gigabytes. Each piece of work is
 // stopped, and the script fails, if it goes over its limit.
+import crc
 import graphpack { Encoder, Graph, Options }
 import random
 import tasks
@@ -105,6 +106,24 @@ fn no_references_in_the_widest_window() {
   confirm(loaded_in(100, bytes, max_edges: 100).options.window == Int.max_value(), "their window")
 }
 
+fn one_far_reference() {
+  list = [100, 200, 300, 400, 500]
+  var encoder = Encoder.new(Options { window: 1_000_000 })
+  encoder.add(list)
+  for _ in 1..1_000_000 { encoder.add_copying([], 0) }
+  encoder.add_copying(list, 0)
+  var bytes = encoder.finish().save()
+  confirm(bytes.size == 125_069, "the size with one far reference")
+  layout = Graph.load(bytes).layout(1_000_000)
+  confirm(layout.refers_to == 0 and layout.bits == 45, "the far reference")
+
+  bytes.truncate(bytes.size - 4)
+  bytes.store_le64(12, 999_999)
+  bytes.put_le32(crc.crc32(0, bytes))
+  _ = Graph.load(bytes) catch :damaged { return }
+  panic("a reference outside the window loaded")
+}
+
 fn main() {
   pages_keep_the_last_links()
   pages_keep_scattered_links()
@@ -112,4 +131,5 @@ fn main() {
   every_second_page_is_empty()
   near_references_in_a_wide_window()
   no_references_in_the_widest_window()
+  one_far_reference()
 }

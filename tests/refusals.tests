@@ -3,7 +3,7 @@ import graphpack { Graph, LoadError, Options }
 import random
 import tasks
 
-import ./by_hand { Handmade, count, gap, graph_of }
+import ./by_hand { Handmade, count, gap, graph_of, with_window }
 import ./samples { Small, expect_same_answers, packed, similar_lists }
 
 const three_lists: List<List<Int>> = [[1, 2, 3, 40, 95], [0, 2, 3, 40, 95], []]
@@ -201,6 +201,17 @@ test "with any bit changed and a right checksum, a graph is refused or keeps the
     var changed = copy bytes[..bytes.size - 4]
     changed[bit / 8] ^= u8(1) << (bit % 8)
     expect_refused_or_sound(with_checksum(changed))
+  }
+}
+
+test "a very wide window changes nothing about which records are refused" (seed: u64) {
+  // A window of 7 is as good as any for five lists.
+  bytes = packed(similar_lists(seed, 5)).save()
+  for bit in 8 * 20..8 * (bytes.size - 4) {
+    var changed = copy bytes
+    changed[bit / 8] ^= u8(1) << (bit % 8)
+    expect refusal(with_window(changed, Int.max_value()), 1000)
+      == refusal(with_window(changed, 7), 1000)
   }
 }
 

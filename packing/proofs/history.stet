@@ -152,6 +152,19 @@ pub proof fn reference_is_needed(history: History, other: Int) {
   }
 }
 
+pub proof fn last_edges_move_on(history: History, later: History, list: [Int], count: Int) {
+  spec leaving = if count <= history.size() {
+    history.lists[history.size() - count].size
+  } else {
+    0
+  }
+
+  require count > 0, later.lists == history.lists + [list]
+
+  claim later.last_edges(count) == history.last_edges(count) + list.size - leaving
+  claim 0 <= later.last_edges(count) <= later.lists.sum(each => each.size)
+}
+
 // ## The start of a history
 
 proof fn first_has_same_chain(distances: [Int], count: Int, node: Int) {

@@ -129,6 +129,41 @@ proof fn body_has_both(stream: Stream, position: Int, node: Int, wanted: Content
   }
 }
 
+// Whether this record is at the position, and `degrees` has that of the list that it refers to.
+pub spec fn is_record_at(
+  stream: Stream,
+  position: Int,
+  node: Int,
+  degrees: Deque<Size>,
+  wanted: Contents,
+) -> Bool {
+  record.is_stored(stream, position, node, wanted)
+    and wanted.distance <= degrees.size
+    and (wanted.distance == 0 or degrees[wanted.distance - 1] == wanted.earlier.size)
+}
+
+proof fn record_is_skipped(stream: Stream, position: Int, node: Int, wanted: Contents) {
+  spec first = header_fields(wanted.list.size, wanted.distance)
+  spec stretches = stretch_fields(wanted.cuts())
+  spec ranges = range_fields(node, wanted.remainder(), 0)
+  spec body = position + codes.encoded(first).size
+  spec middle = body + if wanted.distance == 0 { 0 } else { codes.encoded(stretches).size }
+
+  require record.is_stored(stream, position, node, wanted)
+
+  claim is_header_at(stream, position, wanted), are_ranges_at(stream, middle, node, wanted, 0)
+  claim wanted.distance == 0 or are_cuts_at(stream, body, wanted.earlier.size, wanted)
+  claim wanted.list.size - wanted.remainder().size
+    == if wanted.distance == 0 { 0 } else { model.copied_size(wanted.cuts(), wanted.earlier.size) }
+  claim position + wanted.bits(node) == middle + codes.encoded(ranges).size
+
+  record_has_both(stream, position, node, wanted)
+  body_has_both(stream, body, node, wanted)
+  model.parts_give_the_list(wanted)
+  codes.encodings_join(first, wanted.body(node))
+  codes.encodings_join(stretches, ranges)
+}
+
 proof fn cut_count_is_read(stream: Stream, position: Int, earlier_degree: Int, wanted: Contents) {
   require are_cuts_at(stream, position, earlier_degree, wanted)
   claim stream.number_at(position, :count) == Size(wanted.cuts().size)
@@ -202,7 +237,7 @@ spec fn is_wanted(
 ) -> Bool {
   are_ranges_at(stream, position, node, wanted, 0)
     and wanted.remainder().size == size
-    and wanted.earlier == earlier
+    and (earlier.size == 0 or wanted.earlier == earlier)
 }
 
 // Whether the wanted remainder's next range is at this position, and passes every check.
