@@ -290,6 +290,27 @@ pub inline fn Stream.number_at(self, position: Int, code: Code) -> Size? {
   number
 }
 
+// Returns how many bits the number at this position takes. Unlike `code.bits` of that number, this
+// doesn't have to wait for its tail to be read.
+pub inline fn Stream.size_at(self, position: Int, code: Code, number: ProofOnly<Size>) -> Int {
+  proved require @holds(position, code.encoding(number))
+  claim result == code.bits(number)
+
+  proof code_reads_back(@bytes, position, code, number)
+  word = peek(@bytes, position)
+  zeros = word.trailing_zeros()
+  code.head_bits(zeros) + code.width_at(word, zeros)
+}
+
+// Whether the number at this position is a gap of 0. Its first three bits usually rule that out.
+pub inline fn Stream.is_zero_gap_at(self, position: Int) -> Bool {
+  proved require @holds(position, [])
+  claim result == (@number_at(position, :gap) == 0)
+
+  proof unfold Code.gap.encoding(0)
+  @bits_at(position, 3) == Code.gap.head(0) and @number_at(position, :gap) == 0
+}
+
 // Starts to read the fields that were written at this position.
 pub inline fn Stream.cursor(
   self,

@@ -292,7 +292,7 @@ inline fn next_range(stream: Stream, edit position: Int, left: Int) -> (Size, Si
   }
 
   gap = next(stream, edit position, :gap)
-  if left == 1 or stream.number_at(position, :gap) != 0 { return (gap, 1) }
+  if left == 1 or not stream.is_zero_gap_at(position) { return (gap, 1) }
 
   spec after_gap = position
   proof codes.spans_one(stream, position, :gap, 0)
@@ -337,6 +337,6 @@ inline fn next(stream: Stream, edit position: Int, code: Code) -> Size fails Dam
 
   number = stream.number_at(position, code) else fail Damaged {}
   proof codes.spans_one(stream, position, code, number)
-  position += code.bits(number)
+  position += stream.size_at(position, code, proof_only(number))
   number
 }
