@@ -98,21 +98,26 @@ fn near_references_in_a_wide_window() {
 }
 
 fn no_references_in_the_widest_window() {
-  var encoder = Encoder.new(Options { window: Int.max_value() })
-  encoder.add([])
-  for _ in 1..8_000_000 { encoder.add_copying([], 0) }
-  bytes = encoder.finish().save()
+  bytes = tasks.isolated(limits: quick, () => {
+    var encoder = Encoder.new(Options { window: Int.max_value() })
+    for _ in 0..8_000_000 { encoder.add([]) }
+    encoder.finish().save()
+  })
+
   confirm(bytes.size == 1_000_056, "the size of the empty lists")
   confirm(loaded_in(100, bytes, max_edges: 100).options.window == Int.max_value(), "their window")
 }
 
 fn one_far_reference() {
   list = [100, 200, 300, 400, 500]
-  var encoder = Encoder.new(Options { window: 1_000_000 })
-  encoder.add(list)
-  for _ in 1..1_000_000 { encoder.add_copying([], 0) }
-  encoder.add_copying(list, 0)
-  var bytes = encoder.finish().save()
+  var bytes = tasks.isolated(limits: quick, () => {
+    var encoder = Encoder.new(Options { window: 1_000_000 })
+    encoder.add(list)
+    for _ in 1..1_000_000 { encoder.add([]) }
+    encoder.add_copying(list, 0)
+    encoder.finish().save()
+  })
+
   confirm(bytes.size == 125_069, "the size with one far reference")
   layout = Graph.load(bytes).layout(1_000_000)
   confirm(layout.refers_to == 0 and layout.bits == 45, "the far reference")
@@ -124,6 +129,22 @@ fn one_far_reference() {
   panic("a reference outside the window loaded")
 }
 
+fn copying_is_off_in_a_wide_window() {
+  graph = tasks.isolated(limits: quick, () => {
+    var encoder = Encoder.new(Options { window: pages, max_chain: 0 })
+    for node in 0..pages { encoder.add([node]) }
+    encoder.finish()
+  })
+
+  confirm(graph.save().size == 175_056, "the size with copying off")
+  var more = Encoder.resume(graph)
+  more.add_copying([0], 0)
+  grown = more.finish()
+  for node in 0..=pages {
+    confirm(grown.layout(node).refers_to is none, "the reference of {node}")
+  }
+}
+
 fn main() {
   pages_keep_the_last_links()
   pages_keep_scattered_links()
@@ -132,4 +153,5 @@ fn main() {
   near_references_in_a_wide_window()
   no_references_in_the_widest_window()
   one_far_reference()
+  copying_is_off_in_a_wide_window()
 }
