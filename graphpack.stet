@@ -174,6 +174,11 @@ pub fn Encoder.add(edit self, neighbors: [Int]) fails BadList {
 
   claim @window.capacity == old @window.capacity and @window.max_chain == old @window.max_chain
 
+  // The work for a list that can't copy goes by its own length, whatever the window.
+  claim if neighbors.is_empty() or old @window.max_chain == 0 {
+    cost.steps() <= 200 * (neighbors.size + 1)
+  }
+
   check_list(neighbors)
   node = @starts.size
   @window.choose(node, neighbors, edit @plan, edit @trial)
