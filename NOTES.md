@@ -21,6 +21,7 @@ None.
 16. A reader gives the right list, whatever it read before and whatever I did to its earlier answers.
 17. When a reader reads several lists in a row that copy directly from one node, each after the first takes time only for its own length. Reading lists that stand alone in between doesn't spoil that.
 18. Loading's memory doesn't grow with a window that no reference uses. It holds as many lists as the references really reach back, plus a small fixed number and a few bytes for each node.
+19. The time to add an empty list, or any list when the chain limit is 0, doesn't grow with the window.
 
 ## Other rules
 - Between references that take the same bits, the shorter chain wins, and then the nearer list.

@@ -133,7 +133,7 @@ Nearly 9 in 10 of those pages have a template, which is the first page of their 
 | names the page before it | 1,000 | 18 ns | 0.35 s |
 | names the page before it | 1,000,000 | 27 ns | 0.54 s |
 
-The time of `add` grows with `window`, and the time of a query with the sizes of the lists on its chain. Loading takes time for each node and edge, and never searches the window. `Encoder.resume` copies the packed bits and their index, and unpacks only the last window and its chains. packing/record.stet describes how a list is stored.
+The time of `add` grows with `window`, unless the list is empty or `max_chain` is 0. The time of a query grows with the sizes of the lists on its chain. Loading takes time for each node and edge, and never searches the window. `Encoder.resume` copies the packed bits and their index, and unpacks only the last window and its chains. packing/record.stet describes how a list is stored.
 
 An encoder holds its last `window` lists unpacked, even if `max_chain` is 0 or every list names a node. A `Reader` keeps the room that its longest list took.
 
@@ -148,7 +148,7 @@ These hold for any lists, options and named nodes, unless memory runs out. They 
 - Every reference is to a list in the window, and no chain is longer than `max_chain`. The defaults are 7 and 3.
 - For each list that `add` packs, no other reference that those limits allow would take fewer bits. Ties go to the shorter chain, and then to the nearer list. Lists in bytes made by hand may have other references.
 - A list that names a node refers to it if that saves bits and keeps the chain in its limit, and otherwise stands alone. `add_copying` never searches the window. It compares the list with the named node's once at most, and with no other.
-- `add_copying` takes at most 200 steps for each neighbor of the new list, and 200 more, however long the named list is.
+- `add_copying` takes at most 200 steps for each neighbor of the new list, and 200 more, however long the named list is. So does `add` in any window, for an empty list or with a `max_chain` of 0.
 - `layout` gives the reference, the chain and the bits that the list really has.
 - `neighbors` and `has_edge` decode only lists on the node's chain, and no more than the chain has. `has_edge` unpacks none. `degree` reads at most two numbers, from the start of the node's own list. `each_list` decodes as many lists as there are nodes.
 - Once a `Reader` has read a list that copies from some node, it decodes one record for each that follows, so long as they copy directly from that node or stand alone. Each takes at most 200 steps for each of its own neighbors, and 200 more.

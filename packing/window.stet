@@ -106,6 +106,8 @@ pub fn Window.choose(self, node: Size, list: [Int], edit best: Plan, edit trial:
   claim best.contents == @history.contents_with(node, list, best.distance)
 
   best.stand_alone(list)
+  if list.is_empty() or @max_chain == 0 { return }
+
   var best_bits = best.bits(node), best_chain = 0
   for back, earlier in @recent {
     // `best` is a true plan for its distance, and beats all the allowed ones that have been tried.
