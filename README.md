@@ -76,6 +76,23 @@ fn main() {
 
 **Give `max_edges` for any bytes that you don't trust.** A few bytes can stand for an enormous list, and loading unpacks each list once to check it. With a limit, it takes memory in proportion to that limit and the bytes' length, at most. With none, a small file can use up your memory, or take hours.
 
+**That limit doesn't keep queries quick.** The bytes state their own chain limit, and `neighbors`, `has_edge` and `layout` may follow a chain that long. An 88 KB file of 100,000 edges can take minutes to read node by node. So check the stated limit before you query:
+
+```stet
+import graphs/graphpack { Graph }
+
+data ChainsTooLong { max_chain: Int }
+
+fn load_untrusted(bytes: [u8]) -> Graph {
+  graph = Graph.load(bytes, max_edges: 1_000_000)
+  max_chain = graph.options.max_chain
+  if max_chain > 3 { fail ChainsTooLong { max_chain } }
+  graph
+}
+```
+
+Loading has checked that no chain is longer than that. One query may still go through lists of up to `max_edges` neighbors, so use `each_list` to read a whole graph, which decodes each list once. Before you carry on from such bytes, check `graph.options.window` too, since the encoder will hold and search that many lists.
+
 `Graph.load` fails with a `LoadError`, which prints as a plain message:
 
 | Case | Why |

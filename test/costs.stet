@@ -145,6 +145,17 @@ fn copying_is_off_in_a_wide_window() {
   }
 }
 
+// README.md tells users to check the stated limit of such bytes, or to read them with `each_list`.
+fn one_long_chain() {
+  var encoder = Encoder.new(Options { window: 1, max_chain: 100_000 })
+  for _ in 0..100_000 { encoder.add([1 << 40]) }
+  graph = loaded_in(10, encoder.finish().save(), max_edges: 1_000_000)
+  confirm(graph.options.max_chain == 100_000, "the stated chain limit")
+  tasks.isolated(limits: quick, () => {
+    graph.each_list((_, list) => confirm(list == [1 << 40], "a list on the chain"))
+  })
+}
+
 fn main() {
   pages_keep_the_last_links()
   pages_keep_scattered_links()
@@ -154,4 +165,5 @@ fn main() {
   no_references_in_the_widest_window()
   one_far_reference()
   copying_is_off_in_a_wide_window()
+  one_long_chain()
 }
