@@ -154,7 +154,7 @@ The time of `add` grows with `window`, unless the list is empty or `max_chain` i
 
 An encoder holds its last `window` lists unpacked, even if `max_chain` is 0 or every list names a node. A `Reader` keeps the room that its longest list took.
 
-`each_list` and `Graph.load` hold as many lists as the farthest reference reaches back, whatever the window. To find that distance, loading makes one more pass over the records, which takes 8 bytes for each node in the window. It skips that pass, and holds the stated window, if that's at most 7, or while it's at most 1,000 and has no more than a million links in it.
+`each_list` and `Graph.load` hold as many lists as the farthest reference reaches back, whatever the window. To find that distance, loading makes one more pass over the records, which keeps two bytes for each node. It skips that pass, and holds the stated window, if that's at most 7, or while it's at most 1,000 and has no more than a million links in it.
 
 ## What's proved
 These hold for any lists, options and named nodes, unless memory runs out. They cover the bits that are really written and read, and proved.stet states the main ones.

@@ -5,6 +5,7 @@ part proofs/loader
 
 import ./codes { Stream }
 import ./contents { Contents }
+import ./degrees { Degrees }
 import ./history as past { History }
 import ./offsets
 import ./record { Plan }
@@ -179,31 +180,28 @@ fn Loader.check_next(edit self, stream: Stream, summary: Summary) fails Damaged 
 // Returns how far back the references reach, without unpacking any list. It only fails if the
 // records are damaged, but it doesn't find all damage.
 fn find_reach(stream: Stream, summary: Summary) -> Size fails Damaged {
-  proved require stream.holds(0, []), summary.window > 0
+  proved require stream.holds(0, [])
   claim if succeeds { result <= summary.window }
   claim every wanted: History {
     if is_wanted(stream, summary, wanted) { succeeds and past.is_longest(result, wanted.distances) }
   }
 
-  // Where a record ends depends on the degree of the list that it refers to. The newest is first.
-  var degrees = Deque<Size>(), position = 0, longest: Size = 0
-
-  // The count of nodes may be false, but each takes a bit at least.
-  degrees.reserve(min(summary.window, min(summary.node_count, summary.bit_count)))
+  // Where a record ends depends on the degree of the list that it refers to.
+  var degrees = Degrees.new(), position = 0, longest: Size = 0
   for node in 0..summary.node_count {
-    invariant stream.holds(position, []) and node <= position
-    invariant degrees.size == min(node, summary.window) and longest <= summary.window
+    invariant stream.holds(position, [])
+    invariant degrees.size() == node and longest <= summary.window
     invariant every wanted: History {
       if is_wanted(stream, summary, wanted) {
         position == wanted.records_before(node).size
           and past.is_longest(longest, wanted.distances[..node])
-          and every back in 0..degrees.size { degrees[back] == wanted.lists[node - 1 - back].size }
+          and every earlier in 0..node { degrees.get(earlier) == wanted.lists[earlier].size }
       }
     }
 
     prove every wanted: History {
       if is_wanted(stream, summary, wanted) {
-        untrusted.is_record_at(stream, position, node, degrees, wanted.contents(node))
+        untrusted.is_record_at(stream, position, degrees, wanted.contents(node))
           and wanted.records_before(node + 1).size == position + wanted.contents(node).bits(node)
       }
     } by {
@@ -212,9 +210,9 @@ fn find_reach(stream: Stream, summary: Summary) -> Size fails Damaged {
       past.record_is_held(wanted, stream, wanted.size(), node)
     }
 
-    (degree, distance) = untrusted.skip_record(stream, edit position, node, degrees)
-    if degrees.size == summary.window { _ = degrees.pop_back() }
-    degrees.push_front(degree)
+    (degree, distance) = untrusted.skip_record(stream, edit position, degrees)
+    if distance > summary.window { fail Damaged {} }
+    degrees.push(degree)
     longest = max(longest, distance)
   }
 

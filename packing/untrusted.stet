@@ -5,6 +5,7 @@ part proofs/untrusted
 
 import ./codes { Code, Field, Stream }
 import ./contents as model { Contents, cut_fields, is_node_list, range_fields }
+import ./degrees { Degrees }
 import ./record { Header }
 import ./rising { run }
 
@@ -20,7 +21,6 @@ pub fn check_header(stream: Stream, edit position: Int) -> (Size, Size) fails Da
     (degree, distance) = result
     degree <= max_degree
       and (degree > 0 or distance == 0)
-      and position > old position
       and stream.spans(old position, position, header_fields(degree, distance))
   }
 
@@ -108,37 +108,31 @@ pub fn check_body(
   Header { node, degree, distance, body, contents: proof_only(contents) }
 }
 
-// Moves past a record, and returns its degree and distance. `degrees` has those of the lists that
-// it may refer to, newest first. Without the lists themselves, this can't check it in full.
-pub inline fn skip_record(
-  stream: Stream,
-  edit position: Int,
-  node: Size,
-  degrees: Deque<Size>,
-) -> (Size, Size) fails Damaged {
-  proved require stream.holds(position, []), node <= codes.max_origin
-  claim if succeeds {
-    stream.holds(position, []) and position > old position and result.1 <= degrees.size
-  }
-
+// Moves past a record, and returns its degree and distance. `degrees` has those of all the nodes
+// before it. Without their lists, this can't check it in full.
+pub inline fn skip_record(stream: Stream, edit position: Int, degrees: Degrees) -> (Size, Size)
+    fails Damaged {
+  proved require stream.holds(position, [])
+  claim if succeeds { stream.holds(position, []) }
   claim every wanted: Contents {
-    if is_record_at(stream, old position, node, degrees, wanted) {
+    if is_record_at(stream, old position, degrees, wanted) {
       succeeds
         and result.0 == wanted.list.size
         and result.1 == wanted.distance
-        and position == old position + wanted.bits(node)
+        and position == old position + wanted.bits(degrees.size())
     }
   } by {
-    record_is_skipped(stream, old position, node, wanted)
+    record_is_skipped(stream, old position, degrees.size(), wanted)
   }
 
+  node = degrees.size()
   (degree, distance) = check_header(stream, edit position)
-  if distance > degrees.size { fail Damaged {} }
+  if distance > node { fail Damaged {} }
 
   copied = if distance == 0 {
     0
   } else {
-    check_stretches(stream, edit position, degrees[distance - 1]).0
+    check_stretches(stream, edit position, degrees.get(node - distance)).0
   }
 
   if copied > degree { fail Damaged {} }
@@ -332,7 +326,6 @@ inline fn next(stream: Stream, edit position: Int, code: Code) -> Size fails Dam
   proved require stream.holds(position, [])
   claim if succeeds {
     stream.spans(old position, position, [Field { code, number: result }])
-      and position > old position
   }
 
   number = stream.number_at(position, code) else fail Damaged {}

@@ -94,3 +94,11 @@ test "any graph loads as it was saved" (sets: List<Set<Size>>, options: Options)
 test "similar lists load as they were saved" (seed: u64, window: Small, max_chain: Small) {
   expect_round_trip(similar_lists(seed), Options { window, max_chain })
 }
+
+test "copies of a list load in a very wide window, whether or not its degree fits two bytes" {
+  long = List.filled_by(each(65_534, 65_535, 65_536), at => 100 + at)
+  lists: List<List<Int>> = [long, long + [1 << 30], long[1..] + [1 << 30, 1 << 40]]
+  bytes = packed(lists, Options { window: Int.max_value() }).save()
+  graph = Graph.load(bytes)
+  expect graph.layout(2).chain == 2 and graph.neighbors(2) == lists[2]
+}

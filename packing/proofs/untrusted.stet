@@ -129,17 +129,18 @@ proof fn body_has_both(stream: Stream, position: Int, node: Int, wanted: Content
   }
 }
 
-// Whether this record is at the position, and `degrees` has that of the list that it refers to.
+// Whether the next node's record is at this position, and `degrees` is right about the list that it
+// refers to.
 pub spec fn is_record_at(
   stream: Stream,
   position: Int,
-  node: Int,
-  degrees: Deque<Size>,
+  degrees: Degrees,
   wanted: Contents,
 ) -> Bool {
+  node = degrees.size()
   record.is_stored(stream, position, node, wanted)
-    and wanted.distance <= degrees.size
-    and (wanted.distance == 0 or degrees[wanted.distance - 1] == wanted.earlier.size)
+    and wanted.distance <= node
+    and (wanted.distance == 0 or degrees.get(node - wanted.distance) == wanted.earlier.size)
 }
 
 proof fn record_is_skipped(stream: Stream, position: Int, node: Int, wanted: Contents) {
