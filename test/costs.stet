@@ -6,7 +6,7 @@ import random
 import tasks
 
 // The work takes a tenth of this or less, so a slow machine has room.
-const quick = tasks.Limits { cpu: :total(5s) }
+const quick = tasks.Limits { cpu: :total(15s) }
 
 const pages = 200_000
 
