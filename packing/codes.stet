@@ -307,7 +307,6 @@ pub inline fn Stream.is_zero_gap_at(self, position: Int) -> Bool {
   proved require @holds(position, [])
   claim result == (@number_at(position, :gap) == 0)
 
-  proof unfold Code.gap.encoding(0)
   @bits_at(position, 3) == Code.gap.head(0) and @number_at(position, :gap) == 0
 }
 

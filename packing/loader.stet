@@ -76,14 +76,12 @@ pub fn check_records(stream: Stream, summary: Summary) -> Loader fails Damaged {
   // Each record takes a bit at least, so a false count fails at the end of the stream.
   for node in 0..summary.node_count {
     invariant loader.is_in(stream) and loader.starts.size == node
-    invariant loader.window.history.window == summary.window
     invariant if may_narrow {
       loader.window.capacity == summary.window > 0
         and held_edges == loader.window.history.last_edges(summary.window)
         and 0 <= held_edges <= loader.edge_count
     }
 
-    invariant loader.window.max_chain == summary.max_chain
     invariant every wanted: History {
       if is_wanted(stream, summary, wanted) {
         loader.window.history == wanted.first(node)
@@ -158,10 +156,7 @@ fn Loader.check_next(edit self, stream: Stream, summary: Summary) fails Damaged 
     if end - @position >= @alone.bits(node) { fail Damaged {} }
   }
 
-  prove history.is_sound(node, @list, distance) by {
-    unfold history.bits_with(node, @list, distance)
-    unfold history.bits_with(node, @list, 0)
-  }
+  prove history.is_sound(node, @list, distance)
 
   @starts.push(@position)
   proof past.record_is_appended(history, @list, distance, @starts.all)
@@ -189,7 +184,6 @@ fn find_reach(stream: Stream, summary: Summary) -> Size fails Damaged {
   // Where a record ends depends on the degree of the list that it refers to.
   var degrees = Degrees.new(), position = 0, longest: Size = 0
   for node in 0..summary.node_count {
-    invariant stream.holds(position, [])
     invariant degrees.size() == node and longest <= summary.window
     invariant every wanted: History {
       if is_wanted(stream, summary, wanted) {

@@ -224,7 +224,6 @@ proof fn first_choices_agree(a: History, b: History, sources: Sources, count: In
     first_has_same_rules(a, node, b.distances[node])
     first_has_same_rules(b, node, a.distances[node])
     first_has_same_rules(b, node, b.distances[node])
-    first_has_same_rules(b, node, 0)
 
     // A named node is as sound in one as in the other. With none, each of the two references beats
     // the other, which only a reference and itself can do.

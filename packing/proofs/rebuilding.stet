@@ -47,7 +47,6 @@ pub proof fn is_rebuilt(contents: Contents, cuts: [Int], remainder: [Int]) {
   claim contents.list.size > 1 << 48 or is_node_list(contents.list)
   claim contents.cuts() == cuts, contents.remainder() == remainder
 
-  unfold is_remainder(remainder, earlier)
   picks_are_right(earlier, cuts, earlier.size)
   picks_are_counted(earlier, cuts, earlier.size)
   rising.merging_keeps_all(picks, remainder)
