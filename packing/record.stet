@@ -113,9 +113,9 @@ pub fn Plan.copy_from(edit self, list: [Int], earlier: [Int], distance: Size) {
     at += Int(is_shared)
     earlier_at += 1
     if searches and not is_shared {
-      skipped_end = earlier.partition_point(node => node < list[at])
-      proof model.no_more_cuts(wanted, earlier_at, skipped_end)
-      earlier_at = skipped_end
+      skipped = earlier[earlier_at..].partition_point(node => node < list[at])
+      proof model.no_more_cuts(wanted, earlier_at, earlier_at + skipped)
+      earlier_at += skipped
     }
   }
 

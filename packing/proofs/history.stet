@@ -163,6 +163,17 @@ pub proof fn last_edges_move_on(history: History, later: History, list: [Int], c
 
   claim later.last_edges(count) == history.last_edges(count) + list.size - leaving
   claim 0 <= later.last_edges(count) <= later.lists.sum(each => each.size)
+
+  // An importer proves this again, so don't leave it to a search.
+  spec start = max(history.size() - count, 0)
+  prove later.lists[start..] == history.lists[start..] + [list]
+
+  // The latest lists gain the new one.
+  prove later.lists[start..].sum(each => each.size) == history.last_edges(count) + list.size
+
+  // They lose the oldest, if there were already enough.
+  prove later.lists[start..].sum(each => each.size)
+    == later.lists[start].size + later.lists[start + 1..].sum(each => each.size)
 }
 
 // ## The start of a history
