@@ -146,7 +146,7 @@ Nearly 9 in 10 of those pages have a template, which is the first page of their 
 
 | A page with no template | Window | For each edge | The whole crawl |
 |-|-:|-:|-:|
-| searches the window, with `add` | 1,000 | 99 ns | 1.9 s |
+| searches the window, with `add` | 1,000 | 51 ns | 1.0 s |
 | names the page before it | 1,000 | 18 ns | 0.35 s |
 | names the page before it | 1,000,000 | 27 ns | 0.54 s |
 
@@ -165,10 +165,9 @@ These hold for any lists, options and named nodes, unless memory runs out. They 
 - Every reference is to a list in the window, and no chain is longer than `max_chain`. The defaults are 7 and 3.
 - For each list that `add` packs, no other reference that those limits allow would take fewer bits. Ties go to the shorter chain, and then to the nearer list. Lists in bytes made by hand may have other references.
 - A list that names a node refers to it if that saves bits and keeps the chain in its limit, and otherwise stands alone. `add_copying` never searches the window. It compares the list with the named node's once at most, and with no other.
-- `add_copying` takes at most 200 steps for each neighbor of the new list, and 200 more, however long the named list is. So does `add` in any window, for an empty list or with a `max_chain` of 0.
 - `layout` gives the reference, the chain and the bits that the list really has.
 - `neighbors` and `has_edge` decode only lists on the node's chain, and no more than the chain has. `has_edge` unpacks none. `degree` reads at most two numbers, from the start of the node's own list. `each_list` decodes as many lists as there are nodes.
-- Once a `Reader` has read a list that copies from some node, it decodes one record for each that follows, so long as they copy directly from that node or stand alone. Each takes at most 200 steps for each of its own neighbors, and 200 more.
+- Once a `Reader` has read a list that copies from some node, it decodes one record for each that follows, so long as they copy directly from that node or stand alone.
 - Finding where a list starts scans at most 520 bytes of the graph's index, however large the lists around it are. A binary search may come first, and its steps aren't counted.
 - No index, shift or sum can fail, and every loop ends. The package's only panic is in `add` or `add_copying`, if a graph would reach 2^63 edges.
 
@@ -180,13 +179,13 @@ These hold for any graph and any bytes, with the same exception:
 - Saved bytes are at most 100 more than `byte_size`.
 - However often you stop, save, load and carry on, the result saves to the bytes of packing the lists in one go, with the same named nodes.
 - Loading never runs the encoder's search of the window. It unpacks nothing from bytes that it refuses as too large, and never a list that's longer than `max_edges`.
-- Between one record of a sound graph and the next, loading keeps no more earlier lists than the farthest reference reaches back, or else at most 7, or at most 1,000 that have a million neighbors or fewer in all.
+- Between one record and the next of a graph that keeps the rules, loading keeps no more earlier lists than the farthest reference reaches back, or else at most 7, or at most 1,000 that have a million neighbors or fewer in all.
 - Carrying on packs no list again. It unpacks only lists in the last window and on their chains, and no more lists than there are nodes.
 - Saving, loading and carrying on always end, and never panic.
 
 Where the proofs stop:
 - "Fewer bits" compares the ways that this format has to write one list, given the references of those before it. A reference always copies all that the two lists share. It doesn't say that the graph is the smallest possible.
-- No time is proved, and no bound in bytes on the memory of packing or loading. A step is Stet's measure of work, which is roughly one pass of a loop, and it averages out the cost of a list that grows. The rules about what's searched, compared or unpacked only count calls of the package's routines for those jobs.
+- No time is proved, and no bound in bytes on the memory of packing or loading. The rules about what's searched, compared or unpacked only count calls of the package's routines for those jobs.
 - The claims about `each_list` are proved for a closure that collects the lists, and one that fails at a chosen node.
 - A negative `window`, `max_chain` or `max_edges` panics in your own code, before the package sees it. So check any that comes from input.
 - Accidental damage to more than one byte passes the checksum about once in 4 billion times. That's what's known of CRC-32, and isn't proved here. Bytes that were changed on purpose, with a new checksum, may load as a different graph.
@@ -198,6 +197,7 @@ Where the proofs stop:
 - That decoding one list needs none of the bits around it.
 - The failures' messages.
 - That the memory of an encoder, of loading, of carrying on, of `each_list` and of what `neighbors` returns is in proportion to the lists in use.
+- That a short list that names a long one takes little work to add, or for a `Reader` to read after another like it. So does adding an empty list in a wide window, or any list with a `max_chain` of 0.
 - `byte_size`, that it's the same after loading, and that the index takes about a byte for each node.
 - That lists and chains of millions work, and that loading, carrying on and naming a node do in windows as wide. The speeds above are only measured.
 

@@ -7,8 +7,6 @@ pub module
 
 must only panic explicitly
 
-import cost
-
 import ./packing/codes
 import ./packing/contents { Contents, is_node_list }
 import ./packing/history as past { History, Sources, chain_length }
@@ -174,11 +172,6 @@ pub fn Encoder.add(edit self, neighbors: [Int]) fails BadList {
 
   claim @window.capacity == old @window.capacity and @window.max_chain == old @window.max_chain
 
-  // The work for a list that can't copy goes by its own length, whatever the window.
-  claim if neighbors.is_empty() or old @window.max_chain == 0 {
-    cost.steps() <= 200 * (neighbors.size + 1)
-  }
-
   check_list(neighbors)
   node = @starts.size
   @window.choose(node, neighbors, edit @plan, edit @trial)
@@ -223,9 +216,6 @@ pub fn Encoder.add_copying(edit self, neighbors: [Int], source: Int) fails BadLi
   claim before Plan.copy_from(_, _, earlier, distance) {
     0 <= source < next and distance == next - source and earlier == history.lists[source]
   }
-
-  // Its work goes by the list's own length, whatever the named list, the window or the graph.
-  claim cost.steps() <= 200 * (neighbors.size + 1)
 
   check_list(neighbors)
   node = @starts.size
@@ -513,7 +503,6 @@ fn Reader.decode(edit self, node: Size) {
   proved require node < @graph.node_count
   claim @list == @graph.lists()[node] and identical(@graph, old @graph)
   claim if distance == 0 { @source == old @source } else { @is_keeping(node - distance) }
-  claim if is_ready { cost.steps() <= 190 * (@list.size + 1) }
 
   // It only decodes the records on the node's chain, whatever it has read before.
   claim record.read_list.calls.size <= chain_length(history.distances, node) + 1

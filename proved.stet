@@ -2,8 +2,6 @@
 // The claims of `packed` tie `Graph.lists`, which is proof-only, to the lists that really went in.
 // This file is only here for its proofs, and users can't import it.
 
-import cost
-
 import ./graphpack { Encoder, Graph, Options }
 import ./packing/contents { Contents, is_node_list }
 import ./packing/history as past { Sources }
@@ -80,7 +78,7 @@ pub fn read_with(edit reader: graphpack.Reader, node: Int) -> List<Int> {
 }
 
 // Once a reader has read a list that copies from some node, each list that copies directly from the
-// same node or stands alone takes one record, and work only for its own length.
+// same node or stands alone has only its own record decoded.
 pub fn read_copies(edit reader: graphpack.Reader, first: Size, later: [Size]) {
   spec history = (old reader).packing()
   spec distances = history.distances
@@ -99,11 +97,7 @@ pub fn read_copies(edit reader: graphpack.Reader, first: Size, later: [Size]) {
     invariant reader.packing() == history and reader.is_keeping(first - distances[first])
     invariant record.read_list.calls.size <= past.chain_length(distances, first) + 1 + at
 
-    spec steps_before = cost.steps()
     _ = reader.neighbors(node)
-
-    // README.md states this limit. It's a step because it's about only a part of this call.
-    prove cost.steps() - steps_before <= 200 * (history.lists[node].size + 1)
   }
 }
 

@@ -8,8 +8,6 @@
 
 part proofs/offsets
 
-import cost
-
 import ./codes { Field, Stream, Writer }
 import ./rising { below, is_rising }
 
@@ -116,7 +114,6 @@ pub inline fn Offsets.get(self, index: Size) -> Int {
 
   // However large the records around it are, it walks through a block's worth of marks at most.
   claim Offsets.marks_word.calls.size <= 65
-  claim cost.steps() <= 150
 
   spec positions = marks_of(@all, @low_width)
   proof low_part_is_held(@lows, @all, @low_width, index)

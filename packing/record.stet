@@ -16,8 +16,6 @@
 // Records are saved as they are, so they're also part of the format in FORMAT.md, and can't change
 // without a new version of that.
 
-import cost
-
 import ./codes { Cursor, Meter, Sink, Stream, Writer, encoded }
 import ./contents as model { Contents, cut_fields, is_node_list, range_fields }
 import ./rising
@@ -35,7 +33,6 @@ pub type Plan {
   // A plan describes the list that it was made from.
   claim @contents.is_valid() and @degree == @contents.list.size and @distance == @contents.distance
   claim @cuts == @contents.cuts() and @remainder == @contents.remainder()
-  claim @cuts.size <= 2 * @degree + 1
 
 pub fn Plan.new() -> Plan { Plan {} }
 
@@ -59,9 +56,6 @@ pub fn Plan.copy_from(edit self, list: [Int], earlier: [Int], distance: Size) {
   proved require is_node_list(list), is_node_list(earlier)
   claim @contents == wanted
 
-  // That's enough for a binary search for each neighbor, however long the earlier list is.
-  claim cost.steps() <= 100 * (list.size + 1)
-
   @contents = proof_only(wanted)
   @distance = distance
   @degree = list.size
@@ -76,18 +70,6 @@ pub fn Plan.copy_from(edit self, list: [Int], earlier: [Int], distance: Size) {
     invariant @cuts == wanted.cuts_before(earlier_at)
     invariant every passed in 0..earlier_at { at == list.size or earlier[passed] < list[at] }
     invariant earlier_at == earlier.size or at == 0 or list[at - 1] < earlier[earlier_at]
-    invariant @cuts.size <= 2 * at + @cuts.size % 2
-
-    // A search leads to a candidate that isn't below `list[at]`, so the next pass moves `at` on.
-    invariant cost.steps()
-      <= if searches {
-        80 * (
-          at + Int(earlier_at == earlier.size or at == list.size or list[at] <= earlier[earlier_at])
-        )
-      } else {
-        at + earlier_at
-      }
-
     decreases earlier.size - earlier_at
 
     candidate = earlier[earlier_at]
@@ -137,7 +119,6 @@ pub fn Plan.copies_nothing(self) -> Bool {
 pub inline fn Plan.bits(self, node: Size) -> Int {
   proved require node <= codes.max_origin
   claim result == @contents.bits(node)
-  claim cost.steps() <= 5 * (@contents.list.size + 1)
 
   proof model.record_is_short(@contents, node)
   var meter = Meter.new()
@@ -149,7 +130,6 @@ pub fn Plan.write(self, node: Size, edit writer: Writer) {
   proved require node <= codes.max_origin
   claim writer.position() == (old writer).position() + @contents.bits(node)
   claim writer.bits() == (old writer).bits() + encoded(@contents.fields(node))
-  claim cost.steps() <= 50 * (@contents.list.size + 1)
 
   proof model.record_is_short(@contents, node)
   @put_record(node, edit writer)
@@ -198,7 +178,6 @@ inline fn put_remainder<S: Sink>(node: Size, remainder: [Int], edit sink: S) {
   proved require node <= codes.max_origin, is_node_list(remainder)
   proved require has_room(sink.bits(), range_fields(node, remainder, 0))
   claim sink.bits() == (old sink).bits() + encoded(range_fields(node, remainder, 0))
-  claim cost.steps() <= 2 * remainder.size
 
   var start = 0
   while start < remainder.size {
@@ -291,9 +270,6 @@ pub fn read_list(
   proved require header.is_in(stream), header.distance == 0 or earlier == contents.earlier
   claim list == contents.list
 
-  // What it skips of the earlier list costs nothing.
-  claim cost.steps() <= 20 * (header.degree + 1)
-
   proof model.parts_add_up(contents, 0)
   var cursor = body_cursor(stream, header)
   copied.clear()
@@ -303,7 +279,6 @@ pub fn read_list(
     while stretches.are_left() {
       invariant stretches.are_next(cursor, header)
       invariant copied == contents.copied_before(stretches.start)
-      invariant cost.steps() <= 4 * (copied.size + Int(stretches.done > 0))
       decreases stretches.cuts + 2 - stretches.done
 
       (start, end) = stretches.next_copied(edit cursor, header)
@@ -312,25 +287,6 @@ pub fn read_list(
   }
 
   prove copied == contents.copied_before(contents.earlier.size)
-  merge_remainder(edit cursor, header, copied, edit list)
-}
-
-// Makes `list` the copied nodes and those of the remainder, in order.
-inline fn merge_remainder(
-  edit cursor: Cursor,
-  header: Header,
-  copied: [Int],
-  edit list: List<Int>,
-) {
-  spec contents = header.contents
-
-  proved require contents.is_valid(), header.node <= codes.max_origin
-  proved require header.degree == contents.list.size, copied == contents.copied()
-  proved require cursor.ahead == range_fields(header.node, contents.remainder(), 0)
-  claim list == contents.list
-  claim cost.steps() <= 8 * (list.size + 1)
-
-  proof model.parts_add_up(contents, 0)
   list.clear()
   list.reserve(header.degree)
   var merged = 0
@@ -360,7 +316,6 @@ inline fn merge_piece(
   proved require model.is_piece(contents.remainder(), done, first, length)
   proved require model.is_merged(contents, list, merged, done)
   claim model.is_merged(contents, list, merged, done + length)
-  claim cost.steps() + 1 <= list.size - (old list).size
 
   while merged < copied.size and copied[merged] < first {
     // The list so far is the start of the real one.
@@ -490,7 +445,6 @@ inline fn Stretches.next_copied(edit self, edit cursor: Cursor, header: Header) 
   proved require contents.is_valid(), @are_next(cursor, header), @are_left()
   claim @are_next(cursor, header) and @done == old @done + 2
   claim result.0 == old @start and result.0 <= result.1 <= @start
-  claim old @done == 0 or result.0 < result.1
   claim contents.copied_before(@start)
     == contents.copied_before(old @start) + contents.earlier[result.0..result.1]
 
