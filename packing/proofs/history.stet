@@ -166,7 +166,6 @@ pub proof fn last_edges_move_on(history: History, later: History, list: [Int], c
 
   // An importer proves this again, so don't leave it to a search.
   spec start = max(history.size() - count, 0)
-  prove later.lists[start..] == history.lists[start..] + [list]
 
   // The latest lists gain the new one.
   prove later.lists[start..].sum(each => each.size) == history.last_edges(count) + list.size
