@@ -28,9 +28,9 @@ test "each list has the reference and size that the model gives it" (
   expect_same_choices(similar_lists(seed), Options { window: width, max_chain })
 }
 
-type Wide = Int where 13 <= it <= 80
+type Medium = Int where 13 <= it <= 80
 
-test "the model agrees on wide windows too" (seed: u64, width: Wide, max_chain: Small) {
+test "the model agrees on wide windows too" (seed: u64, width: Medium, max_chain: Small) {
   expect_same_choices(similar_lists(seed, 80), Options { window: width, max_chain })
 }
 

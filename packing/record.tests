@@ -1,13 +1,5 @@
 import ./codes { Code }
-
-fn stream_of(fields: [[(Code, Int)]]) -> Stream {
-  var writer = Writer.new()
-  for field in fields {
-    for (code, number) in field { writer.put(code, number) }
-  }
-
-  writer.finish()
-}
+import ./samples { members, stream_of }
 
 // Writes a list's record, checks its size and all that can be read from it, and returns it.
 fn checked_record(node: Size, list: [Int], earlier: [Int], distance: Size) -> Stream {
@@ -39,7 +31,7 @@ test "a record of gaps and ranges, worked by hand" {
   nodes_18_and_19 = [(Code.gap, 1), (:gap, 0), (:count, 0)]
   node_300 = [(Code.gap, 280)]
   expect checked_record(10, [8, 13, 14, 15, 16, 18, 19, 300], [], 0)
-    == stream_of([degree_and_distance, node_8, nodes_13_to_16, nodes_18_and_19, node_300])
+    == stream_of(degree_and_distance[..] + node_8 + nodes_13_to_16 + nodes_18_and_19 + node_300)
 }
 
 test "a record that copies, worked by hand" {
@@ -53,10 +45,8 @@ test "a record that copies, worked by hand" {
   ]
   node_45 = [(Code.gap, 10)]
   expect checked_record(40, [20, 30, 45, 70, 80], [10, 20, 30, 40, 50, 60, 70, 80], 3)
-    == stream_of([degree_and_distance, copy_0_skip_1_copy_2_skip_3, node_45])
+    == stream_of(degree_and_distance[..] + copy_0_skip_1_copy_2_skip_3 + node_45)
 }
-
-fn members(mask: Int) -> List<Int> { List.filled_by(6, n => n).filter(n => (mask >> n) & 1 == 1) }
 
 test "every list of the first six nodes reads back, copying from every other" {
   for mask in 0..64 {

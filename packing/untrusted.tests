@@ -1,11 +1,6 @@
 import ./codes { Writer }
 import ./record { Plan }
-
-fn stream_of(fields: [(Code, Int)]) -> Stream {
-  var writer = Writer.new()
-  for (code, number) in fields { writer.put(code, number) }
-  writer.finish()
-}
+import ./samples { members, stream_of }
 
 // Checks the record at the start of a stream as node 3's, and returns its list, distance and bits.
 fn checked(stream: Stream, earlier: [Int]) -> (List<Int>, Size, Int) fails Damaged {
@@ -23,8 +18,6 @@ fn written(list: [Int], distance: Size, earlier: [Int]) -> Writer {
   plan.write(3, edit writer)
   writer
 }
-
-fn members(mask: Int) -> List<Int> { List.filled_by(6, n => n).filter(n => (mask >> n) & 1 == 1) }
 
 test "every list of the first six nodes is accepted, copying from every other" {
   distance = each(0, 1)

@@ -1,18 +1,16 @@
 // Small graphs whose shapes could make a call take minutes or gigabytes. Each piece of work is
 // stopped, and the script fails, if it goes over its limit.
-import crc
 import graphpack { Encoder, Graph, Options }
 import random
 import tasks
+
+import ./support/checks { confirm }
+import ./support/tampering { with_window }
 
 // The work takes a tenth of this or less, so a slow machine has room.
 const quick = tasks.Limits { cpu: :total(15s) }
 
 const pages = 200_000
-
-fn confirm(holds: Bool, what: Str) {
-  if not holds { panic("wrong: {what}") }
-}
 
 fn thousands(count: Int) -> List<Int> { List.filled_by(count, at => 1000 * at) }
 
@@ -110,7 +108,7 @@ fn no_references_in_the_widest_window() {
 
 fn one_far_reference() {
   list = [100, 200, 300, 400, 500]
-  var bytes = tasks.isolated(limits: quick, () => {
+  bytes = tasks.isolated(limits: quick, () => {
     var encoder = Encoder.new(Options { window: 1_000_000 })
     encoder.add(list)
     for _ in 1..1_000_000 { encoder.add([]) }
@@ -122,10 +120,7 @@ fn one_far_reference() {
   layout = Graph.load(bytes).layout(1_000_000)
   confirm(layout.refers_to == 0 and layout.bits == 45, "the far reference")
 
-  bytes.truncate(bytes.size - 4)
-  bytes.store_le64(12, 999_999)
-  bytes.put_le32(crc.crc32(0, bytes))
-  _ = Graph.load(bytes) catch :damaged { return }
+  _ = Graph.load(with_window(bytes, 999_999)) catch :damaged { return }
   panic("a reference outside the window loaded")
 }
 

@@ -1,11 +1,9 @@
 // Packs graphs whose shapes would show up work that grows too fast, or a stack that runs out.
-import crc
 import graphpack { Encoder, Graph, Options }
 import cursor/low_bits
 
-fn confirm(holds: Bool, what: Str) {
-  if not holds { panic("wrong: {what}") }
-}
+import ./support/checks { confirm }
+import ./support/tampering { with_checksum, with_window }
 
 fn confirm_round_trip(graph: Graph, what: Str) {
   bytes = graph.save()
@@ -62,10 +60,7 @@ fn one_chain() {
   // These would each take hours if loading searched the window, or if carrying on followed each
   // list's chain by itself.
   for window in [graph.node_count / 2, Int.max_value()] {
-    var bytes = graph.save()
-    bytes.truncate(bytes.size - 4)
-    bytes.store_le64(12, u64(window))
-    bytes.put_le32(crc.crc32(0, bytes))
+    bytes = with_window(graph.save(), window)
     confirm_round_trip(Graph.load(bytes), "one chain in a wide window")
   }
 }
@@ -116,7 +111,7 @@ fn many_copies_of_a_hub() {
   }
 
   bytes.extend(bits.finish())
-  bytes.put_le32(crc.crc32(0, bytes))
+  bytes = with_checksum(bytes)
   graph = Graph.load(bytes, max_edges: 4 * size + 2)
   confirm(graph.neighbors(size / 2) == [size + 1, far, 2 * far], "a list that copies from the hub")
   confirm_round_trip(graph, "many copies of a hub")

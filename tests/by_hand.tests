@@ -28,14 +28,6 @@ pub fn Handmade.bytes(self) -> List<u8> {
   bytes
 }
 
-// Changes the window that saved bytes state, and gives them a right checksum.
-pub fn with_window(take bytes: List<u8>, window: Int) -> List<u8> {
-  bytes.truncate(bytes.size - 4)
-  bytes.store_le64(12, u64(window))
-  bytes.put_le32(crc.crc32(0, bytes))
-  bytes
-}
-
 // Writes lists with these references, whether or not they keep the rules.
 pub fn graph_of(lists: [List<Int>], distances: [Int]) -> Handmade {
   var records = ""

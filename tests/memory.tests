@@ -4,11 +4,11 @@ import graphpack { Encoder, Graph, Options }
 import random
 import tasks
 
-import ./by_hand { with_window }
+import ../test/support/tampering { with_window }
 import ./samples { add_to }
 
 // Lists of these sizes all start alike, so each can copy from any other.
-fn packed(sizes: [Int], options: Options) -> Graph {
+fn graph_of_sizes(sizes: [Int], options: Options) -> Graph {
   var encoder = Encoder.new(options)
   for size in sizes { encoder.add(List.filled_by(size, at => 100_000 + at)) }
   encoder.finish()
@@ -24,7 +24,7 @@ const hub = 20_000
 const ten_hubs = tasks.Limits { memory: 10 * 8 * hub }
 
 test "a short list that was copied from a hub doesn't come with the hub's memory" {
-  graph = packed([hub, 2, 2], Options { window: 1 })
+  graph = graph_of_sizes([hub, 2, 2], Options { window: 1 })
   expect graph.layout(2).chain == 2
   expect tasks.isolated(limits: ten_hubs, () => List.filled_by(100, _ => graph.neighbors(2)))
     == List.filled(100, [100_000, 100_001])
@@ -35,22 +35,22 @@ const wide = Options { window: 41 }
 const spaced_hubs = List.filled_by(41 * 40, node => if node % 40 == 0 { hub } else { 0 })
 
 test "an encoder lets go of a hub that has left its window" {
-  expect tasks.isolated(limits: ten_hubs, () => packed(spaced_hubs, wide).edge_count)
+  expect tasks.isolated(limits: ten_hubs, () => graph_of_sizes(spaced_hubs, wide).edge_count)
     == spaced_hubs.sum()
 }
 
 test "each_list lets go of a hub that has left the window" {
-  graph = packed(spaced_hubs, wide)
+  graph = graph_of_sizes(spaced_hubs, wide)
   expect tasks.isolated(limits: ten_hubs, () => scanned_edges(graph)) == spaced_hubs.sum()
 }
 
 test "loading lets go of a hub that has left the window" {
-  bytes = packed(spaced_hubs, wide).save()
+  bytes = graph_of_sizes(spaced_hubs, wide).save()
   expect tasks.isolated(limits: ten_hubs, () => Graph.load(bytes).edge_count) == spaced_hubs.sum()
 }
 
 test "carrying on lets go of the hubs on a chain once it has passed them" {
-  graph = packed(List.filled(100, hub), Options { window: 1, max_chain: 100 })
+  graph = graph_of_sizes(List.filled(100, hub), Options { window: 1, max_chain: 100 })
   expect graph.layout(99).chain == 99
   expect tasks.isolated(limits: ten_hubs, () => Encoder.resume(graph).edge_count) == 100 * hub
 }
@@ -70,13 +70,14 @@ test "memory is in proportion to the lists that are in use" (
   var rng = random.new(seed)
   sizes = List.filled_by(1000, _ => rng.below(if rng.chance(0.04) { 10_000 } else { 30 }))
   options = Options { window, max_chain }
-  graph = packed(sizes, options)
+  graph = graph_of_sizes(sizes, options)
 
   working_space = 3 * (sizes.max() else 0)
   fullest_window =
     List.filled_by(sizes.size, node => sizes[node..].first_items(window + 1).sum()).max() else 0
   one_window = room_for(sizes.size, fullest_window + working_space)
-  expect tasks.isolated(limits: one_window, () => packed(sizes, options).edge_count) == sizes.sum()
+  expect tasks.isolated(limits: one_window, () => graph_of_sizes(sizes, options).edge_count)
+    == sizes.sum()
   expect tasks.isolated(limits: one_window, () => scanned_edges(graph)) == sizes.sum()
   expect tasks.isolated(limits: one_window, () => Encoder.resume(graph).edge_count) == sizes.sum()
   expect tasks.isolated(limits: one_window, () => Graph.load(graph.save()).edge_count)

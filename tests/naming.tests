@@ -1,9 +1,6 @@
 import graphpack { BadList, BadSource, Encoder, Graph, Layout, Options }
 
-import ./samples { expect_same_answers, packed }
-
-const a: List<Int> = [100, 200, 300, 400, 500]
-const b: List<Int> = [100, 200, 300, 400, 600]
+import ./samples { a, b, expect_same_answers, packed }
 
 fn encoder_with(lists: [List<Int>], options: Options = Options {}) -> Encoder {
   var encoder = Encoder.new(options)

@@ -1,23 +1,16 @@
-import crc
 import graphpack { Graph, LoadError, Options }
 import random
 import tasks
 
-import ./by_hand { Handmade, count, gap, graph_of, with_window }
-import ./samples { Small, expect_same_answers, packed, similar_lists }
+import ../test/support/tampering { with_checksum, with_window }
+import ./by_hand { Handmade, count, gap, graph_of }
+import ./samples { Small, a, expect_same_answers, packed, similar_lists, three_lists }
 
-const three_lists: List<List<Int>> = [[1, 2, 3, 40, 95], [0, 2, 3, 40, 95], []]
 const three = graph_of(three_lists, [0, 1, 0])
-const a: List<Int> = [100, 200, 300, 400, 500]
 
 fn refusal(bytes: [u8], max_edges: Int = Int.max_value()) -> LoadError? {
   _ = Graph.load(bytes, max_edges) catch e { return e }
   none
-}
-
-fn with_checksum(take bytes: List<u8>) -> List<u8> {
-  bytes.put_le32(crc.crc32(0, bytes))
-  bytes
 }
 
 test "bytes without the mark aren't a packed graph" {

@@ -1,9 +1,9 @@
 import graphpack { Encoder, Graph, Options }
 
 import ./by_hand { Handmade, graph_of }
-import ./samples { Small, add_to, expect_same_answers, packed, similar_lists, some_sources }
-
-const a: List<Int> = [100, 200, 300, 400, 500]
+import ./samples {
+  Small, a, add_to, expect_same_answers, packed, similar_lists, some_sources, three_lists,
+}
 
 fn reloaded(graph: Graph) -> Graph { Graph.load(graph.save()) }
 
@@ -14,8 +14,7 @@ fn carried_on(graph: Graph, lists: [List<Int>]) -> Graph {
 }
 
 test "carrying on from no nodes is starting afresh" {
-  lists: List<List<Int>> = [[1, 2, 3, 40, 95], [0, 2, 3, 40, 95], []]
-  expect carried_on(reloaded(packed([])), lists).save() == packed(lists).save()
+  expect carried_on(reloaded(packed([])), three_lists).save() == packed(three_lists).save()
 }
 
 test "carrying on remembers how long each chain is" {

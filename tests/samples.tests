@@ -2,6 +2,13 @@
 import graphpack { Encoder, Graph, Options }
 import random
 
+// Two lists that differ only in their last neighbor.
+pub const a: List<Int> = [100, 200, 300, 400, 500]
+pub const b: List<Int> = [100, 200, 300, 400, 600]
+
+// The example in FORMAT.md.
+pub const three_lists: List<List<Int>> = [[1, 2, 3, 40, 95], [0, 2, 3, 40, 95], []]
+
 // `sources` has the node that each list names, if it names one.
 pub fn packed(
   lists: [List<Int>],

@@ -3,9 +3,8 @@ import graphpack { Graph, Options, UnknownNode, max_node }
 
 import ./by_hand { Handmade }
 import ./model
-import ./samples { Small, expect_same_answers, packed, similar_lists }
+import ./samples { Small, expect_same_answers, packed, similar_lists, three_lists }
 
-const three_lists: List<List<Int>> = [[1, 2, 3, 40, 95], [0, 2, 3, 40, 95], []]
 const extreme_lists: List<List<Int>> = [[0, max_node], [0, max_node]]
 const no_limits = Options { window: Int.max_value(), max_chain: Int.max_value() }
 

@@ -49,9 +49,9 @@ test "a reader goes through a long list once for all the pages that name it" (se
   expect edges == graph.edge_count - (source + 1) * index.size
 }
 
-type Wide = Int where it >= 5000
+type Huge = Int where it >= 5000
 
-test "a list that can't copy is quick to add in any window" (seed: u64, window: Wide) {
+test "a list that can't copy is quick to add in any window" (seed: u64, window: Huge) {
   max_chain = each(0, 3)
   nodes = tasks.isolated(limits: time_for(0, 10_000), () => {
     var rng = random.new(seed), encoder = Encoder.new(Options { window, max_chain })
