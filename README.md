@@ -201,5 +201,13 @@ Where the proofs stop:
 - `byte_size`, that it's the same after loading, and that the index takes about a byte for each node.
 - That lists and chains of millions work, and that loading, carrying on and naming a node do in windows as wide. The speeds above are only measured.
 
+## Where the tests are
+| Where | What it holds |
+|-|-|
+| tests/ | Tests that call the package as an importer would, with a file for each subject. They share samples.tests, the slow model in model.tests, and the separate writer in by_hand.tests. |
+| graphpack.tests and packing/*.tests | Tests that need a module's private names. |
+| test/ | Scripts, which are programs that run the package on very large graphs. Stet looks for them in a folder of this name, and runs them with `stet test --scripts`. |
+| slow/ | A script that takes too long for CI. |
+
 ## Proofs in your own build
 `stet add` and `stet release` prove the package's indexes and sums again, from its claims, which can take a minute the first time. `stet add` still lists the one panic, and guards on two counters, which the claims of `add`, `finish` and `layout` show can't fail. After changing a claim or a proof here, run slow/importer.sh, which checks that a new program can add the package and release.

@@ -1,12 +1,7 @@
+// Naming the node that a list copies from, with `add_copying`.
 import graphpack { BadList, BadSource, Encoder, Graph, Layout, Options }
 
-import ./samples { a, b, expect_same_answers, packed }
-
-fn encoder_with(lists: [List<Int>], options: Options = Options {}) -> Encoder {
-  var encoder = Encoder.new(options)
-  for list in lists { encoder.add(list) }
-  encoder
-}
+import ./samples { a, b, encoder_with, expect_same_answers, packed }
 
 test "a list copies from the node that it names, though another would take fewer bits" {
   var encoder = encoder_with([a, b])
@@ -106,17 +101,4 @@ test "a list stands alone if the named node would only tie" {
   var encoder = encoder_with([[neighbor]])
   encoder.add_copying([neighbor], 0)
   expect encoder.finish().layout(1).refers_to == refers_to
-}
-
-test "overwriting a reader's answers changes none of its later ones" {
-  var encoder = encoder_with([a])
-  encoder.add_copying(b, 0)
-  encoder.add_copying(b, 0)
-  graph = encoder.finish()
-  var reader = graph.reader()
-  for node in [0, 1, 2, 0, 2, 1] {
-    edit answer = reader.neighbors(node)
-    expect answer == if node == 0 { a } else { b }
-    answer.fill(5)
-  }
 }

@@ -1,3 +1,4 @@
+// Which bytes `Graph.load` refuses, and why.
 import graphpack { Graph, LoadError, Options }
 import random
 import tasks

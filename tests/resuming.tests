@@ -1,3 +1,4 @@
+// Carrying on from a graph, with `Encoder.resume`.
 import graphpack { Encoder, Graph, Options }
 
 import ./by_hand { Handmade, graph_of }

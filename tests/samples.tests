@@ -20,6 +20,12 @@ pub fn packed(
   encoder.finish()
 }
 
+pub fn encoder_with(lists: [List<Int>], options: Options = Options {}) -> Encoder {
+  var encoder = Encoder.new(options)
+  for list in lists { encoder.add(list) }
+  encoder
+}
+
 pub fn add_to(edit encoder: Encoder, list: [Int], source: Int?) {
   if source is some(named) { encoder.add_copying(list, named) } else { encoder.add(list) }
 }

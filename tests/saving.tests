@@ -1,3 +1,4 @@
+// The bytes that a graph saves to, and that it loads as it was.
 import codec
 import graphpack { Graph, Options, UnknownNode, max_node }
 
