@@ -2,7 +2,7 @@
 import graphpack { Encoder, Layout, Options }
 
 import ./model
-import ./samples { Small, expect_same_answers, packed, similar_lists, some_sources }
+import ./samples { Small, a, expect_same_answers, packed, similar_lists, some_sources }
 
 fn expect_same_choices(lists: [List<Int>], options: Options, sources: Map<Int, Int> = Map()) {
   graph = packed(lists, options, sources)
@@ -79,6 +79,13 @@ test "a list stands alone if a reference would only tie" {
   expect packed([[2], [2]]).layout(1) == Layout { refers_to: 0, chain: 1, bits: 7 }
 }
 
+test "a tie goes to the shorter chain, and then to the nearer list" {
+  graph = packed([a, a, a, a])
+  expect graph.layout(1) == Layout { refers_to: 0, chain: 1, bits: 9 }
+  expect graph.layout(2) == Layout { refers_to: 0, chain: 1, bits: 9 }
+  expect graph.layout(3) == Layout { refers_to: 2, chain: 2, bits: 9 }
+}
+
 test "a chain starts again when it reaches the limit" {
   graph = packed(List.filled(7, [100, 200, 300]), Options { window: 1, max_chain: 2 })
   expect List.filled_by(7, node => graph.layout(node).chain) == [0, 1, 2, 0, 1, 2, 0]
@@ -97,6 +104,14 @@ test "a list finds its twin at the far end of a wide window" {
   graph = packed(lists, Options { window: width })
   expect_same_answers(graph, lists)
   for node in 0..width { expect graph.layout(width + node).refers_to == node }
+}
+
+test "a wider window can give a larger graph" {
+  (window, size, refers_to, bits) = each((7, 27_168, 992, 141), (100, 91_115, 902, 1413))
+  pages = List.filled_by(1000, page => List.filled_by(100, at => 1000 * (page + at)))
+  graph = packed(pages, Options { window })
+  expect graph.save().size == size
+  expect graph.layout(999).refers_to == refers_to and graph.layout(999).bits == bits
 }
 
 test "the defaults are a window of 7 and a chain of 3" {

@@ -102,3 +102,21 @@ test "a list stands alone if the named node would only tie" {
   encoder.add_copying([neighbor], 0)
   expect encoder.finish().layout(1).refers_to == refers_to
 }
+
+test "templates leave their pages room to copy if each names one list that stands alone" {
+  latest = a + [600, 700, 800]
+  lists: List<List<Int>> = [a, a + [600], a + [600, 700], latest, latest]
+  searched = packed(lists, sources: Map.of_pairs([(4, 3)]))
+  expect searched.layout(3).chain == 3
+  expect searched.layout(4) == Layout { refers_to: none, chain: 0, bits: 88 }
+
+  named = packed(lists, sources: Map.of_pairs([(1, 0), (2, 0), (3, 0), (4, 3)]))
+  expect named.layout(4) == Layout { refers_to: 3, chain: 2, bits: 11 }
+}
+
+test "a short list copies from one that's 16 times as long, or just over" {
+  (size, bits) = each((32, 29), (33, 30))
+  var encoder = encoder_with([List.filled_by(size, at => 1000 * (at + 1))])
+  encoder.add_copying([17_000, 32_000], 0)
+  expect encoder.finish().layout(1) == Layout { refers_to: 0, chain: 1, bits }
+}

@@ -5,7 +5,7 @@ import tasks
 
 import ../test/support/tampering { with_checksum, with_window }
 import ./by_hand { Handmade, count, gap, graph_of }
-import ./samples { Small, a, expect_same_answers, packed, similar_lists, three_lists }
+import ./samples { Small, a, encoder_with, expect_same_answers, packed, similar_lists, three_lists }
 
 const three = graph_of(three_lists, [0, 1, 0])
 
@@ -97,6 +97,22 @@ test "references have to keep the stated limits, but needn't be the best" {
   graph = Graph.load(Handmade { ..five, max_chain: 5 }.bytes())
   expect_same_answers(graph, lists)
   expect graph.options.max_chain == 5 and graph.layout(3).refers_to is none
+}
+
+test "a reference across more than a million edges loads just if it's in the stated window" {
+  hub = List.filled_by(100_000, at => 1000 + at)
+  var encoder = encoder_with([a], Options { window: 20 })
+  for _ in 0..12 { encoder.add(hub) }
+  encoder.add_copying(a, 0)
+  bytes = encoder.finish().save()
+  expect bytes.size == 127
+
+  for loadable in [bytes, with_window(bytes, 13)] {
+    layout = Graph.load(loadable).layout(13)
+    expect layout.refers_to == 0 and layout.bits == 13
+  }
+
+  expect refusal(with_window(bytes, 12)) == :damaged
 }
 
 test "a reference that saves no bits is damaged" {

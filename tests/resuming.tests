@@ -3,7 +3,7 @@ import graphpack { Encoder, Graph, Options }
 
 import ./by_hand { Handmade, graph_of }
 import ./samples {
-  Small, a, add_to, expect_same_answers, packed, similar_lists, some_sources, three_lists,
+  Small, a, add_to, b, expect_same_answers, packed, similar_lists, some_sources, three_lists,
 }
 
 fn reloaded(graph: Graph) -> Graph { Graph.load(graph.save()) }
@@ -39,6 +39,22 @@ test "carrying on has the whole window, though no old list used it" {
   graph = encoder.finish()
   expect_same_answers(graph, [a, [7], [], a])
   expect graph.layout(3).refers_to == refers_to and graph.layout(3).bits == bits
+}
+
+test "two encoders carry on from one graph, which stays as it was" {
+  first = packed([a, b])
+  bytes = first.save()
+  expect bytes.size == 67
+
+  var searching = Encoder.resume(first), naming = Encoder.resume(first)
+  searching.add(b)
+  naming.add_copying(a, 0)
+  for (graph, refers_to) in [(searching.finish(), 1), (naming.finish(), 0)] {
+    expect graph.node_count == 3
+    expect graph.layout(2).refers_to == refers_to and graph.layout(2).bits == 9
+  }
+
+  expect first.save() == bytes
 }
 
 type Stop = no | finish | save_and_load
