@@ -60,8 +60,8 @@ pub type LoadError = saved.LoadError
 pub type Limit = window.Limit
 
 pub data Options {
-  // How many of the lists just before it a list may copy from. A wider window packs more slowly,
-  // and usually more tightly.
+  // How many of the lists just before it a list may copy from. A wider window packs more slowly.
+  // It can give a smaller graph or a larger one, so try it on your own data.
   window: Limit = 7,
   // The most references that a query may have to follow. A higher limit usually packs more tightly,
   // and makes queries slower.
@@ -505,7 +505,6 @@ fn Reader.decode(edit self, node: Size) {
   claim if distance == 0 { @source == old @source } else { @is_keeping(node - distance) }
 
   // It only decodes the records on the node's chain, whatever it has read before.
-  claim record.read_list.calls.size <= chain_length(history.distances, node) + 1
   claim record.read_list.calls.size
     == if is_ready { 1 } else { chain_length(history.distances, node) + 1 }
   claim before record.read_header(_, _, other, _) { history.is_on_chain(node, other) }

@@ -155,7 +155,7 @@ test "the bits after the last record have to be zeros" {
   expect refusal(with_checksum(bytes)) == :damaged
 }
 
-// The ticket's rules for references.
+// Whether each reference is in the window, keeps its chain in the limit and saves bits.
 fn keeps_rules(lists: [List<Int>], distances: [Int], options: Options) -> Bool {
   var chains = List<Int>()
   for node, distance in distances {

@@ -109,11 +109,6 @@ proof fn code_reads_back(bytes: [u8], position: Int, code: Code, number: Size) {
   }
 }
 
-pub proof fn holds_both(stream: Stream, first: [Bool], rest: [Bool]) {
-  require stream.holds(0, first + rest)
-  claim stream.holds(0, first), stream.holds(first.size, rest)
-}
-
 pub proof fn fields_are_short(fields: [Field]) {
   claim encoded(fields).size <= 113 * fields.size
 
