@@ -17,8 +17,8 @@ import ./packing/saved { Summary }
 import ./packing/window { Earlier, Window }
 
 // Nodes are numbered from 0, in the order that their lists are added. A node's number is a
-// position in a sequence, so it's at most the largest Size.
-pub const max_node = 1 << 56
+// position in a sequence, so it's at most the largest Size, which is 2^56.
+pub const max_node = record.max_node
 
 // Why a list was refused. Each case has the position in the list of the first neighbor at fault.
 pub type BadList = out_of_range(Size) | out_of_order(Size) | repeated(Size)
@@ -396,7 +396,7 @@ pub fn Graph.load(bytes: [u8], max_edges: Limit = Int.max_value()) -> Graph fail
 
   records = codes.Stream.of(written)
   prove every history: History {
-    if saved.is_saved(bytes, history) { loader.is_wanted(records, summary, history) }
+    if saved.is_saved(bytes, history) { loader.are_records_of(records, summary, history) }
   }
 
   checked = loader.check_records(records, summary) catch _ { fail :damaged }

@@ -3,7 +3,7 @@
 part proofs/contents, proofs/rebuilding
 
 import ./codes { Field }
-import ./rising { below, is_rising }
+import ./rising { below, is_rising, least_at }
 
 // A list of nodes that rises, and that fits in memory.
 pub spec fn is_node_list(list: [Int]) -> Bool {
@@ -125,13 +125,9 @@ pub spec fn cut_fields(cuts: [Int]) -> [Field] {
   opaque
 
   claim result.size == cuts.size
-  claim every at in 0..cuts.size { result[at] == count(cuts[at] - earliest_cut(cuts, at)) }
+  claim every at in 0..cuts.size { result[at] == count(cuts[at] - least_at(cuts, at)) }
 
-  range_list(0, cuts.size).map(at => count(cuts[at] - earliest_cut(cuts, at)))
-}
-
-pub spec fn earliest_cut(cuts: [Int], at: Int) -> Int {
-  if 0 < at <= cuts.size { cuts[at - 1] + 1 } else { 0 }
+  range_list(0, cuts.size).map(at => count(cuts[at] - least_at(cuts, at)))
 }
 
 // The fields of a remainder's ranges, from the one at `start` on.

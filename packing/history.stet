@@ -4,7 +4,7 @@
 part proofs/history
 
 import ./codes
-import ./contents as model { Contents, is_node_list }
+import ./contents { Contents, is_node_list }
 
 // The user's limits, and then each node's list and the distance of its reference, in node order.
 pub spec data History {

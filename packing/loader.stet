@@ -55,13 +55,13 @@ pub fn check_records(stream: Stream, summary: Summary) -> Loader fails Damaged {
   }
 
   claim every wanted: History {
-    if is_wanted(stream, summary, wanted) { succeeds and result.window.history == wanted }
+    if are_records_of(stream, summary, wanted) { succeeds and result.window.history == wanted }
   }
 
   // Whatever window is stated, it holds only as many lists as the references reach, or very little.
   claim before Loader.check_next(checked, _, _) {
     every wanted: History {
-      if is_wanted(stream, summary, wanted) {
+      if are_records_of(stream, summary, wanted) {
         count = checked.window.capacity
         past.is_longest(count, wanted.distances)
           or count <= 7
@@ -83,7 +83,7 @@ pub fn check_records(stream: Stream, summary: Summary) -> Loader fails Damaged {
     }
 
     invariant every wanted: History {
-      if is_wanted(stream, summary, wanted) {
+      if are_records_of(stream, summary, wanted) {
         loader.window.history == wanted.first(node)
           and (may_narrow
             or loader.window.capacity == summary.window <= 7
@@ -178,7 +178,9 @@ fn find_reach(stream: Stream, summary: Summary) -> Size fails Damaged {
   proved require stream.holds(0, [])
   claim if succeeds { result <= summary.window }
   claim every wanted: History {
-    if is_wanted(stream, summary, wanted) { succeeds and past.is_longest(result, wanted.distances) }
+    if are_records_of(stream, summary, wanted) {
+      succeeds and past.is_longest(result, wanted.distances)
+    }
   }
 
   // Where a record ends depends on the degree of the list that it refers to.
@@ -186,7 +188,7 @@ fn find_reach(stream: Stream, summary: Summary) -> Size fails Damaged {
   for node in 0..summary.node_count {
     invariant degrees.size() == node and longest <= summary.window
     invariant every wanted: History {
-      if is_wanted(stream, summary, wanted) {
+      if are_records_of(stream, summary, wanted) {
         position == wanted.records_before(node).size
           and past.is_longest(longest, wanted.distances[..node])
           and every earlier in 0..node { degrees.get(earlier) == wanted.lists[earlier].size }
@@ -194,7 +196,7 @@ fn find_reach(stream: Stream, summary: Summary) -> Size fails Damaged {
     }
 
     prove every wanted: History {
-      if is_wanted(stream, summary, wanted) {
+      if are_records_of(stream, summary, wanted) {
         untrusted.is_record_at(stream, position, degrees, wanted.contents(node))
           and wanted.records_before(node + 1).size == position + wanted.contents(node).bits(node)
       }

@@ -17,8 +17,11 @@
 // without a new version of that.
 
 import ./codes { Cursor, Meter, Sink, Stream, Writer, encoded }
-import ./contents as model { Contents, cut_fields, is_node_list, range_fields }
+import ./contents as format { Contents, cut_fields, is_node_list, range_fields }
 import ./rising
+
+// The highest node that a record can hold.
+pub const max_node = 1 << 56
 
 // One way to write a list: what to copy from an earlier one, and what's left over.
 pub type Plan {
@@ -88,7 +91,7 @@ pub fn Plan.copy_from(edit self, list: [Int], earlier: [Int], distance: Size) {
     if is_shared != is_copied(@cuts.size) { @cuts.push(earlier_at) }
     prove @cuts == wanted.cuts_before(earlier_at + 1)
     if at == list.size {
-      proof model.no_more_cuts(wanted, earlier_at + 1, earlier.size)
+      proof format.no_more_cuts(wanted, earlier_at + 1, earlier.size)
       break
     }
 
@@ -96,12 +99,12 @@ pub fn Plan.copy_from(edit self, list: [Int], earlier: [Int], distance: Size) {
     earlier_at += 1
     if searches and not is_shared {
       skipped = earlier[earlier_at..].partition_point(node => node < list[at])
-      proof model.no_more_cuts(wanted, earlier_at, earlier_at + skipped)
+      proof format.no_more_cuts(wanted, earlier_at, earlier_at + skipped)
       earlier_at += skipped
     }
   }
 
-  proof model.rest_is_remainder(wanted, at)
+  proof format.rest_is_remainder(wanted, at)
   @remainder.extend(list[at..])
 }
 
@@ -120,7 +123,7 @@ pub inline fn Plan.bits(self, node: Size) -> Int {
   proved require node <= codes.max_origin
   claim result == @contents.bits(node)
 
-  proof model.record_is_short(@contents, node)
+  proof format.record_is_short(@contents, node)
   var meter = Meter.new()
   @put_record(node, edit meter)
   meter.total
@@ -131,7 +134,7 @@ pub fn Plan.write(self, node: Size, edit writer: Writer) {
   claim writer.position() == (old writer).position() + @contents.bits(node)
   claim writer.bits() == (old writer).bits() + encoded(@contents.fields(node))
 
-  proof model.record_is_short(@contents, node)
+  proof format.record_is_short(@contents, node)
   @put_record(node, edit writer)
 }
 
@@ -144,14 +147,14 @@ inline fn Plan.put_record<S: Sink>(self, node: Size, edit sink: S) {
   sink.put(:count, @degree)
   if @degree == 0 { return }
 
-  proof model.record_has_three_parts(@contents, node)
+  proof format.record_has_three_parts(@contents, node)
   sink.put(:count, @distance)
   if @distance > 0 {
     sink.put(:count, @cuts.size)
     put_cuts(@cuts, edit sink)
   }
 
-  proof model.remainder_rises(@contents)
+  proof format.remainder_rises(@contents)
   put_remainder(node, @remainder, edit sink)
 }
 
@@ -165,7 +168,7 @@ inline fn put_cuts<S: Sink>(cuts: [Int], edit sink: S) {
 
   var earliest = 0
   for at, cut in cuts {
-    invariant earliest == model.earliest_cut(cuts, at)
+    invariant earliest == rising.least_at(cuts, at)
     invariant sink.bits() == (old sink).bits() + encoded(cut_fields(cuts)[..at])
 
     proof codes.one_more_field(cut_fields(cuts), at)
@@ -190,17 +193,17 @@ inline fn put_remainder<S: Sink>(node: Size, remainder: [Int], edit sink: S) {
 
     first = remainder[start]
     gap = if start == 0 { codes.rank_near(node, first) } else { first - remainder[start - 1] - 1 }
-    proof model.range_comes_first(node, remainder, start, end, gap)
+    proof format.range_comes_first(node, remainder, start, end, gap)
     put_range(gap, end - start, edit sink)
     start = end
   }
 }
 
 inline fn put_range<S: Sink>(gap: Size, length: Size, edit sink: S) {
-  proved require sink.bits().size + model.range_bits(gap, length).size <= codes.max_bits
-  claim sink.bits() == (old sink).bits() + model.range_bits(gap, length)
+  proved require sink.bits().size + format.range_bits(gap, length).size <= codes.max_bits
+  claim sink.bits() == (old sink).bits() + format.range_bits(gap, length)
 
-  proof unfold model.range_bits(gap, length)
+  proof unfold format.range_bits(gap, length)
   sink.put(:gap, gap)
   if length > 1 {
     sink.put(:gap, 0)
@@ -270,7 +273,7 @@ pub fn read_list(
   proved require header.is_in(stream), header.distance == 0 or earlier == contents.earlier
   claim list == contents.list
 
-  proof model.parts_add_up(contents, 0)
+  proof format.parts_add_up(contents, 0)
   var cursor = body_cursor(stream, header)
   copied.clear()
   if header.distance > 0 {
@@ -291,13 +294,13 @@ pub fn read_list(
   list.reserve(header.degree)
   var merged = 0
   read_remainder(edit cursor, header, header.degree - copied.size, (first, length) => {
-    invariant model.is_merged(contents, list, merged, rising.below(contents.remainder(), first))
+    invariant format.is_merged(contents, list, merged, rising.below(contents.remainder(), first))
 
     merge_piece(copied, edit merged, first, length, edit list, header.contents)
     true
   })
 
-  proof model.rest_is_copied(contents, list, merged)
+  proof format.rest_is_copied(contents, list, merged)
   list.extend(copied[merged..])
 }
 
@@ -313,27 +316,27 @@ inline fn merge_piece(
   spec done = rising.below(contents.remainder(), first)
 
   proved require contents.is_valid(), copied == contents.copied()
-  proved require model.is_piece(contents.remainder(), done, first, length)
-  proved require model.is_merged(contents, list, merged, done)
-  claim model.is_merged(contents, list, merged, done + length)
+  proved require format.is_piece(contents.remainder(), done, first, length)
+  proved require format.is_merged(contents, list, merged, done)
+  claim format.is_merged(contents, list, merged, done + length)
 
   while merged < copied.size and copied[merged] < first {
     // The list so far is the start of the real one.
-    invariant model.is_merged(contents, list, merged, done)
+    invariant format.is_merged(contents, list, merged, done)
 
-    proof model.copied_is_next(contents, list, merged, done)
+    proof format.copied_is_next(contents, list, merged, done)
     list.push(copied[merged])
     merged += 1
   }
 
-  proof model.remainder_is_next(contents, list, merged, done)
+  proof format.remainder_is_next(contents, list, merged, done)
   list.push(first)
   for offset in 1..length {
     // Each node of the range is the next in the real list.
-    invariant model.is_merged(contents, list, merged, done + offset)
+    invariant format.is_merged(contents, list, merged, done + offset)
 
     // No copied node can fall inside a range.
-    proof model.remainder_is_next(contents, list, merged, done + offset)
+    proof format.remainder_is_next(contents, list, merged, done + offset)
     list.push(first + offset)
   }
 }
@@ -355,7 +358,7 @@ pub fn locate(stream: Stream, header: Header, target: Size, earlier: Place) -> P
   claim result.is_of(target, contents.list)
   claim never allocates
 
-  proof model.parts_add_up(contents, target)
+  proof format.parts_add_up(contents, target)
   var cursor = body_cursor(stream, header)
   var copied = 0, below = 0, is_present = false
   if header.distance > 0 {
@@ -394,7 +397,7 @@ pub fn locate(stream: Stream, header: Header, target: Size, earlier: Place) -> P
     invariant 0 <= below <= 1 << 49
     invariant is_present == contents.copied().has(target)
 
-    proof model.place_in_piece(remainder, first, length, target)
+    proof format.place_in_piece(remainder, first, length, target)
     prove 0 <= first <= 1 << 56 and 0 < length <= 1 << 48 and 0 <= below <= 1 << 49
     end = first + length
     below += target.clamp(first, end) - first
@@ -432,7 +435,7 @@ spec fn Stretches.are_at(self, cursor: Cursor, header: Header) -> Bool {
   @cuts == cuts.size
     and @earlier_degree == contents.earlier.size
     and 0 <= @done <= @cuts + 2
-    and @start == model.stretch_start(cuts, @earlier_degree, @done)
+    and @start == format.stretch_start(cuts, @earlier_degree, @done)
     and 0 <= @start <= @earlier_degree
     and cursor.ahead
       == cut_fields(cuts)[min(@done, @cuts)..] + range_fields(header.node, contents.remainder(), 0)
@@ -451,10 +454,10 @@ inline fn Stretches.next_copied(edit self, edit cursor: Cursor, header: Header) 
   start = @start
   @pass(edit cursor, header)
   end = @start
-  proof model.stretch_is_copied(contents, old @done, start, end)
+  proof format.stretch_is_copied(contents, old @done, start, end)
   @pass(edit cursor, header)
   proof if old @done < @cuts {
-    model.stretch_is_copied(contents, old @done + 1, end, @start)
+    format.stretch_is_copied(contents, old @done + 1, end, @start)
   }
 
   (start, end)
@@ -489,19 +492,19 @@ inline fn read_remainder(
 
   if count == 0 { return }
 
-  proof model.range_starts(header.node, remainder, 0)
+  proof format.range_starts(header.node, remainder, 0)
   var first = codes.node_near(header.node, cursor.next(:gap)), length = 1, left = count
   proof rising.below_an_item(remainder, 0)
   loop {
-    invariant model.is_piece(remainder, count - left, first, length)
+    invariant format.is_piece(remainder, count - left, first, length)
     invariant rising.below(remainder, first) == count - left
-    invariant cursor.ahead == model.fields_after(header.node, remainder, count - left + length)
+    invariant cursor.ahead == format.fields_after(header.node, remainder, count - left + length)
     decreases left
 
     left -= length
     if not visit(first, length) or left <= 0 { return }
 
-    proof model.next_piece(header.node, remainder, count - left)
+    proof format.next_piece(header.node, remainder, count - left)
     proof rising.below_an_item(remainder, count - left)
     gap = cursor.next(:gap)
     first += length + gap

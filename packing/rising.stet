@@ -16,6 +16,11 @@ pub spec fn below(list: [Int], limit: Int) -> Int {
   list.count(number => number < limit)
 }
 
+// The least number that could come at this position, in a list that rises from 0 or above.
+pub spec fn least_at(list: [Int], at: Int) -> Int {
+  if 0 < at <= list.size { list[at - 1] + 1 } else { 0 }
+}
+
 // Consecutive numbers.
 pub spec fn run(first: Int, length: Int) -> [Int] {
   opaque

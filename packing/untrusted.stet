@@ -4,9 +4,9 @@
 part proofs/untrusted
 
 import ./codes { Code, Field, Stream }
-import ./contents as model { Contents, cut_fields, is_node_list, range_fields }
+import ./contents as format { Contents, cut_fields, is_node_list, range_fields }
 import ./degrees { Degrees }
-import ./record { Header }
+import ./record { Header, max_node }
 import ./rising { run }
 
 pub data Damaged {}
@@ -43,8 +43,8 @@ pub fn check_header(stream: Stream, edit position: Int) -> (Size, Size) fails Da
     old position,
     middle,
     position,
-    [model.count(degree)],
-    [model.count(distance)],
+    [format.count(degree)],
+    [format.count(distance)],
   )
   (degree, distance)
 }
@@ -79,7 +79,7 @@ pub fn check_body(
     }
   } by {
     body_has_both(stream, old position, node, wanted)
-    model.parts_give_the_list(wanted)
+    format.parts_give_the_list(wanted)
   }
 
   body = position
@@ -92,8 +92,8 @@ pub fn check_body(
   if copied > degree { fail Damaged {} }
   spec middle = position
   remainder = check_remainder(stream, edit position, node, degree - copied, earlier)
-  spec contents = Contents { list: model.rebuilt(earlier, cuts, remainder), distance, earlier }
-  proof model.is_rebuilt(contents, cuts, remainder)
+  spec contents = Contents { list: format.rebuilt(earlier, cuts, remainder), distance, earlier }
+  proof format.is_rebuilt(contents, cuts, remainder)
   proof if distance > 0 {
     codes.spans_join(
       stream,
@@ -136,7 +136,10 @@ pub inline fn skip_record(stream: Stream, edit position: Int, degrees: Degrees) 
   }
 
   if copied > degree { fail Damaged {} }
-  _ = check_remainder(stream, edit position, node, degree - copied, [])
+
+  // The earlier list isn't unpacked, so this can't tell whether the remainder repeats any of it.
+  // That makes no difference to where the record ends, and `check_body` finds it later.
+  _ = check_remainder(stream, edit position, node, degree - copied, excluded: [])
   (degree, distance)
 }
 
@@ -149,8 +152,8 @@ fn check_stretches(
   proved require stream.holds(position, [])
   claim if succeeds {
     (copied, cuts) = result
-    model.are_cuts(cuts, earlier_degree)
-      and 0 <= copied == model.copied_size(cuts, earlier_degree)
+    format.are_cuts(cuts, earlier_degree)
+      and 0 <= copied == format.copied_size(cuts, earlier_degree)
       and stream.spans(old position, position, stretch_fields(cuts))
   }
 
@@ -172,10 +175,10 @@ fn check_stretches(
   var start = 0, copied = 0
   spec var cuts = List<Int>()
   for done in 0..cut_count {
-    invariant cuts.size == done and model.are_cuts(cuts, earlier_degree)
-    invariant start == model.stretch_start(cuts, earlier_degree, done)
-    invariant 0 <= copied <= start <= earlier_degree and copied == model.copied_size(cuts, start)
-    invariant stream.spans(old position, position, [model.count(cut_count)] + cut_fields(cuts))
+    invariant cuts.size == done and format.are_cuts(cuts, earlier_degree)
+    invariant start == format.stretch_start(cuts, earlier_degree, done)
+    invariant 0 <= copied <= start <= earlier_degree and copied == format.copied_size(cuts, start)
+    invariant stream.spans(old position, position, [format.count(cut_count)] + cut_fields(cuts))
     invariant every wanted: Contents {
       if are_cuts_at(stream, old position, earlier_degree, wanted) {
         cut_count == wanted.cuts().size and cuts == wanted.cuts()[..done]
@@ -185,7 +188,7 @@ fn check_stretches(
     prove every wanted: Contents {
       if are_cuts_at(stream, old position, earlier_degree, wanted) {
         stream.number_at(position, :count)
-          == Size(wanted.cuts()[done] - model.earliest_cut(cuts, done))
+          == Size(wanted.cuts()[done] - rising.least_at(cuts, done))
       }
     } by {
       cut_is_read(stream, old position, position, earlier_degree, wanted, cuts)
@@ -206,26 +209,28 @@ fn check_stretches(
   (copied, proof_only(cuts))
 }
 
-// Checks the ranges of a remainder that has `size` nodes.
+// Checks the ranges of a remainder that has `size` nodes, none of which may be in `excluded`. For
+// a full check, that's the list that the record refers to. An empty one turns that check off, and
+// changes nothing else.
 fn check_remainder(
   stream: Stream,
   edit position: Int,
   node: Size,
   size: Size,
-  earlier: [Int],
+  excluded: [Int],
 ) -> ProofOnly<List<Int>> fails Damaged {
   spec start = old position
 
   proved require stream.holds(position, []), node <= codes.max_origin
-  proved require size <= max_degree, is_node_list(earlier)
+  proved require size <= max_degree, is_node_list(excluded)
   claim if succeeds {
     result.size == size
-      and model.is_remainder(result, earlier)
+      and format.is_remainder(result, excluded)
       and stream.spans(old position, position, range_fields(node, result, 0))
   }
 
   claim every wanted: Contents {
-    if is_wanted(stream, start, node, size, earlier, wanted) {
+    if is_remainder_at(stream, start, node, size, excluded, wanted) {
       succeeds and result == wanted.remainder()
     }
   }
@@ -233,11 +238,11 @@ fn check_remainder(
   var done = 0, end = 0
   spec var remainder = List<Int>()
   while done < size {
-    invariant done == remainder.size <= size and model.is_remainder(remainder, earlier)
-    invariant end == model.earliest_cut(remainder, done) and 0 <= end <= (1 << 56) + 1
+    invariant done == remainder.size <= size and format.is_remainder(remainder, excluded)
+    invariant end == rising.least_at(remainder, done) and 0 <= end <= (1 << 56) + 1
     invariant stream.spans(old position, position, range_fields(node, remainder, 0))
     invariant every wanted: Contents {
-      if is_wanted(stream, start, node, size, earlier, wanted) {
+      if is_remainder_at(stream, start, node, size, excluded, wanted) {
         remainder == wanted.remainder()[..done]
           and are_ranges_at(stream, position, node, wanted, done)
       }
@@ -246,7 +251,7 @@ fn check_remainder(
     decreases size - done
 
     prove every wanted: Contents {
-      if is_wanted(stream, start, node, size, earlier, wanted) {
+      if is_remainder_at(stream, start, node, size, excluded, wanted) {
         range_comes_next(stream, position, node, wanted, done)
       }
     } by {
@@ -259,16 +264,16 @@ fn check_remainder(
 
     first = if done == 0 { codes.node_near(node, gap) } else { end + gap }
     end = first + length
-    if end - 1 > 1 << 56 or has_any(earlier, first, end) { fail Damaged {} }
+    if end - 1 > max_node or has_any(excluded, first, end) { fail Damaged {} }
     done += length
-    proof model.run_is_added(node, remainder, earlier, gap, first, length)
+    proof format.run_is_added(node, remainder, excluded, gap, first, length)
     proof codes.spans_join(
       stream,
       old position,
       middle,
       position,
       range_fields(node, remainder, 0),
-      [model.gap(gap)] + model.length_fields(length),
+      [format.gap(gap)] + format.length_fields(length),
     )
     spec remainder = remainder + run(first, length)
   }
@@ -282,7 +287,7 @@ inline fn next_range(stream: Stream, edit position: Int, left: Int) -> (Size, Si
   claim if succeeds {
     (gap, length) = result
     0 < length <= left
-      and stream.spans(old position, position, [model.gap(gap)] + model.length_fields(length))
+      and stream.spans(old position, position, [format.gap(gap)] + format.length_fields(length))
   }
 
   gap = next(stream, edit position, :gap)
@@ -299,16 +304,16 @@ inline fn next_range(stream: Stream, edit position: Int, left: Int) -> (Size, Si
     after_gap,
     after_zero,
     position,
-    [model.gap(0)],
-    [model.count(length - 2)],
+    [format.gap(0)],
+    [format.count(length - 2)],
   )
   proof codes.spans_join(
     stream,
     old position,
     after_gap,
     position,
-    [model.gap(gap)],
-    model.length_fields(length),
+    [format.gap(gap)],
+    format.length_fields(length),
   )
   (gap, length)
 }

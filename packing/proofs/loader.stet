@@ -3,7 +3,7 @@
 part of loader
 
 // Whether the stream and the summary are those of this history.
-pub spec fn is_wanted(stream: Stream, summary: Summary, wanted: History) -> Bool {
+pub spec fn are_records_of(stream: Stream, summary: Summary, wanted: History) -> Bool {
   wanted.is_valid()
     and summary.is_of(wanted)
     and stream.holds(0, [])
@@ -12,7 +12,7 @@ pub spec fn is_wanted(stream: Stream, summary: Summary, wanted: History) -> Bool
 
 // Whether what has been checked is the start of that history, and more of it is to come.
 spec fn is_under_way(stream: Stream, summary: Summary, checked: History, wanted: History) -> Bool {
-  is_wanted(stream, summary, wanted)
+  are_records_of(stream, summary, wanted)
     and checked.size() < wanted.size()
     and checked == wanted.first(checked.size())
 }

@@ -3,10 +3,10 @@
 part of untrusted
 
 pub spec fn header_fields(degree: Int, distance: Int) -> [Field] {
-  if degree == 0 { [model.count(0)] } else { [model.count(degree), model.count(distance)] }
+  if degree == 0 { [format.count(0)] } else { [format.count(degree), format.count(distance)] }
 }
 
-spec fn stretch_fields(cuts: [Int]) -> [Field] { [model.count(cuts.size)] + cut_fields(cuts) }
+spec fn stretch_fields(cuts: [Int]) -> [Field] { [format.count(cuts.size)] + cut_fields(cuts) }
 
 proof fn cut_is_added(
   stream: Stream,
@@ -17,12 +17,12 @@ proof fn cut_is_added(
   cuts: [Int],
   cut: Int,
 ) {
-  spec before = [model.count(cut_count)] + cut_fields(cuts)
-  spec field = model.count(cut - model.earliest_cut(cuts, cuts.size))
+  spec before = [format.count(cut_count)] + cut_fields(cuts)
+  spec field = format.count(cut - rising.least_at(cuts, cuts.size))
 
   require stream.spans(start, middle, before), stream.spans(middle, end, [field])
 
-  claim stream.spans(start, end, [model.count(cut_count)] + cut_fields(cuts + [cut]))
+  claim stream.spans(start, end, [format.count(cut_count)] + cut_fields(cuts + [cut]))
 
   codes.spans_join(stream, start, middle, end, before, [field])
 }
@@ -105,7 +105,7 @@ spec fn are_ranges_at(
   opaque
 
   remainder = wanted.remainder()
-  model.is_remainder(remainder, wanted.earlier)
+  format.is_remainder(remainder, wanted.earlier)
     and 0 <= done <= remainder.size
     and (done == 0 or done == remainder.size or remainder[done] != remainder[done - 1] + 1)
     and stream.holds(position, codes.encoded(range_fields(node, remainder, done)))
@@ -155,12 +155,12 @@ proof fn record_is_skipped(stream: Stream, position: Int, node: Int, wanted: Con
   claim is_header_at(stream, position, wanted), are_ranges_at(stream, middle, node, wanted, 0)
   claim wanted.distance == 0 or are_cuts_at(stream, body, wanted.earlier.size, wanted)
   claim wanted.list.size - wanted.remainder().size
-    == if wanted.distance == 0 { 0 } else { model.copied_size(wanted.cuts(), wanted.earlier.size) }
+    == if wanted.distance == 0 { 0 } else { format.copied_size(wanted.cuts(), wanted.earlier.size) }
   claim position + wanted.bits(node) == middle + codes.encoded(ranges).size
 
   record_has_both(stream, position, node, wanted)
   body_has_both(stream, body, node, wanted)
-  model.parts_give_the_list(wanted)
+  format.parts_give_the_list(wanted)
   codes.encodings_join(first, wanted.body(node))
   codes.encodings_join(stretches, ranges)
 }
@@ -181,14 +181,14 @@ proof fn cut_is_read(
   done: [Int],
 ) {
   spec cuts = wanted.cuts()
-  spec first = [model.count(cuts.size)] + cut_fields(done)
+  spec first = [format.count(cuts.size)] + cut_fields(done)
   spec rest = cut_fields(cuts)[done.size..]
 
   require are_cuts_at(stream, start, earlier_degree, wanted)
   require done.size < cuts.size, done == cuts[..done.size], stream.spans(start, position, first)
 
   claim stream.number_at(position, :count)
-    == Size(cuts[done.size] - model.earliest_cut(done, done.size))
+    == Size(cuts[done.size] - rising.least_at(done, done.size))
 
   prove cut_fields(done) == cut_fields(cuts)[..done.size]
   codes.fields_split(stream, start, first, rest)
@@ -228,17 +228,19 @@ spec fn range_stop(position: Int, gap: Int, length: Int) -> Int {
     + if length == 1 { 0 } else { 3 + Code.count.bits(Size(length - 2)) }
 }
 
-spec fn is_wanted(
+// Whether the stream has the wanted remainder, and `check_remainder` has been told the truth about
+// it. It may have been given no list to exclude.
+spec fn is_remainder_at(
   stream: Stream,
   position: Int,
   node: Int,
   size: Int,
-  earlier: [Int],
+  excluded: [Int],
   wanted: Contents,
 ) -> Bool {
   are_ranges_at(stream, position, node, wanted, 0)
     and wanted.remainder().size == size
-    and (earlier.size == 0 or wanted.earlier == earlier)
+    and (excluded.size == 0 or wanted.earlier == excluded)
 }
 
 // Whether the wanted remainder's next range is at this position, and passes every check.
@@ -253,8 +255,8 @@ spec fn range_comes_next(
   if not (0 <= done < remainder.size <= max_degree) { return false }
 
   first = remainder[done]
-  length = model.range_end(remainder, done) - done
-  gap = model.start_gap(node, remainder, done)
+  length = format.range_end(remainder, done) - done
+  gap = format.start_gap(node, remainder, done)
   if not 0 <= gap <= 1 << 56 { return false }
 
   stop = range_stop(position, gap, length)
@@ -268,8 +270,8 @@ spec fn range_comes_next(
 
 proof fn range_is_read(stream: Stream, position: Int, node: Size, wanted: Contents, done: Int) {
   spec remainder = wanted.remainder()
-  spec end = model.range_end(remainder, done)
-  spec gap = model.start_gap(node, remainder, done)
+  spec end = format.range_end(remainder, done)
+  spec gap = format.start_gap(node, remainder, done)
   spec fields = range_fields(node, remainder, done)
 
   require node <= codes.max_origin, 0 <= done < remainder.size
@@ -277,7 +279,7 @@ proof fn range_is_read(stream: Stream, position: Int, node: Size, wanted: Conten
 
   claim range_comes_next(stream, position, node, wanted, done)
 
-  unfold model.is_remainder(remainder, wanted.earlier)
+  unfold format.is_remainder(remainder, wanted.earlier)
   unfold range_fields(node, remainder, done)
   prove every other in wanted.earlier {
     if remainder[done] <= other < remainder[done] + end - done {
