@@ -7,6 +7,8 @@ pub module
 
 must only panic explicitly
 
+part parts/errors, parts/encoder, parts/resuming
+
 import ./packing/codes
 import ./packing/contents { Contents, is_node_list }
 import ./packing/history as past { History, Sources, chain_length }
@@ -20,42 +22,6 @@ import ./packing/window { Earlier, Window }
 // position in a sequence, so it's at most the largest Size, which is 2^56.
 pub const max_node = record.max_node
 
-// Why a list was refused. Each case has the position in the list of the first neighbor at fault.
-pub type BadList = out_of_range(Size) | out_of_order(Size) | repeated(Size)
-
-BadList is Shown {
-  fn text(self) -> Text {
-    match self {
-      :out_of_range(at) => "the neighbor at position {at} isn't from 0 to {max_node}"
-      :out_of_order(at) => "the neighbor at position {at} is less than the one before it"
-      :repeated(at) => "the neighbor at position {at} repeats the one before it"
-    }
-  }
-}
-
-// Why a list can't name this node to copy from.
-pub type BadSource = no_list(Int) | outside_window(Int)
-
-BadSource is Shown {
-  fn text(self) -> Text {
-    match self {
-      :no_list(node) => "can't copy from node {node}, which has no list"
-      :outside_window(node) => "can't copy from node {node}, which is outside the window"
-    }
-  }
-}
-
-// A query named a node whose list was never added.
-pub data UnknownNode { node: Int }
-
-UnknownNode is Shown {
-  fn text(self) -> Text { "the graph has no list for node {@node}" }
-}
-
-// Why saved bytes were refused: `:not_a_graph`, `:unknown_version(version)`, `:damaged` or
-// `:too_large(edge_count)`.
-pub type LoadError = saved.LoadError
-
 // Any number that isn't negative.
 pub type Limit = window.Limit
 
@@ -66,233 +32,6 @@ pub data Options {
   // The most references that a query may have to follow. A higher limit usually packs more tightly,
   // and makes queries slower.
   max_chain: Limit = 3,
-}
-
-// Packs a graph, one node at a time. Only the lists in its window are held unpacked.
-pub type Encoder {
-  pub readonly edge_count: Int = 0,
-  records: codes.Writer = codes.Writer.new(),
-  starts: offsets.Builder = offsets.Builder.new(),
-  longest_distance: Size = 0,
-  window: Window,
-  // These two are kept only to reuse their memory.
-  plan: Plan = Plan.new(),
-  trial: Plan = Plan.new(),
-}
-  // The bits that have been written are the records of the window's history, and nothing else.
-  claim @records.bits() == @window.history.records_before(@starts.size)
-  claim @starts.size == @window.history.size() and @window.history.has_starts(@starts.all)
-  claim @starts.last <= @records.position() and @window.capacity == @window.history.window
-  claim every distance in @window.history.distances { distance <= @longest_distance }
-  claim @edge_count == @window.history.lists.sum(list => list.size)
-
-// The lists that have been added, in node order.
-pub spec fn Encoder.lists(self) -> [List<Int>] { @window.history.lists }
-
-pub spec fn Encoder.has_limits(self, options: Options) -> Bool {
-  @window.capacity == options.window and @window.max_chain == options.max_chain
-}
-
-// Its limits, its lists and their references.
-internal spec fn Encoder.packing(self) -> History { @window.history }
-
-pub fn Encoder.new(options: Options = Options {}) -> Encoder {
-  claim result.window.capacity == options.window and result.window.max_chain == options.max_chain
-  claim result.lists().size == 0 and every sources: Sources { result.packing().follows(sources) }
-  claim never panics
-  claim terminates
-
-  Encoder { window: Window.new(options.window, options.max_chain) }
-}
-
-// Returns an encoder that carries on from a graph's last node, with its options, just as the one
-// that packed it would have.
-pub fn Encoder.resume(graph: Graph) -> Encoder {
-  claim result.packing() == graph.packing()
-  claim never panics
-  claim terminates
-
-  // It packs nothing, and only unpacks the lists in the last window and on their chains.
-  claim Window.choose never called and Plan.write never called
-  claim record.read_list.calls.size <= graph.node_count
-  claim before record.read_list(_, header, _, _, _) {
-    graph.history.leads_to_last_window(header.node)
-  }
-
-  var starts = offsets.Builder.new()
-  for node in 0..graph.node_count {
-    invariant starts.all == graph.starts.all[..node]
-
-    starts.push(graph.starts.get(node))
-  }
-
-  spec bits = graph.history.records_before(graph.node_count)
-  bit_count = graph.starts.get(graph.node_count)
-  Encoder {
-    edge_count: graph.edge_count,
-    records: codes.Writer.after(graph.records, bit_count, proof_only(bits)),
-    starts,
-    longest_distance: graph.longest_distance,
-    window: graph.last_window(),
-  }
-}
-
-// Adds the next node's neighbors, which have to be in rising order. A node that has none still
-// needs a call, with an empty list.
-pub fn Encoder.add(edit self, neighbors: [Int]) fails BadList {
-  claim succeeds == is_neighbor_list(neighbors)
-  claim if fails BadList(fault) { fault.is_first_in(neighbors) }
-  claim if fails { identical(self, old self) }
-  claim if succeeds { @lists() == (old self).lists() + [neighbors] }
-  claim never panics except [too_many_edges]
-  claim before too_many_edges() { old @edge_count + neighbors.size >= 1 << 63 }
-  claim terminates
-
-  // A reference is only written if it takes fewer bits than standing alone.
-  claim before Plan.write(plan, node, _) {
-    plan.distance == 0 or plan.contents.bits(node) < Contents.alone(neighbors).bits(node)
-  }
-
-  // It's the best that the limits allow, even after lists whose references aren't.
-  claim every Plan.write(plan, node, _) returned _ {
-    (old self).packing().is_best(node, neighbors, plan.distance)
-  }
-
-  claim every sources: Sources {
-    if (old self).packing().follows(sources) and not sources.has(old @starts.size) {
-      @packing().follows(sources)
-    }
-  }
-
-  // The reference that's written is the one that the window remembers.
-  claim Plan.write.calls.size == if succeeds { 1 } else { 0 }
-  claim every Plan.write(plan, _, _) returned _ {
-    @window.history == (old @window.history).after(neighbors, plan.distance)
-  }
-
-  claim @window.capacity == old @window.capacity and @window.max_chain == old @window.max_chain
-
-  check_list(neighbors)
-  node = @starts.size
-  @window.choose(node, neighbors, edit @plan, edit @trial)
-  prove @window.history.beats(node, neighbors, @plan.distance, 0)
-  prove every sources: Sources {
-    if @packing().follows(sources) and not sources.has(node) {
-      @packing().after(neighbors, @plan.distance).follows(sources)
-    }
-  } by {
-    past.keeps_following(@packing(), neighbors, @plan.distance, sources)
-  }
-
-  @append_planned(neighbors)
-}
-
-// Adds the next node's neighbors as `add` does, but copies from the list of node `source` and
-// doesn't search the window. That node has to be in the window. If copying from it would save no
-// bits, or make a chain longer than `max_chain`, the new list stands alone.
-pub fn Encoder.add_copying(edit self, neighbors: [Int], source: Int) fails BadList | BadSource {
-  spec history = (old self).packing()
-  spec next = history.size()
-
-  claim succeeds == (is_neighbor_list(neighbors) and 0 <= source < next <= source + history.window)
-  claim (fails BadList(_)) == not is_neighbor_list(neighbors)
-  claim if fails BadList(fault) { fault.is_first_in(neighbors) }
-  claim if fails BadSource(fault) {
-    fault == if 0 <= source < next { :outside_window(source) } else { :no_list(source) }
-  }
-
-  claim if fails { identical(self, old self) }
-  claim if succeeds {
-    @packing() == history.after(neighbors, history.distance_naming(next, neighbors, source))
-  }
-
-  claim if succeeds { @lists() == (old self).lists() + [neighbors] }
-  claim never panics except [too_many_edges]
-  claim before too_many_edges() { old @edge_count + neighbors.size >= 1 << 63 }
-  claim terminates
-
-  // It compares the list with the named node's, once at most, and with no other.
-  claim Window.choose never called and Plan.copy_from.calls.size <= 1
-  claim before Plan.copy_from(_, _, earlier, distance) {
-    0 <= source < next and distance == next - source and earlier == history.lists[source]
-  }
-
-  check_list(neighbors)
-  node = @starts.size
-  if not 0 <= source < node { fail BadSource.no_list(source) }
-  if node - source > @window.capacity { fail BadSource.outside_window(source) }
-
-  @window.choose_named(node, neighbors, node - source, edit @plan, edit @trial)
-  @append_planned(neighbors)
-}
-
-// Adds the next node's neighbors, with the reference that `plan` has chosen for them.
-inline fn Encoder.append_planned(edit self, neighbors: [Int]) {
-  proved require is_node_list(neighbors),
-    @packing().is_sound(@starts.size, neighbors, @plan.distance)
-  proved require @plan.contents == @packing().contents_with(@starts.size, neighbors, @plan.distance)
-  claim @packing() == (old self).packing().after(neighbors, old @plan.distance)
-
-  node = @starts.size
-  @starts.push(@records.position())
-  proof past.record_is_appended(@window.history, neighbors, @plan.distance, @starts.all)
-  @plan.write(node, edit @records)
-  @window.push(neighbors, @plan.distance)
-  @edge_count = @edge_count.checked_add(neighbors.size) else too_many_edges()
-  @longest_distance = max(@longest_distance, @plan.distance)
-}
-
-// Adding that many would take centuries.
-fn too_many_edges() -> never { panic("a graph can't have 2^63 edges") }
-
-spec fn is_neighbor_list(list: [Int]) -> Bool {
-  (every neighbor in list { 0 <= neighbor <= 1 << 56 })
-    and every at in 1..list.size { list[at - 1] < list[at] }
-}
-
-// Whether the list has this fault, and none before it.
-spec fn BadList.is_first_in(self, list: [Int]) -> Bool {
-  match self {
-    :out_of_range(at) => is_good_before(list, at) and not is_neighbor_list([list[at]])
-    :out_of_order(at) => is_good_before(list, at) and at > 0 and list[at] < list[at - 1]
-    :repeated(at) => is_good_before(list, at) and at > 0 and list[at] == list[at - 1]
-  }
-}
-
-spec fn is_good_before(list: [Int], at: Size) -> Bool {
-  at < list.size and is_neighbor_list(list[..at])
-}
-
-fn check_list(list: [Int]) fails BadList {
-  claim succeeds == is_neighbor_list(list)
-  claim if fails BadList(fault) { fault.is_first_in(list) }
-
-  for at, neighbor in list {
-    if not 0 <= neighbor <= max_node { fail :out_of_range(at) }
-    if at > 0 and neighbor <= list[at - 1] {
-      fail if neighbor == list[at - 1] { :repeated(at) } else { :out_of_order(at) }
-    }
-  }
-}
-
-// Returns the graph of all the lists that have been added.
-pub fn Encoder.finish(take self) -> Graph {
-  claim result.lists() == @lists() and result.packing() == @packing()
-  claim result.has_limits(Options { window: @window.capacity, max_chain: @window.max_chain })
-  claim never panics
-  claim terminates
-
-  node_count = @starts.size
-  @starts.push(@records.position())
-  Graph {
-    node_count,
-    edge_count: @edge_count,
-    options: Options { window: @window.capacity, max_chain: @window.max_chain },
-    longest_distance: @longest_distance,
-    records: (take @records).finish(),
-    starts: (take @starts).finish(),
-    history: @window.history,
-  }
 }
 
 // A packed graph. It never changes.
@@ -586,84 +325,6 @@ fn Scan.decode(edit self, graph: Graph, node: Size) {
   header = graph.header(node)
   earlier: [Int] = if header.distance == 0 { [] } else { @recent[header.distance - 1] }
   record.read_list(graph.records, header, earlier, edit @copied, edit @list)
-}
-
-// Unpacks the lists that a new one could copy from. Their chains may be long and have much in
-// common, so this goes through them in node order, and decodes no list twice.
-fn Graph.last_window(self) -> Window {
-  claim result.history == @history
-  claim record.read_list.calls.size <= @node_count
-
-  needed = @needed_for_last_window()
-  var recent = Deque<Earlier>(), copied = List<Int>()
-  for back, is_needed in reverse needed {
-    invariant record.read_list.calls.size <= needed.size - back
-    invariant recent.size == min(@options.window, needed.size - back)
-    invariant every at in 0..recent.size {
-      if needed[back + at] { recent[at].is_of(@history, @node_count - 1 - back - at) }
-    }
-
-    // A list that isn't needed only keeps a place, and has left the window by the end.
-    var unpacked = Earlier { list: [], chain: 0 }
-    if is_needed {
-      header = @header(@node_count - 1 - back)
-      prove @history.allows(header.node, header.distance)
-      earlier: [Int] = if header.distance == 0 { [] } else { recent[header.distance - 1].list }
-      record.read_list(@records, header, earlier, edit copied, edit unpacked.list)
-      if header.distance > 0 { unpacked.chain = recent[header.distance - 1].chain + 1 }
-    }
-
-    recent.push_front(unpacked)
-    if recent.size > @options.window { _ = recent.pop_back() }
-  }
-
-  Window.after(@history, @options.window, @options.max_chain, recent)
-}
-
-// Says which lists are in the last window or on their chains, from the newest to the oldest of
-// those.
-fn Graph.needed_for_last_window(self) -> List<Bool> {
-  spec window_size = min(@options.window, @node_count)
-
-  claim window_size <= result.size <= @node_count
-  claim every back in 0..window_size { result[back] }
-  claim every back in 0..result.size { @is_followed(result, back) }
-  claim @needs_all(result)
-
-  var needed = List.filled(min(@options.window, @node_count), true)
-  prove every at in 0..window_size { @history.leads_to_last_window(@node_count - 1 - at) } by {
-    past.last_window_is_needed(@history, @node_count - 1 - at)
-  }
-
-  for back in 0..@node_count {
-    invariant window_size <= needed.size <= @node_count and 0 <= back <= needed.size
-    invariant every at in 0..back { @is_followed(needed, at) }
-    invariant @needs_all(needed)
-
-    if back == needed.size { break }
-    if needed[back] {
-      referred = back + @header(@node_count - 1 - back).distance
-      proof past.reference_is_needed(@history, @node_count - 1 - back)
-      needed.grow_to(referred + 1, false)
-      needed[referred] = true
-    }
-  }
-
-  needed
-}
-
-spec fn Graph.needs_all(self, needed: [Bool]) -> Bool {
-  every back in 0..needed.size {
-    if needed[back] { @history.leads_to_last_window(@node_count - 1 - back) }
-  }
-}
-
-// If this list is needed, so is the one that it refers to.
-spec fn Graph.is_followed(self, needed: [Bool], back: Int) -> Bool {
-  require 0 <= back < needed.size <= @node_count
-
-  referred = back + @history.distances[@node_count - 1 - back]
-  not needed[back] or (0 <= referred < needed.size and needed[referred])
 }
 
 // Returns whether `target` is one of a node's neighbors. This is quicker than searching what
