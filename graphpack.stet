@@ -20,18 +20,20 @@ part parts/chains    // The walk along a chain, which the queries share
 import ./packing/codes
 import ./packing/contents { Contents, is_node_list }
 import ./packing/history as past { History, Sources, chain_length }
+import ./packing/limits
 import ./packing/loader
 import ./packing/offsets { Offsets }
+import ./packing/recent { Earlier, Recent }
 import ./packing/record { Header, Place, Plan }
 import ./packing/saved { Summary }
-import ./packing/window { Earlier, Window }
+import ./packing/window { Window }
 
 // Nodes are numbered from 0, in the order that their lists are added. A node's number is a
 // position in a sequence, so it's at most the largest Size, which is 2^56.
-pub const max_node = record.max_node
+pub const max_node = limits.max_node
 
 // Any number that isn't negative.
-pub type Limit = window.Limit
+pub type Limit = limits.Limit
 
 pub data Options {
   // How many of the lists just before it a list may copy from. A wider window packs more slowly.

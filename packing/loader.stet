@@ -62,7 +62,7 @@ pub fn check_records(stream: Stream, summary: Summary) -> Loader fails Damaged {
   claim before Loader.check_next(checked, _, _) {
     every wanted: History {
       if are_records_of(stream, summary, wanted) {
-        count = checked.window.capacity
+        count = checked.window.recent.capacity
         past.is_longest(count, wanted.distances)
           or count <= 7
           or (count <= 1000 and checked.window.history.last_edges(count) <= 1_000_000)
@@ -77,7 +77,7 @@ pub fn check_records(stream: Stream, summary: Summary) -> Loader fails Damaged {
   for node in 0..summary.node_count {
     invariant loader.is_in(stream) and loader.starts.size == node
     invariant if may_narrow {
-      loader.window.capacity == summary.window > 0
+      loader.window.recent.capacity == summary.window > 0
         and held_edges == loader.window.history.last_edges(summary.window)
         and 0 <= held_edges <= loader.edge_count
     }
@@ -86,8 +86,8 @@ pub fn check_records(stream: Stream, summary: Summary) -> Loader fails Damaged {
       if are_records_of(stream, summary, wanted) {
         loader.window.history == wanted.first(node)
           and (may_narrow
-            or loader.window.capacity == summary.window <= 7
-            or past.is_longest(loader.window.capacity, wanted.distances))
+            or loader.window.recent.capacity == summary.window <= 7
+            or past.is_longest(loader.window.recent.capacity, wanted.distances))
       }
     }
 
@@ -122,11 +122,12 @@ fn Loader.check_next(edit self, stream: Stream, summary: Summary) fails Damaged 
   claim if succeeds { @is_in(stream) and @starts.size == old @starts.size + 1 }
   claim if succeeds { @window.history.lists == history.lists + [@list] }
   claim @window.history.window == history.window
-  claim @window.capacity == old @window.capacity and @window.max_chain == old @window.max_chain
+  claim @window.recent.capacity == old @window.recent.capacity
+    and @window.max_chain == old @window.max_chain
 
   claim every wanted: History {
     if is_under_way(stream, summary, history, wanted)
-        and wanted.distances[history.size()] <= old @window.capacity {
+        and wanted.distances[history.size()] <= old @window.recent.capacity {
       succeeds and @window.history == wanted.first(history.size() + 1)
     }
   } by {

@@ -20,9 +20,6 @@ import ./codes { Cursor, Meter, Sink, Stream, Writer, encoded }
 import ./contents as format { Contents, cut_fields, is_node_list, range_fields }
 import ./rising
 
-// The highest node that a record can hold.
-pub const max_node = 1 << 56
-
 // One way to write a list: what to copy from an earlier one, and what's left over.
 pub type Plan {
   pub readonly distance: Size = 0,

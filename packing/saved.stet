@@ -7,7 +7,7 @@ import crc
 
 import ./codes
 import ./history { History }
-import ./window { Limit }
+import ./limits { Limit }
 
 // The first byte isn't text, and the last two show up a transfer that changes line endings.
 const mark: [u8; 8] = [0x89, 'G', 'P', 'A', 'C', 'K', '\r', '\n']

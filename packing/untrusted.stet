@@ -6,7 +6,8 @@ part proofs/untrusted
 import ./codes { Code, Field, Stream }
 import ./contents as format { Contents, cut_fields, is_node_list, range_fields }
 import ./degrees { Degrees }
-import ./record { Header, max_node }
+import ./limits { max_node }
+import ./record { Header }
 import ./rising { run }
 
 pub data Damaged {}

@@ -2,106 +2,85 @@
 
 import ./codes
 import ./contents { Contents, is_node_list }
-import ./history as past { History, chain_length }
+import ./history as past { History }
+import ./limits { Limit }
+import ./recent { Recent }
 import ./record { Plan }
 
-pub type Limit = Int where it >= 0
-
-// `chain` is how many references it takes to get from this list to one that stands alone.
-pub data Earlier { list: List<Int>, chain: Limit }
-
-pub spec fn Earlier.is_of(self, history: History, node: Int) -> Bool {
-  0 <= node < history.size()
-    and @list == history.lists[node]
-    and @chain == chain_length(history.distances, node)
-}
-
 pub type Window {
-  // How many lists it may hold. That's the user's window, unless it has been narrowed.
-  pub readonly capacity: Limit,
+  // The user's limits.
+  pub readonly width: Limit,
   pub readonly max_chain: Limit,
-  // The newest list is first.
-  recent: Deque<Earlier> = Deque(),
+  pub readonly recent: Recent,
   // Every list so far, and the reference that it was given.
   pub readonly history: ProofOnly<History>,
 }
   // Every reference keeps the limits, and saves bits.
-  claim @history.is_valid() and @capacity <= @history.window and @history.max_chain == @max_chain
+  claim @history.is_valid() and @history.window == @width and @history.max_chain == @max_chain
 
   // The window has the latest lists, and knows the true chain of each.
-  claim @recent.size == min(@capacity, @history.size())
-  claim every back in 0..@recent.size { @recent[back].is_of(@history, @history.size() - 1 - back) }
+  claim @recent.capacity <= @width and @recent.is_before(@history, @history.size())
 
-pub fn Window.new(capacity: Limit, max_chain: Limit) -> Window {
-  claim result.history == History { window: capacity, max_chain } and result.capacity == capacity
+// Whether it holds every list that the user's window covers, as an encoder's has to.
+pub spec fn Window.is_whole(self) -> Bool { @recent.capacity == @width }
 
-  Window { capacity, max_chain, history: proof_only(History { window: capacity, max_chain }) }
+pub fn Window.new(width: Limit, max_chain: Limit) -> Window {
+  claim result.history == History { window: width, max_chain } and result.is_whole()
+
+  spec history = History { window: width, max_chain }
+  Window { width, max_chain, recent: Recent.new(width), history: proof_only(history) }
 }
 
 // Returns the window that an encoder has after packing this history.
-pub fn Window.after(
-  history: ProofOnly<History>,
-  capacity: Limit,
-  max_chain: Limit,
-  take recent: Deque<Earlier>,
-) -> Window {
-  proved require history.is_valid(), history.window == capacity, history.max_chain == max_chain
-  proved require recent.size == min(capacity, history.size())
-  proved require every back in 0..recent.size {
-    recent[back].is_of(history, history.size() - 1 - back)
-  }
+pub fn Window.after(history: ProofOnly<History>, max_chain: Limit, take recent: Recent) -> Window {
+  proved require history.is_valid(), history.max_chain == max_chain
+  proved require recent.capacity == history.window, recent.is_before(history, history.size())
+  claim result.history == history and result.is_whole()
 
-  claim result.history == history and result.capacity == capacity
-
-  Window { capacity, max_chain, recent, history }
+  Window { width: recent.capacity, max_chain, recent, history }
 }
 
-// Lets go of all but this many of the latest lists, and holds no more than that from now on.
+// Holds only this many of the latest lists from now on, and allows no reference to any other.
 pub fn Window.narrow(edit self, capacity: Limit) {
-  proved require capacity <= @capacity
-  claim @capacity == capacity and @history == old @history and @max_chain == old @max_chain
+  proved require capacity <= @recent.capacity
+  claim @recent.capacity == capacity and @history == old @history
 
-  while @recent.size > capacity {
-    decreases @recent.size
-
-    _ = @recent.pop_back()
-  }
-
-  @capacity = capacity
+  @recent.narrow(capacity)
 }
 
 // Returns the degree of the list that it will let go of next, or 0 if it has room for another.
 pub fn Window.leaving_degree(self) -> Size {
   claim result
-    == if 0 < @capacity <= @history.size() {
-      @history.lists[@history.size() - @capacity].size
+    == if 0 < @recent.capacity <= @history.size() {
+      @history.lists[@history.size() - @recent.capacity].size
     } else {
       0
     }
 
-  if 0 < @capacity == @recent.size { @recent[@capacity - 1].list.size } else { 0 }
+  if @recent.capacity == @recent.lists.size { @recent.list_at(@recent.lists.size).size } else { 0 }
 }
 
 // Whether the limits let the next list have a reference at this distance, or 0 for none.
 pub fn Window.allows(self, distance: Size) -> Bool {
-  claim result == (distance <= @capacity and @history.allows(@history.size(), distance))
+  claim result == (distance <= @recent.capacity and @history.allows(@history.size(), distance))
 
-  distance == 0 or (distance <= @recent.size and @recent[distance - 1].chain < @max_chain)
+  distance == 0
+    or (distance <= @recent.lists.size and @recent.lists[distance - 1].chain < @max_chain)
 }
 
 // Returns the list that such a reference leads to, which is empty for none.
 pub fn Window.list_at(self, distance: Size) -> [Int] {
-  proved require distance <= @capacity, @history.allows(@history.size(), distance)
+  proved require distance <= @recent.capacity, @history.allows(@history.size(), distance)
   claim result == @history.contents_with(@history.size(), [], distance).earlier
   claim is_node_list(result)
 
-  if distance == 0 { [] } else { @recent[distance - 1].list }
+  @recent.list_at(distance)
 }
 
 // Makes `best` the plan that takes fewest bits. `trial` is only working space.
 pub fn Window.choose(self, node: Size, list: [Int], edit best: Plan, edit trial: Plan) {
   proved require node == @history.size(), node <= codes.max_origin, is_node_list(list)
-  proved require @capacity == @history.window
+  proved require @is_whole()
   claim @history.is_best(node, list, best.distance)
   claim best.contents == @history.contents_with(node, list, best.distance)
 
@@ -109,7 +88,7 @@ pub fn Window.choose(self, node: Size, list: [Int], edit best: Plan, edit trial:
   if list.is_empty() or @max_chain == 0 { return }
 
   var best_bits = best.bits(node), best_chain = 0
-  for back, earlier in @recent {
+  for back, earlier in @recent.lists {
     // `best` is a true plan for its distance, and beats all the allowed ones that have been tried.
     invariant best.contents == @history.contents_with(node, list, best.distance)
     invariant best.distance <= back and @history.allows(node, best.distance)
@@ -153,7 +132,7 @@ pub fn Window.choose_named(
   edit trial: Plan,
 ) {
   proved require node == @history.size(), node <= codes.max_origin, is_node_list(list)
-  proved require 0 < distance <= min(node, @capacity)
+  proved require 0 < distance <= min(node, @recent.capacity)
   claim plan.distance == @history.distance_naming(node, list, node - distance)
   claim plan.contents == @history.contents_with(node, list, plan.distance)
 
@@ -167,18 +146,13 @@ pub fn Window.choose_named(
 // Remembers a list that was written with a reference at this distance, or 0 if it stands alone.
 pub fn Window.push(edit self, list: [Int], distance: Size) {
   proved require is_node_list(list), @history.is_sound(@history.size(), list, distance)
-  proved require distance <= @capacity
+  proved require distance <= @recent.capacity
   claim @history == (old @history).after(list, distance)
-  claim @capacity == old @capacity and @max_chain == old @max_chain
+  claim @recent.capacity == old @recent.capacity
 
   proof past.chains_are_kept(@history.distances, distance)
   proof past.stays_valid(@history, list, distance)
 
-  chain = if distance == 0 { 0 } else { @recent[distance - 1].chain + 1 }
+  @recent.push_copy(list, @recent.chain_with(distance))
   @history = proof_only(@history.after(list, distance))
-  if @capacity == 0 { return }
-
-  // The oldest list isn't reused, or in time each would keep the room that a hub once took.
-  if @recent.size == @capacity { _ = @recent.pop_back() }
-  @recent.push_front(Earlier { list, chain })
 }

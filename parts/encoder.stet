@@ -16,7 +16,7 @@ pub type Encoder {
   // The bits that have been written are the records of the window's history, and nothing else.
   claim @records.bits() == @window.history.records_before(@starts.size)
   claim @starts.size == @window.history.size() and @window.history.has_starts(@starts.all)
-  claim @starts.last <= @records.position() and @window.capacity == @window.history.window
+  claim @starts.last <= @records.position() and @window.is_whole()
   claim every distance in @window.history.distances { distance <= @longest_distance }
   claim @edge_count == @window.history.lists.sum(list => list.size)
 
@@ -24,14 +24,14 @@ pub type Encoder {
 pub spec fn Encoder.lists(self) -> [List<Int>] { @window.history.lists }
 
 pub spec fn Encoder.has_limits(self, options: Options) -> Bool {
-  @window.capacity == options.window and @window.max_chain == options.max_chain
+  @window.width == options.window and @window.max_chain == options.max_chain
 }
 
 // Its limits, its lists and their references.
 internal spec fn Encoder.packing(self) -> History { @window.history }
 
 pub fn Encoder.new(options: Options = Options {}) -> Encoder {
-  claim result.window.capacity == options.window and result.window.max_chain == options.max_chain
+  claim result.window.width == options.window and result.window.max_chain == options.max_chain
   claim result.lists().size == 0 and every sources: Sources { result.packing().follows(sources) }
   claim never panics
   claim terminates
@@ -72,7 +72,7 @@ pub fn Encoder.add(edit self, neighbors: [Int]) fails BadList {
     @window.history == (old @window.history).after(neighbors, plan.distance)
   }
 
-  claim @window.capacity == old @window.capacity and @window.max_chain == old @window.max_chain
+  claim @window.width == old @window.width and @window.max_chain == old @window.max_chain
 
   check_list(neighbors)
   node = @starts.size
@@ -122,7 +122,7 @@ pub fn Encoder.add_copying(edit self, neighbors: [Int], source: Int) fails BadLi
   check_list(neighbors)
   node = @starts.size
   if not 0 <= source < node { fail BadSource.no_list(source) }
-  if node - source > @window.capacity { fail BadSource.outside_window(source) }
+  if node - source > @window.width { fail BadSource.outside_window(source) }
 
   @window.choose_named(node, neighbors, node - source, edit @plan, edit @trial)
   @append_planned(neighbors)
@@ -131,7 +131,7 @@ pub fn Encoder.add_copying(edit self, neighbors: [Int], source: Int) fails BadLi
 // Returns the graph of all the lists that have been added.
 pub fn Encoder.finish(take self) -> Graph {
   claim result.lists() == @lists() and result.packing() == @packing()
-  claim result.has_limits(Options { window: @window.capacity, max_chain: @window.max_chain })
+  claim result.has_limits(Options { window: @window.width, max_chain: @window.max_chain })
   claim never panics
   claim terminates
 
@@ -140,7 +140,7 @@ pub fn Encoder.finish(take self) -> Graph {
   Graph {
     node_count,
     edge_count: @edge_count,
-    options: Options { window: @window.capacity, max_chain: @window.max_chain },
+    options: Options { window: @window.width, max_chain: @window.max_chain },
     longest_distance: @longest_distance,
     records: (take @records).finish(),
     starts: (take @starts).finish(),

@@ -37,33 +37,33 @@ pub fn Encoder.resume(graph: Graph) -> Encoder {
 // Unpacks the lists that a new one could copy from. Their chains may be long and have much in
 // common, so this goes through them in node order, and decodes no list twice.
 fn Graph.last_window(self) -> Window {
-  claim result.history == @history
+  claim result.history == @history and result.is_whole()
   claim record.read_list.calls.size <= @node_count
 
   needed = @needed_for_last_window()
-  var recent = Deque<Earlier>(), copied = List<Int>()
+  var recent = Recent.new(@options.window), copied = List<Int>()
   for back, is_needed in reverse needed {
     invariant record.read_list.calls.size <= needed.size - back
-    invariant recent.size == min(@options.window, needed.size - back)
-    invariant every at in 0..recent.size {
-      if needed[back + at] { recent[at].is_of(@history, @node_count - 1 - back - at) }
+    invariant recent.capacity == @options.window
+    invariant recent.lists.size == min(@options.window, needed.size - back)
+    invariant every at in 0..recent.lists.size {
+      if needed[back + at] {
+        recent.lists[at].is_of(@history, @node_count - 1 - back - at)
+      }
     }
 
     // A list that isn't needed only keeps a place, and has left the window by the end.
     var unpacked = Earlier { list: [], chain: 0 }
     if is_needed {
-      header = @header(@node_count - 1 - back)
-      prove @history.allows(header.node, header.distance)
-      earlier: [Int] = if header.distance == 0 { [] } else { recent[header.distance - 1].list }
-      record.read_list(@records, header, earlier, edit copied, edit unpacked.list)
-      if header.distance > 0 { unpacked.chain = recent[header.distance - 1].chain + 1 }
+      node = @node_count - 1 - back
+      prove @history.allows(node, @history.distances[node])
+      unpacked = @unpack(node, recent, edit copied)
     }
 
-    recent.push_front(unpacked)
-    if recent.size > @options.window { _ = recent.pop_back() }
+    recent.push(unpacked)
   }
 
-  Window.after(@history, @options.window, @options.max_chain, recent)
+  Window.after(@history, @options.max_chain, recent)
 }
 
 // Says which lists are in the last window or on their chains, from the newest to the oldest of
