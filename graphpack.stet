@@ -20,6 +20,7 @@ part parts/chains    // The walk along a chain, which the queries share
 import ./packing/codes
 import ./packing/contents { Contents, is_node_list }
 import ./packing/history as past { History, Sources, chain_length }
+import ./packing/ledger { Ledger }
 import ./packing/limits
 import ./packing/loader
 import ./packing/offsets { Offsets }

@@ -7,11 +7,10 @@ import ./codes { Stream }
 import ./contents { Contents }
 import ./degrees { Degrees }
 import ./history as past { History }
-import ./offsets
+import ./ledger { Ledger }
 import ./record { Plan }
 import ./saved { Summary }
 import ./untrusted { Damaged }
-import ./window { Window }
 
 // Finding how far the references reach takes another pass over the records. That isn't worth it for
 // a window as narrow as the default, or for one that isn't wide while it holds few edges.
@@ -19,116 +18,104 @@ const narrow_window = 7
 const wide_window = 1000
 const few_edges = 1_000_000
 
-// What's known of the records that have been checked.
-pub type Loader {
-  // Where the next record starts.
-  position: Int = 0,
-  edge_count: Int = 0,
-  pub readonly starts: offsets.Builder = offsets.Builder.new(),
-  pub readonly longest_distance: Size = 0,
-  pub readonly window: Window,
+type Loader {
+  // The records that have been checked.
+  ledger: Ledger,
   // These three are kept only to reuse their memory.
   copied: List<Int> = [],
   list: List<Int> = [],
   alone: Plan = Plan.new(),
 }
-  claim @position == @window.history.records_before(@starts.size).size
-  claim @starts.size == @window.history.size() and @window.history.has_starts(@starts.all)
-  claim @starts.last <= @position
-  claim every distance in @window.history.distances { distance <= @longest_distance }
-  claim 0 <= @edge_count == @window.history.lists.sum(list => list.size)
 
 // Whether the stream starts with the records that have been checked.
-pub spec fn Loader.is_in(self, stream: Stream) -> Bool {
-  stream.holds(0, @window.history.records_before(@starts.size))
-}
+spec fn Loader.is_in(self, stream: Stream) -> Bool { stream.holds(0, @ledger.bits()) }
 
 // Checks that the stream has just the records that the summary says.
-pub fn check_records(stream: Stream, summary: Summary) -> Loader fails Damaged {
+pub fn check_records(stream: Stream, summary: Summary) -> Ledger fails Damaged {
   proved require stream.holds(0, [])
+  claim if succeeds { summary.is_of(result.history()) }
   claim if succeeds {
-    result.is_in(stream) and summary.is_of(result.window.history)
-  }
-
-  claim if succeeds {
-    stream.is_exactly(result.window.history.records_before(summary.node_count))
+    stream.holds(0, result.bits()) and stream.is_exactly(result.bits())
   }
 
   claim every wanted: History {
-    if are_records_of(stream, summary, wanted) { succeeds and result.window.history == wanted }
+    if are_records_of(stream, summary, wanted) { succeeds and result.history() == wanted }
   }
 
   // Whatever window is stated, it holds only as many lists as the references reach, or very little.
   claim before Loader.check_next(checked, _, _) {
     every wanted: History {
       if are_records_of(stream, summary, wanted) {
-        count = checked.window.recent.capacity
+        count = checked.ledger.capacity()
         past.is_longest(count, wanted.distances)
           or count <= 7
-          or (count <= 1000 and checked.window.history.last_edges(count) <= 1_000_000)
+          or (count <= 1000 and checked.ledger.history().last_edges(count) <= 1_000_000)
       }
     }
   }
 
-  var loader = Loader { window: Window.new(summary.window, summary.max_chain) }
+  var loader = Loader { ledger: Ledger.new(summary.window, summary.max_chain) }
   var may_narrow = summary.window > narrow_window, held_edges = 0
 
   // Each record takes a bit at least, so a false count fails at the end of the stream.
   for node in 0..summary.node_count {
-    invariant loader.is_in(stream) and loader.starts.size == node
+    invariant loader.is_in(stream) and loader.ledger.history().size() == node
     invariant if may_narrow {
-      loader.window.recent.capacity == summary.window > 0
-        and held_edges == loader.window.history.last_edges(summary.window)
-        and 0 <= held_edges <= loader.edge_count
+      loader.ledger.capacity() == summary.window > 0
+        and held_edges == loader.ledger.history().last_edges(summary.window)
+        and 0 <= held_edges <= loader.ledger.edge_count
     }
 
     invariant every wanted: History {
       if are_records_of(stream, summary, wanted) {
-        loader.window.history == wanted.first(node)
+        loader.ledger.history() == wanted.first(node)
           and (may_narrow
-            or loader.window.recent.capacity == summary.window <= 7
-            or past.is_longest(loader.window.recent.capacity, wanted.distances))
+            or loader.ledger.capacity() == summary.window <= 7
+            or past.is_longest(loader.ledger.capacity(), wanted.distances))
       }
     }
 
     if may_narrow and (summary.window > wide_window or held_edges > few_edges) {
-      loader.window.narrow(find_reach(stream, summary))
+      loader.ledger.narrow(find_reach(stream, summary))
       may_narrow = false
     }
 
-    spec checked = loader.window.history
-    leaving = loader.window.leaving_degree()
+    spec checked = loader.ledger.history()
+    leaving = loader.ledger.window.leaving_degree()
     loader.check_next(stream, summary)
     if may_narrow {
-      proof past.last_edges_move_on(checked, loader.window.history, loader.list, summary.window)
+      proof past.last_edges_move_on(checked, loader.ledger.history(), loader.list, summary.window)
       held_edges += loader.list.size - leaving
     }
   }
 
-  proof codes.end_is_exact(stream, loader.window.history.records_before(summary.node_count))
-  if loader.edge_count != summary.edge_count
-      or loader.position != summary.bit_count
-      or not stream.ends_at(loader.position) {
+  proof codes.end_is_exact(stream, loader.ledger.bits())
+  if loader.ledger.edge_count != summary.edge_count
+      or loader.ledger.bit_count != summary.bit_count
+      or not stream.ends_at(loader.ledger.bit_count) {
     fail Damaged {}
   }
 
-  loader
+  take loader.ledger
 }
 
 fn Loader.check_next(edit self, stream: Stream, summary: Summary) fails Damaged {
-  spec history = (old @window).history
+  spec history = (old @ledger).history()
 
   proved require @is_in(stream)
-  claim if succeeds { @is_in(stream) and @starts.size == old @starts.size + 1 }
-  claim if succeeds { @window.history.lists == history.lists + [@list] }
-  claim @window.history.window == history.window
-  claim @window.recent.capacity == old @window.recent.capacity
-    and @window.max_chain == old @window.max_chain
+  claim if succeeds {
+    @is_in(stream) and @ledger.history().size() == history.size() + 1
+  }
+
+  claim if succeeds { @ledger.history().lists == history.lists + [@list] }
+  claim @ledger.history().window == history.window
+  claim @ledger.history().max_chain == history.max_chain
+  claim @ledger.capacity() == (old @ledger).capacity()
 
   claim every wanted: History {
     if is_under_way(stream, summary, history, wanted)
-        and wanted.distances[history.size()] <= old @window.recent.capacity {
-      succeeds and @window.history == wanted.first(history.size() + 1)
+        and wanted.distances[history.size()] <= (old @ledger).capacity() {
+      succeeds and @ledger.history() == wanted.first(history.size() + 1)
     }
   } by {
     next_record_passes(stream, summary, history, wanted)
@@ -140,37 +127,30 @@ fn Loader.check_next(edit self, stream: Stream, summary: Summary) fails Damaged 
     history.lists.sum(list => list.size) + header.degree <= summary.edge_count
   }
 
-  node = @starts.size
-  var end = @position
+  node = @ledger.node_count()
+  start = @ledger.bit_count
+  var end: Int = start
   (degree, distance) = untrusted.check_header(stream, edit end)
 
   // The caller's limit was compared with the stated edges, so no more than those may be unpacked.
-  if degree > summary.edge_count - @edge_count or not @window.allows(distance) { fail Damaged {} }
+  if degree > summary.edge_count - @ledger.edge_count or not @ledger.window.allows(distance) {
+    fail Damaged {}
+  }
 
-  earlier = @window.list_at(distance)
+  earlier = @ledger.window.list_at(distance)
   header = untrusted.check_body(stream, edit end, node, degree, distance, earlier)
   record.read_list(stream, header, earlier, edit @copied, edit @list)
   prove header.contents == history.contents_with(node, @list, distance)
-  proof untrusted.record_is_whole(stream, @position, end, header)
+  proof untrusted.record_is_whole(stream, start, end, header)
   if distance > 0 {
     @alone.stand_alone(@list)
-    if end - @position >= @alone.bits(node) { fail Damaged {} }
+    if end - start >= @alone.bits(node) { fail Damaged {} }
   }
 
   prove history.is_sound(node, @list, distance)
 
-  @starts.push(@position)
-  proof past.record_is_appended(history, @list, distance, @starts.all)
-  proof codes.holds_join(
-    stream,
-    0,
-    history.records_before(node),
-    codes.encoded(header.contents.fields(node)),
-  )
-  @window.push(@list, distance)
-  @position = end
-  @edge_count += degree
-  @longest_distance = max(@longest_distance, distance)
+  proof codes.holds_join(stream, 0, @ledger.bits(), codes.encoded(header.contents.fields(node)))
+  @ledger.push(@list, distance, end)
 }
 
 // Returns how far back the references reach, without unpacking any list. It only fails if the

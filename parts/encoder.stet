@@ -4,39 +4,35 @@ part of graphpack
 
 // Packs a graph, one node at a time. Only the lists in its window are held unpacked.
 pub type Encoder {
+  // A copy of the ledger's count, for importers to read.
   pub readonly edge_count: Int = 0,
   records: codes.Writer = codes.Writer.new(),
-  starts: offsets.Builder = offsets.Builder.new(),
-  longest_distance: Size = 0,
-  window: Window,
+  ledger: Ledger,
   // These two are kept only to reuse their memory.
   plan: Plan = Plan.new(),
   trial: Plan = Plan.new(),
 }
-  // The bits that have been written are the records of the window's history, and nothing else.
-  claim @records.bits() == @window.history.records_before(@starts.size)
-  claim @starts.size == @window.history.size() and @window.history.has_starts(@starts.all)
-  claim @starts.last <= @records.position() and @window.is_whole()
-  claim every distance in @window.history.distances { distance <= @longest_distance }
-  claim @edge_count == @window.history.lists.sum(list => list.size)
+  // The bits that have been written are the ledger's records, and nothing else.
+  claim @records.bits() == @ledger.bits()
+  claim @ledger.window.is_whole() and @edge_count == @ledger.edge_count
 
 // The lists that have been added, in node order.
-pub spec fn Encoder.lists(self) -> [List<Int>] { @window.history.lists }
+pub spec fn Encoder.lists(self) -> [List<Int>] { @packing().lists }
 
 pub spec fn Encoder.has_limits(self, options: Options) -> Bool {
-  @window.width == options.window and @window.max_chain == options.max_chain
+  @packing().window == options.window and @packing().max_chain == options.max_chain
 }
 
 // Its limits, its lists and their references.
-internal spec fn Encoder.packing(self) -> History { @window.history }
+internal spec fn Encoder.packing(self) -> History { @ledger.history() }
 
 pub fn Encoder.new(options: Options = Options {}) -> Encoder {
-  claim result.window.width == options.window and result.window.max_chain == options.max_chain
+  claim result.has_limits(options)
   claim result.lists().size == 0 and every sources: Sources { result.packing().follows(sources) }
   claim never panics
   claim terminates
 
-  Encoder { window: Window.new(options.window, options.max_chain) }
+  Encoder { ledger: Ledger.new(options.window, options.max_chain) }
 }
 
 // Adds the next node's neighbors, which have to be in rising order. A node that has none still
@@ -61,7 +57,7 @@ pub fn Encoder.add(edit self, neighbors: [Int]) fails BadList {
   }
 
   claim every sources: Sources {
-    if (old self).packing().follows(sources) and not sources.has(old @starts.size) {
+    if (old self).packing().follows(sources) and not sources.has((old self).lists().size) {
       @packing().follows(sources)
     }
   }
@@ -69,15 +65,16 @@ pub fn Encoder.add(edit self, neighbors: [Int]) fails BadList {
   // The reference that's written is the one that the window remembers.
   claim Plan.write.calls.size == if succeeds { 1 } else { 0 }
   claim every Plan.write(plan, _, _) returned _ {
-    @window.history == (old @window.history).after(neighbors, plan.distance)
+    @packing() == (old self).packing().after(neighbors, plan.distance)
   }
 
-  claim @window.width == old @window.width and @window.max_chain == old @window.max_chain
+  claim @packing().window == (old self).packing().window
+  claim @packing().max_chain == (old self).packing().max_chain
 
   check_list(neighbors)
-  node = @starts.size
-  @window.choose(node, neighbors, edit @plan, edit @trial)
-  prove @window.history.beats(node, neighbors, @plan.distance, 0)
+  node = @ledger.node_count()
+  @ledger.window.choose(node, neighbors, edit @plan, edit @trial)
+  prove @packing().beats(node, neighbors, @plan.distance, 0)
   prove every sources: Sources {
     if @packing().follows(sources) and not sources.has(node) {
       @packing().after(neighbors, @plan.distance).follows(sources)
@@ -120,48 +117,39 @@ pub fn Encoder.add_copying(edit self, neighbors: [Int], source: Int) fails BadLi
   }
 
   check_list(neighbors)
-  node = @starts.size
+  node = @ledger.node_count()
   if not 0 <= source < node { fail BadSource.no_list(source) }
-  if node - source > @window.width { fail BadSource.outside_window(source) }
+  if node - source > @ledger.window.width { fail BadSource.outside_window(source) }
 
-  @window.choose_named(node, neighbors, node - source, edit @plan, edit @trial)
+  @ledger.window.choose_named(node, neighbors, node - source, edit @plan, edit @trial)
   @append_planned(neighbors)
 }
 
 // Returns the graph of all the lists that have been added.
 pub fn Encoder.finish(take self) -> Graph {
   claim result.lists() == @lists() and result.packing() == @packing()
-  claim result.has_limits(Options { window: @window.width, max_chain: @window.max_chain })
+  claim result.has_limits(Options {
+    window: @ledger.window.width,
+    max_chain: @ledger.window.max_chain,
+  })
+
   claim never panics
   claim terminates
 
-  node_count = @starts.size
-  @starts.push(@records.position())
-  Graph {
-    node_count,
-    edge_count: @edge_count,
-    options: Options { window: @window.width, max_chain: @window.max_chain },
-    longest_distance: @longest_distance,
-    records: (take @records).finish(),
-    starts: (take @starts).finish(),
-    history: @window.history,
-  }
+  Graph.of(take @ledger, (take @records).finish())
 }
 
 // Adds the next node's neighbors, with the reference that `plan` has chosen for them.
 inline fn Encoder.append_planned(edit self, neighbors: [Int]) {
   proved require is_node_list(neighbors),
-    @packing().is_sound(@starts.size, neighbors, @plan.distance)
-  proved require @plan.contents == @packing().contents_with(@starts.size, neighbors, @plan.distance)
+    @packing().is_sound(@lists().size, neighbors, @plan.distance)
+  proved require @plan.contents
+    == @packing().contents_with(@lists().size, neighbors, @plan.distance)
   claim @packing() == (old self).packing().after(neighbors, old @plan.distance)
 
-  node = @starts.size
-  @starts.push(@records.position())
-  proof past.record_is_appended(@window.history, neighbors, @plan.distance, @starts.all)
-  @plan.write(node, edit @records)
-  @window.push(neighbors, @plan.distance)
   @edge_count = @edge_count.checked_add(neighbors.size) else too_many_edges()
-  @longest_distance = max(@longest_distance, @plan.distance)
+  @plan.write(@ledger.node_count(), edit @records)
+  @ledger.push(neighbors, @plan.distance, @records.position())
 }
 
 // Adding that many would take centuries.

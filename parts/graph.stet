@@ -161,6 +161,22 @@ pub fn Graph.layout(self, node: Int) -> Layout fails UnknownNode {
   }
 }
 
+// Returns the graph of these records, which are the ones that the ledger has entered.
+fn Graph.of(take ledger: Ledger, take records: codes.Stream) -> Graph {
+  proved require records.holds(0, ledger.bits()), records.is_exactly(ledger.bits())
+  claim result.history == ledger.history()
+
+  Graph {
+    node_count: ledger.node_count(),
+    edge_count: ledger.edge_count,
+    options: Options { window: ledger.window.width, max_chain: ledger.window.max_chain },
+    longest_distance: ledger.longest_distance,
+    records,
+    history: ledger.window.history,
+    starts: ledger.into_index(),
+  }
+}
+
 fn Graph.known(self, node: Int) -> Size fails UnknownNode {
   if not 0 <= node < @node_count { fail UnknownNode { node } }
   node

@@ -16,21 +16,18 @@ pub fn Encoder.resume(graph: Graph) -> Encoder {
     graph.history.leads_to_last_window(header.node)
   }
 
-  var starts = offsets.Builder.new()
-  for node in 0..graph.node_count {
-    invariant starts.all == graph.starts.all[..node]
-
-    starts.push(graph.starts.get(node))
-  }
-
   spec bits = graph.history.records_before(graph.node_count)
   bit_count = graph.starts.get(graph.node_count)
   Encoder {
     edge_count: graph.edge_count,
     records: codes.Writer.after(graph.records, bit_count, proof_only(bits)),
-    starts,
-    longest_distance: graph.longest_distance,
-    window: graph.last_window(),
+    ledger: Ledger.from_index(
+      graph.starts,
+      graph.node_count,
+      graph.edge_count,
+      graph.longest_distance,
+      graph.last_window(),
+    ),
   }
 }
 

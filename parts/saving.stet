@@ -67,15 +67,5 @@ pub fn Graph.load(bytes: [u8], max_edges: Limit = Int.max_value()) -> Graph fail
   }
 
   checked = loader.check_records(records, summary) catch _ { fail :damaged }
-  var starts = checked.starts
-  starts.push(summary.bit_count)
-  Graph {
-    node_count: summary.node_count,
-    edge_count: summary.edge_count,
-    options: Options { window: summary.window, max_chain: summary.max_chain },
-    longest_distance: checked.longest_distance,
-    records,
-    starts: starts.finish(),
-    history: checked.window.history,
-  }
+  Graph.of(checked, records)
 }
