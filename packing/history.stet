@@ -27,6 +27,11 @@ pub spec fn History.first(self, count: Int) -> History {
   History { ..self, lists: @lists[..count], distances: @distances[..count] }
 }
 
+// How many edges the earliest lists have.
+pub spec fn History.first_edges(self, count: Int) -> Int {
+  @lists[..min(max(count, 0), @size())].sum(list => list.size)
+}
+
 // How many edges the latest lists have.
 pub spec fn History.last_edges(self, count: Int) -> Int {
   opaque

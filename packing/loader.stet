@@ -5,18 +5,12 @@ part proofs/loader
 
 import ./codes { Stream }
 import ./contents { Contents }
-import ./degrees { Degrees }
 import ./history as past { History }
 import ./ledger { Ledger }
+import ./narrowing { Narrowing }
 import ./record { Plan }
-import ./saved { Summary }
+import ./saved { Summary, are_records_of }
 import ./untrusted { Damaged }
-
-// Finding how far the references reach takes another pass over the records. That isn't worth it for
-// a window as narrow as the default, or for one that isn't wide while it holds few edges.
-const narrow_window = 7
-const wide_window = 1000
-const few_edges = 1_000_000
 
 type Loader {
   // The records that have been checked.
@@ -55,48 +49,33 @@ pub fn check_records(stream: Stream, summary: Summary) -> Ledger fails Damaged {
   }
 
   var loader = Loader { ledger: Ledger.new(summary.window, summary.max_chain) }
-  var may_narrow = summary.window > narrow_window, held_edges = 0
+  var narrowing = Narrowing.new(summary)
 
   // Each record takes a bit at least, so a false count fails at the end of the stream.
   for node in 0..summary.node_count {
     invariant loader.is_in(stream) and loader.ledger.history().size() == node
-    invariant if may_narrow {
-      loader.ledger.capacity() == summary.window > 0
-        and held_edges == loader.ledger.history().last_edges(summary.window)
-        and 0 <= held_edges <= loader.ledger.edge_count
-    }
-
+    invariant loader.ledger.history().window == summary.window
+    invariant narrowing.is_before(loader.ledger, node)
     invariant every wanted: History {
       if are_records_of(stream, summary, wanted) {
         loader.ledger.history() == wanted.first(node)
-          and (may_narrow
-            or loader.ledger.capacity() == summary.window <= 7
-            or past.is_longest(loader.ledger.capacity(), wanted.distances))
+          and narrowing.suits(loader.ledger, wanted.distances)
       }
     }
 
-    if may_narrow and (summary.window > wide_window or held_edges > few_edges) {
-      loader.ledger.narrow(find_reach(stream, summary))
-      may_narrow = false
-    }
-
-    spec checked = loader.ledger.history()
-    leaving = loader.ledger.window.leaving_degree()
+    narrowing.prepare(edit loader.ledger, stream, summary)
     loader.check_next(stream, summary)
-    if may_narrow {
-      proof past.last_edges_move_on(checked, loader.ledger.history(), loader.list, summary.window)
-      held_edges += loader.list.size - leaving
-    }
   }
 
-  proof codes.end_is_exact(stream, loader.ledger.bits())
-  if loader.ledger.edge_count != summary.edge_count
-      or loader.ledger.bit_count != summary.bit_count
-      or not stream.ends_at(loader.ledger.bit_count) {
+  ledger = take loader.ledger
+  proof codes.end_is_exact(stream, ledger.bits())
+  if ledger.edge_count != summary.edge_count
+      or ledger.bit_count != summary.bit_count
+      or not stream.ends_at(ledger.bit_count) {
     fail Damaged {}
   }
 
-  take loader.ledger
+  ledger
 }
 
 fn Loader.check_next(edit self, stream: Stream, summary: Summary) fails Damaged {
@@ -151,47 +130,4 @@ fn Loader.check_next(edit self, stream: Stream, summary: Summary) fails Damaged 
 
   proof codes.holds_join(stream, 0, @ledger.bits(), codes.encoded(header.contents.fields(node)))
   @ledger.push(@list, distance, end)
-}
-
-// Returns how far back the references reach, without unpacking any list. It only fails if the
-// records are damaged, but it doesn't find all damage.
-fn find_reach(stream: Stream, summary: Summary) -> Size fails Damaged {
-  proved require stream.holds(0, [])
-  claim if succeeds { result <= summary.window }
-  claim every wanted: History {
-    if are_records_of(stream, summary, wanted) {
-      succeeds and past.is_longest(result, wanted.distances)
-    }
-  }
-
-  // Where a record ends depends on the degree of the list that it refers to.
-  var degrees = Degrees.new(), position = 0, longest: Size = 0
-  for node in 0..summary.node_count {
-    invariant degrees.size() == node and longest <= summary.window
-    invariant every wanted: History {
-      if are_records_of(stream, summary, wanted) {
-        position == wanted.records_before(node).size
-          and past.is_longest(longest, wanted.distances[..node])
-          and every earlier in 0..node { degrees.get(earlier) == wanted.lists[earlier].size }
-      }
-    }
-
-    prove every wanted: History {
-      if are_records_of(stream, summary, wanted) {
-        untrusted.is_record_at(stream, position, degrees, wanted.contents(node))
-          and wanted.records_before(node + 1).size == position + wanted.contents(node).bits(node)
-      }
-    } by {
-      codes.exact_is_held(stream, wanted.records_before(wanted.size()))
-      past.reference_is_sound(wanted, node)
-      past.record_is_held(wanted, stream, wanted.size(), node)
-    }
-
-    (degree, distance) = untrusted.skip_record(stream, edit position, degrees)
-    if distance > summary.window { fail Damaged {} }
-    degrees.push(degree)
-    longest = max(longest, distance)
-  }
-
-  longest
 }

@@ -5,7 +5,7 @@ part proofs/saved
 
 import crc
 
-import ./codes
+import ./codes { Stream }
 import ./history { History }
 import ./limits { Limit }
 
@@ -51,6 +51,14 @@ pub spec fn Summary.is_of(self, history: History) -> Bool {
     and @node_count == history.size()
     and @edge_count == history.lists.sum(list => list.size)
     and @bit_count == history.records_before(history.size()).size
+}
+
+// Whether the stream and the summary are those of this history.
+pub spec fn are_records_of(stream: Stream, summary: Summary, wanted: History) -> Bool {
+  wanted.is_valid()
+    and summary.is_of(wanted)
+    and stream.holds(0, [])
+    and stream.is_exactly(wanted.records_before(wanted.size()))
 }
 
 // Whether the bytes have the mark, this version, the size that they state and the right checksum.

@@ -48,18 +48,6 @@ pub fn Window.narrow(edit self, capacity: Limit) {
   @recent.narrow(capacity)
 }
 
-// Returns the degree of the list that it will let go of next, or 0 if it has room for another.
-pub fn Window.leaving_degree(self) -> Size {
-  claim result
-    == if 0 < @recent.capacity <= @history.size() {
-      @history.lists[@history.size() - @recent.capacity].size
-    } else {
-      0
-    }
-
-  if @recent.capacity == @recent.lists.size { @recent.list_at(@recent.lists.size).size } else { 0 }
-}
-
 // Whether the limits let the next list have a reference at this distance, or 0 for none.
 pub fn Window.allows(self, distance: Size) -> Bool {
   claim result == (distance <= @recent.capacity and @history.allows(@history.size(), distance))

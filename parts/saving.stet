@@ -63,7 +63,7 @@ pub fn Graph.load(bytes: [u8], max_edges: Limit = Int.max_value()) -> Graph fail
 
   records = codes.Stream.of(written)
   prove every history: History {
-    if saved.is_saved(bytes, history) { loader.are_records_of(records, summary, history) }
+    if saved.is_saved(bytes, history) { saved.are_records_of(records, summary, history) }
   }
 
   checked = loader.check_records(records, summary) catch _ { fail :damaged }

@@ -152,27 +152,17 @@ pub proof fn reference_is_needed(history: History, other: Int) {
   }
 }
 
-pub proof fn last_edges_move_on(history: History, later: History, list: [Int], count: Int) {
-  spec leaving = if count <= history.size() {
-    history.lists[history.size() - count].size
-  } else {
-    0
-  }
+// The edges are those of the latest lists and those of the lists before them.
+pub proof fn edges_split(history: History, count: Int) {
+  spec start = history.size() - count
+  spec total = history.lists.sum(list => list.size)
 
-  require count > 0, later.lists == history.lists + [list]
+  require count > 0
 
-  claim later.last_edges(count) == history.last_edges(count) + list.size - leaving
-  claim 0 <= later.last_edges(count) <= later.lists.sum(each => each.size)
-
-  // An importer proves this again, so don't leave it to a search.
-  spec start = max(history.size() - count, 0)
-
-  // The latest lists gain the new one.
-  prove later.lists[start..].sum(each => each.size) == history.last_edges(count) + list.size
-
-  // They lose the oldest, if there were already enough.
-  prove later.lists[start..].sum(each => each.size)
-    == later.lists[start].size + later.lists[start + 1..].sum(each => each.size)
+  claim history.first_edges(start) + history.last_edges(count) == total
+  claim 0 <= history.first_edges(start) <= history.first_edges(start + 1) <= total
+  claim history.first_edges(start + 1)
+    == history.first_edges(start) + if start >= 0 { history.lists[start].size } else { 0 }
 }
 
 // ## The start of a history

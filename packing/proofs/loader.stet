@@ -2,15 +2,7 @@
 
 part of loader
 
-// Whether the stream and the summary are those of this history.
-pub spec fn are_records_of(stream: Stream, summary: Summary, wanted: History) -> Bool {
-  wanted.is_valid()
-    and summary.is_of(wanted)
-    and stream.holds(0, [])
-    and stream.is_exactly(wanted.records_before(wanted.size()))
-}
-
-// Whether what has been checked is the start of that history, and more of it is to come.
+// Whether what has been checked is the start of the wanted history, and more of it is to come.
 spec fn is_under_way(stream: Stream, summary: Summary, checked: History, wanted: History) -> Bool {
   are_records_of(stream, summary, wanted)
     and checked.size() < wanted.size()
