@@ -31,7 +31,7 @@ pub fn Builder.new() -> Builder {
   Builder {}
 }
 
-pub fn Builder.push(edit self, offset: Size) {
+pub inline fn Builder.push(edit self, offset: Size) {
   require offset >= @last
   claim @all == old @all + [offset]
 

@@ -72,11 +72,8 @@ pub inline fn Recent.push_copy(edit self, list: [Int], chain: Limit) {
 
 // Returns false if it can hold no list at all.
 inline fn Recent.make_room(edit self) -> Bool {
-  if @capacity == 0 { return false }
-
   // The oldest list isn't reused, or in time each would keep the room that a hub once took.
-  if @lists.size == @capacity { _ = @lists.pop_back() }
-  true
+  @lists.size < @capacity or @lists.pop_back() is not none
 }
 
 // Lets go of all but this many of the latest lists, and holds no more than that from now on.

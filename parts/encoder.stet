@@ -155,7 +155,7 @@ inline fn Encoder.append_planned(edit self, neighbors: [Int]) {
 // Adding that many would take centuries.
 fn too_many_edges() -> never { panic("a graph can't have 2^63 edges") }
 
-fn check_list(list: [Int]) fails BadList {
+inline fn check_list(list: [Int]) fails BadList {
   claim succeeds == is_neighbor_list(list)
   claim if fails BadList(fault) { fault.is_first_in(list) }
 

@@ -19,8 +19,8 @@ pub fn Graph.each_list<E>(self, visit: fn(Int, [Int]) fails E) fails E {
 }
 
 // Decodes the next list in node order. `recent` needs only the one that it refers to, and `copied`
-// is only working space.
-fn Graph.unpack(self, node: Size, recent: Recent, edit copied: List<Int>) -> Earlier {
+// is only working space. Unless it's inline, `each_list` is slower.
+inline fn Graph.unpack(self, node: Size, recent: Recent, edit copied: List<Int>) -> Earlier {
   spec distance = @history.distances[node]
 
   proved require node < @node_count, distance <= recent.lists.size
@@ -30,7 +30,8 @@ fn Graph.unpack(self, node: Size, recent: Recent, edit copied: List<Int>) -> Ear
   claim before record.read_list(_, header, _, _, _) { header.node == node }
 
   header = @header(node)
-  var list = List<Int>()
-  record.read_list(@records, header, recent.list_at(header.distance), edit copied, edit list)
-  Earlier { list, chain: recent.chain_with(header.distance) }
+  var unpacked = Earlier { list: [], chain: recent.chain_with(header.distance) }
+  earlier = recent.list_at(header.distance)
+  record.read_list(@records, header, earlier, edit copied, edit unpacked.list)
+  unpacked
 }
