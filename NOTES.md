@@ -14,8 +14,7 @@ None.
 9. **Memory.** Unpacked lists take memory in proportion to those in use, plus working space for a few of the longest. Whatever window the bytes state, loading holds as many lists as the references really reach back, plus a small fixed number and a few bytes for each node. At most, it takes memory in proportion to my limit on edges and the bytes' length.
 
 ## Other rules
-- Each list's reference is chosen without looking ahead, so a higher limit can give a larger graph.
-- A short list may copy from a huge one to save a few bits, and `graph.neighbors` then has to unpack the huge one.
+- A short list may copy from a huge one, even to save only a few bits.
 - An empty list takes up a place in the window, like any other. It always stands alone, but a node that it names is still checked.
 - A list that names its own node is refused, since that node has no list yet.
 - With a window of 0, every node that has a list is outside the window. With a chain limit of 0, I can still name a node in the window, and my list stands alone.
