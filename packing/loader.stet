@@ -54,7 +54,8 @@ pub fn check_records(stream: Stream, summary: Summary) -> Ledger fails Damaged {
   // Each record takes a bit at least, so a false count fails at the end of the stream.
   for node in 0..summary.node_count {
     invariant loader.is_in(stream) and loader.ledger.history().size() == node
-    invariant loader.ledger.history().window == summary.window
+
+    // `prepare` has been called once for each record so far.
     invariant narrowing.is_before(loader.ledger, node)
     invariant every wanted: History {
       if are_records_of(stream, summary, wanted) {

@@ -139,6 +139,8 @@ pub fn Window.push(edit self, list: [Int], distance: Size) {
   claim @recent.capacity == old @recent.capacity
 
   proof past.chains_are_kept(@history.distances, distance)
+
+  // A sound reference leaves the earlier ones sound too.
   proof past.stays_valid(@history, list, distance)
 
   @recent.push_copy(list, @recent.chain_with(distance))

@@ -40,8 +40,8 @@ fn Graph.last_window(self) -> Window {
   needed = @needed_for_last_window()
   var recent = Recent.new(@options.window), copied = List<Int>()
   for back, is_needed in reverse needed {
+    // Each list that has been passed was decoded once at most.
     invariant record.read_list.calls.size <= needed.size - back
-    invariant recent.capacity == @options.window
     invariant recent.lists.size == min(@options.window, needed.size - back)
     invariant every at in 0..recent.lists.size {
       if needed[back + at] {

@@ -62,6 +62,8 @@ pub fn Graph.load(bytes: [u8], max_edges: Limit = Int.max_value()) -> Graph fail
   if summary.edge_count > max_edges { fail :too_large(summary.edge_count) }
 
   records = codes.Stream.of(written)
+
+  // If the bytes are a graph's, these are its records, which the loader will accept.
   prove every history: History {
     if saved.is_saved(bytes, history) { saved.are_records_of(records, summary, history) }
   }
