@@ -14,7 +14,7 @@ part parts/graph     // Graph.byte_size, degree, neighbors, has_edge and layout
 part parts/reader    // Graph.reader and Reader.neighbors
 part parts/scan      // Graph.each_list
 part parts/saving    // Graph.save and Graph.load
-part parts/errors    // BadList, BadSource, UnknownNode and LoadError
+part parts/errors    // BadList, BadSource and UnknownNode
 part parts/chains    // The walk along a chain, which the queries share
 
 import ./packing/codes
@@ -32,6 +32,10 @@ import ./packing/window { Window }
 // Nodes are numbered from 0, in the order that their lists are added. A node's number is a
 // position in a sequence, so it's at most the largest Size, which is 2^56.
 pub const max_node = limits.max_node
+
+// Why saved bytes were refused: `:not_a_graph`, `:unknown_version(version)`, `:damaged` or
+// `:too_large(edge_count)`.
+pub type LoadError = saved.LoadError
 
 // Any number that isn't negative.
 pub type Limit = limits.Limit

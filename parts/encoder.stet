@@ -4,7 +4,7 @@ part of graphpack
 
 // Packs a graph, one node at a time. Only the lists in its window are held unpacked.
 pub type Encoder {
-  // A copy of the ledger's count, for importers to read.
+  // How many edges have been added. The ledger has this too, but importers can't read that.
   pub readonly edge_count: Int = 0,
   records: codes.Writer = codes.Writer.new(),
   ledger: Ledger,

@@ -1,4 +1,4 @@
-// What the calls fail with.
+// What adding a list or asking about a node fails with.
 
 part of graphpack
 
@@ -33,7 +33,3 @@ pub data UnknownNode { node: Int }
 UnknownNode is Shown {
   fn text(self) -> Text { "the graph has no list for node {@node}" }
 }
-
-// Why saved bytes were refused: `:not_a_graph`, `:unknown_version(version)`, `:damaged` or
-// `:too_large(edge_count)`.
-pub type LoadError = saved.LoadError
